@@ -1,0 +1,28 @@
+# Notes
+
+## Open questions about the spec
+The spec is a brief. These are the readings that the program takes, for the owner to confirm.
+
+- **Is shared credit split?** No. Every team that named a compound gets its whole result, since
+  splitting it would mark a method down for agreeing with a rival.
+- **What is the depth to which lists were tested?** The fewest measured compounds that any ranked
+  team has. Each team is compared on that many of its measured compounds, from the top of its list.
+- **What is compared over that depth?** Successes, with the earlier ones worth more. A plain count
+  would tie all teams that rank the same compounds, whatever order they put them in.
+- **May one short list make the comparison shallow for everyone?** Only down to the round's
+  `min_depth`. A team with fewer measured compounds keeps its credit, and isn't ranked.
+- **Which compounds are similar?** Those to which the catalog gives the same `family`. The service
+  does no chemistry.
+- **Who picks the seed?** The service, so that an organizer can't choose who goes first.
+- **Has each team a share of the budget?** No. Teams get equal turns and draw on one budget, so a
+  costly pick leaves less for all of them.
+
+## Rules that must always hold
+1. The batch never exceeds its budget or its number of places, holds nothing that's out of stock,
+   and has no more similar compounds than the round allows.
+2. A compound is ordered once, however many teams named it, and all of them share the credit.
+3. A failed measurement counts as neither a success nor a miss.
+4. Nobody else sees my list until the results are in, and the laboratory's order doesn't say who
+   wanted what.
+5. Teams take equal turns, in an order that the seed alone decides, and are compared at one depth.
+6. Nobody can change a round's terms, a sealed list, the batch or the results afterward.
