@@ -1,0 +1,85 @@
+// These tests run the real server on a simulated network, disk and clock.
+import server/scenarios { Reply, TestClient, anonymous, as_user, kill, start }
+
+with scenarios
+
+fn with_server(scenario: fn()) { scenarios.run(main, scenario) }
+
+fn sign_up(name: Str) -> TestClient {
+  as_user(name).with_login(anonymous().post("/join", "name={name}&password={name}+password", :form))
+}
+
+// The people of a round: an organizer, a laboratory and three teams.
+data Cast { olga: TestClient, lab: TestClient, ann: TestClient, bo: TestClient, cy: TestClient }
+
+fn sign_up_cast() -> Cast {
+  Cast {
+    olga: sign_up("olga"),
+    lab: sign_up("lab"),
+    ann: sign_up("ann"),
+    bo: sign_up("bo"),
+    cy: sign_up("cy"),
+  }
+}
+
+// A scene begins on 2027-03-01 at 09:00, so this closes a day later.
+const new_round = """
+  \{"title": "Spring plate", "lab": "lab", "teams": ["ann", "bo", "cy"],
+   "closes_at": "2027-03-02T09:00:00Z", "places": 5, "budget_cents": 1000, "max_per_family": 2,
+   "sample_mg": 2, "success_um": 100, "min_depth": 2}
+  """
+
+fn Cast.announce_with(self, usual: Str, changed: Str) -> Reply {
+  expect new_round.contains(usual)
+  @olga.post("/rounds", new_round.replace(usual, changed))
+}
+
+test "a round is announced once for each idempotency key, even across a crash" {
+  with_server(() => {
+    olga = sign_up_cast().olga.with_header("idempotency-key", "k")
+    round = olga.post("/rounds", new_round)
+    expect round.status() == 201 and round.text_at("stage") == "open"
+    expect round.text_at("organizer") == "olga" and round.json_at("teams") == `["ann","bo","cy"]`
+
+    kill()
+    start([])
+    expect olga.post("/rounds", new_round).text_at("id") == round.text_at("id")
+    expect anonymous().post("/rounds", new_round).status() == 401
+  })
+}
+
+test "terms that can't work are refused, with the field at fault" {
+  with_server(() => {
+    cast = sign_up_cast()
+    for (usual, changed, field) in [
+      ("2027-03-02", "2027-03-01", "closes_at"),
+      (`"min_depth": 2`, `"min_depth": 6`, "min_depth"),
+      (`"places": 5`, `"places": 0`, "places"),
+      (`"budget_cents": 1000`, `"budget_cents": -1`, "budget_cents"),
+      (`"sample_mg": 2`, `"sample_mg": 0`, "sample_mg"),
+      (`"lab": "lab"`, `"lab": "nobody"`, "lab"),
+      (`"bo"`, `"nobody"`, "teams[1]"),
+      (`, "bo", "cy"`, "", "teams"),
+    ] {
+      refusal = cast.announce_with(usual, changed)
+      expect refusal.status() == 400 and refusal.text_at("field") == field
+    }
+  })
+}
+
+test "nobody has two roles in a round, however their name is spelled" {
+  with_server(() => {
+    cast = sign_up_cast()
+    for name in [`"ANN"`, `"lab"`, `"olga"`] {
+      expect cast.announce_with(`"cy"`, name).text_at("error") == "two_roles"
+    }
+  })
+}
+
+test "an organizer has at most 100 rounds" {
+  with_server(() => {
+    olga = sign_up_cast().olga
+    for _ in 0..100 { expect olga.post("/rounds", new_round).status() == 201 }
+    expect olga.post("/rounds", new_round).status() == 409
+  })
+}

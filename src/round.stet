@@ -1,0 +1,47 @@
+// A round is one contest for one batch: who takes part, on what terms, and how far it has come.
+
+pub const max_places = 1_536  // The wells on the largest standard plate.
+pub const max_teams = 50
+
+pub type Title = Text where not it.is_blank() and it.size <= 200, "must be 1 to 200 bytes of text"
+pub type Places = Int where 1 <= it <= max_places
+pub type Cents = Int where 0 <= it <= 1_000_000_000_000
+pub type Milligrams = Int where 0 <= it <= 1_000_000_000
+pub type SampleSize = Milligrams where it >= 1
+pub type Micromolar = Decimal(6)
+pub type Solubility = Micromolar where 0 <= it <= 1_000_000_000
+
+// What the batch may hold. A test of one compound takes one place and `sample_mg` of its stock.
+pub data Limits {
+  places: Places,
+  budget_cents: Cents,
+  max_per_family: Places,
+  sample_mg: SampleSize,
+}
+
+// A member's id, and the name of their account.
+pub data Person { id: Text, name: Text }
+
+// All that's settled when a round is announced.
+pub data Terms {
+  title: Title,
+  organizer: Person,
+  lab: Person,
+  teams: List<Person>,
+  closes_at: Moment,
+  limits: Limits,
+  success_um: Solubility,  // A compound that's at least this soluble is a success.
+  min_depth: Places,       // A team needs this many measured compounds to be ranked.
+}
+
+pub type Stage = open | testing | reported
+
+pub data Round { terms: Terms, stage: Stage = :open }
+
+pub fn Terms.people(self) -> List<Person> { [@organizer, @lab] + @teams }
+
+// The laboratory has to be blind, and a team mustn't see the order, so no one has two roles.
+pub fn Terms.has_one_role_each(self) -> Bool {
+  people = @people()
+  Set.of(people.map(person => person.id)).size == people.size
+}
