@@ -83,3 +83,31 @@ test "an organizer has at most 100 rounds" {
     expect olga.post("/rounds", new_round).status() == 409
   })
 }
+
+// Announces the usual round, and returns its path.
+fn Cast.announce(self) -> Text { "/rounds/{@olga.post("/rounds", new_round).text_at("id")}" }
+
+test "a round is shown only to those who take part in it" {
+  with_server(() => {
+    (cast, stranger) = (sign_up_cast(), sign_up("stranger"))
+    round = cast.announce()
+    for (client, role) in [(cast.olga, "organizer"), (cast.lab, "lab"), (cast.bo, "team")] {
+      expect client.get(round).text_at("your_role") == role
+      expect client.get("/rounds").text_at("rounds.0.your_role") == role
+    }
+
+    expect stranger.get(round).status() == 404
+    expect stranger.get("/rounds").int_at("rounds.size") == 0
+  })
+}
+
+test "rounds are listed in pages, from the newest" {
+  with_server(() => {
+    cast = sign_up_cast()
+    (older, newer) = (cast.announce(), cast.announce())
+    first = cast.ann.get("/rounds?limit=1")
+    second = cast.ann.get("/rounds?limit=1&from={first.text_at("next")}")
+    expect newer.ends_with(first.text_at("rounds.0.id"))
+    expect older.ends_with(second.text_at("rounds.0.id")) and second.json_at("next") == "null"
+  })
+}

@@ -36,6 +36,8 @@ pub data Terms {
 
 pub type Stage = open | testing | reported
 
+pub type Role = organizer | lab | team
+
 pub data Round { terms: Terms, stage: Stage = :open }
 
 pub fn Terms.people(self) -> List<Person> { [@organizer, @lab] + @teams }
@@ -44,4 +46,10 @@ pub fn Terms.people(self) -> List<Person> { [@organizer, @lab] + @teams }
 pub fn Terms.has_one_role_each(self) -> Bool {
   people = @people()
   Set.of(people.map(person => person.id)).size == people.size
+}
+
+pub fn Terms.role_of(self, member_id: Str) -> Role? {
+  if @organizer.id == member_id { return :organizer }
+  if @lab.id == member_id { return :lab }
+  if @teams.any(team => team.id == member_id) { :team } else { none }
 }

@@ -1,16 +1,22 @@
-// Announcing a round.
+// Announcing a round, and reading its terms.
 import error
 import json { Json }
 import server/http { Created, Reply, Request, Response, SignedIn }
 import server/private_rows { Private }
 import server/saved_state { Tx }
 import server/verbs { Verbs }
+import /src/access { Viewer }
 import /src/round {
-  Cents, Limits, max_teams, Person, Places, Round, SampleSize, Solubility, Stage, Terms, Title,
+  Cents, Limits, max_teams, Person, Places, Role, Round, SampleSize, Solubility, Stage, Terms,
+  Title,
 }
 import /src/state { database }
 
-pub fn add_routes(edit router: http.Router<Text>) { router.write("POST /rounds", announce) }
+pub fn add_routes(edit router: http.Router<Text>) {
+  router.write("POST /rounds", announce)
+  router.read("GET /rounds", list)
+  router.read("GET /rounds/:id", show)
+}
 
 type TeamNames = List<Text> where 2 <= it.size <= max_teams, "must name 2 to 50 teams"
 
@@ -30,6 +36,7 @@ data NewRound is Json {
 data RoundReply is Json {
   id: Text,
   stage: Stage,
+  your_role: Role,
   title: Text,
   organizer: Text,
   lab: Text,
@@ -45,10 +52,9 @@ data RoundReply is Json {
 
 fn announce(caller: SignedIn<Text>, request: Request, new: NewRound) -> Response {
   database.write(request, caller, (state, tx) => {
-    round = Round { terms: new.terms(tx) }
     id = tx.new_id()
-    state.rounds.insert(id, Private(id, round))
-    Created(describe(id, round)).respond()
+    state.rounds.insert(id, Private(id, Round { terms: new.terms(tx) }))
+    Created(describe(id, access.viewer_for(state, tx.user_id, id))).respond()
   })
 }
 
@@ -95,11 +101,31 @@ fn bad_field(field: Str, take reason: error.Sentence) -> error.Error {
   error.with_field(error.bad_request(reason), field)
 }
 
-fn describe(id: Str, round: Round) -> RoundReply {
-  terms = round.terms
+type PageSize = Int where 1 <= it <= 200
+data Wanted is http.Query { from: Text = "", limit: PageSize = 50 }
+
+data RoundsReply { rounds: List<RoundReply>, next: Text? }
+RoundsReply is Json { writes_null = true }
+
+fn list(caller: SignedIn<Text>, request: Request, wanted: Wanted) -> RoundsReply {
+  database.read(request, state => {
+    rows = state.rounds.all_with_key(it => it.person, caller.id).reversed()
+    page = rows.page(wanted.from, wanted.limit, (id, _) => id)
+    rounds = page.items.map(id => describe(id, access.viewer_for(state, caller.id, id)))
+    RoundsReply { rounds, next: page.next }
+  })
+}
+
+fn show(caller: SignedIn<Text>, request: Request, id: Str) -> RoundReply {
+  database.read(request, state => describe(id, access.viewer_for(state, caller.id, id)))
+}
+
+fn describe(id: Str, viewer: Viewer) -> RoundReply {
+  terms = viewer.round.terms
   RoundReply {
     id,
-    stage: round.stage,
+    stage: viewer.round.stage,
+    your_role: viewer.role,
     title: terms.title,
     organizer: terms.organizer.name,
     lab: terms.lab.name,

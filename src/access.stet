@@ -1,0 +1,24 @@
+// Who may see and do what. Handlers look inside rows only through these functions.
+import error
+import server/private_rows { Reader }
+import ./round { Role, Round }
+import ./state { State }
+
+// Someone who takes part in a round, with the round as it stands. The reader is private, so that
+// a handler can't read a row for itself.
+pub check Viewer { reader: Reader, pub member_id: Text, pub role: Role, pub round: Round }
+
+// To anyone who has no part in it, a round doesn't exist.
+pub fn viewer_for(state: State, member_id: Str, round_id: Str) -> Viewer {
+  claim if succeeds {
+    result.reader.owner == round_id and result.member_id == member_id
+  }
+
+  claim if succeeds { result.round.terms.role_of(member_id) == result.role }
+
+  reader = private_rows.read_as(round_id)
+  stored = error.found(state.rounds.get(round_id))
+  round = stored.read(reader) else panic("a row is owned by its round")
+  role = error.found(round.terms.role_of(member_id))
+  Viewer { reader, member_id, role, round }
+}
