@@ -1,6 +1,7 @@
 // Who may see and do what. Handlers look inside rows only through these functions.
 import error
-import server/private_rows { Reader }
+import server/private_rows { Private, Reader }
+import ./catalog { Catalog }
 import ./round { Role, Round }
 import ./state { State }
 
@@ -21,4 +22,15 @@ pub fn viewer_for(state: State, member_id: Str, round_id: Str) -> Viewer {
   round = stored.read(reader) else panic("a row is owned by its round")
   role = error.found(round.terms.role_of(member_id))
   Viewer { reader, member_id, role, round }
+}
+
+pub fn Viewer.round_id(self) -> Str { @reader.owner }
+
+// Everyone in a round may read its catalog.
+pub fn catalog(state: State, viewer: Viewer) -> Catalog {
+  viewer.open(state.catalogs.get(viewer.round_id()) else panic("a round has a catalog"))
+}
+
+fn Viewer.open<T: Copy>(self, stored: Private<T>) -> T {
+  stored.read(@reader) else panic("a row is owned by its round")
 }

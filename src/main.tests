@@ -26,7 +26,18 @@ fn sign_up_cast() -> Cast {
 const new_round = """
   \{"title": "Spring plate", "lab": "lab", "teams": ["ann", "bo", "cy"],
    "closes_at": "2027-03-02T09:00:00Z", "places": 5, "budget_cents": 1000, "max_per_family": 2,
-   "sample_mg": 2, "success_um": 100, "min_depth": 2}
+   "sample_mg": 2, "success_um": 100, "min_depth": 2,
+   "catalog": [
+     \{"id": "A1", "family": "amides", "cost_cents": 100, "stock_mg": 10, "structure": "CC(N)=O"},
+     \{"id": "A2", "family": "amides", "cost_cents": 100, "stock_mg": 2},
+     \{"id": "A3", "family": "amides", "cost_cents": 100, "stock_mg": 10},
+     \{"id": "E1", "family": "esters", "cost_cents": 200, "stock_mg": 10},
+     \{"id": "E2", "family": "esters", "cost_cents": 200, "stock_mg": 1},
+     \{"id": "K1", "family": "ketones", "cost_cents": 150, "stock_mg": 10},
+     \{"id": "K2", "family": "ketones", "cost_cents": 1001, "stock_mg": 10},
+     \{"id": "P1", "family": "phenols", "cost_cents": 50, "stock_mg": 10},
+     \{"id": "P2", "family": "phenols", "cost_cents": 50, "stock_mg": 10}
+   ]}
   """
 
 fn Cast.announce_with(self, usual: Str, changed: Str) -> Reply {
@@ -60,6 +71,9 @@ test "terms that can't work are refused, with the field at fault" {
       (`"lab": "lab"`, `"lab": "nobody"`, "lab"),
       (`"bo"`, `"nobody"`, "teams[1]"),
       (`, "bo", "cy"`, "", "teams"),
+      (`"A2"`, `"A1"`, "catalog[1].id"),
+      (`"A2"`, `"A1 "`, "catalog[1].id"),
+      (`"cost_cents": 150`, `"cost_cents": -150`, "catalog[5].cost_cents"),
     ] {
       refusal = cast.announce_with(usual, changed)
       expect refusal.status() == 400 and refusal.text_at("field") == field
@@ -109,5 +123,18 @@ test "rounds are listed in pages, from the newest" {
     second = cast.ann.get("/rounds?limit=1&from={first.text_at("next")}")
     expect newer.ends_with(first.text_at("rounds.0.id"))
     expect older.ends_with(second.text_at("rounds.0.id")) and second.json_at("next") == "null"
+  })
+}
+
+test "everyone in a round reads the same catalog" {
+  with_server(() => {
+    (cast, stranger) = (sign_up_cast(), sign_up("stranger"))
+    round = cast.announce()
+    catalog = cast.ann.get("{round}/catalog")
+    expect catalog.int_at("catalog.size") == 9
+    expect catalog.json_at("catalog.0")
+      == `{"id":"A1","family":"amides","cost_cents":100,"stock_mg":10,"structure":"CC(N)=O"}`
+    expect cast.bo.get("{round}/catalog").body == catalog.body
+    expect stranger.get("{round}/catalog").status() == 404
   })
 }

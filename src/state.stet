@@ -2,6 +2,7 @@
 import server/private_rows { Private }
 import server/saved_state { Tx }
 import server/store
+import ./catalog { Catalog }
 import ./round { Round }
 
 const max_rounds_per_organizer = 100
@@ -18,6 +19,7 @@ pub RoundIndexes is store.Indexes<Text, Private<Round>> {
 // Every row is keyed by its round's id, which is also its `Private` owner.
 pub type State {
   pub rounds: store.Table<Text, Private<Round>, store.InMemory, RoundIndexes> = store.Table(),
+  pub catalogs: store.Table<Text, Private<Catalog>> = store.Table(),
 }
 
 pub State is store.Tables
@@ -28,7 +30,7 @@ pub State is saved_state.Stored {
   keeps_members = true
 
   fn rules(_before: State, after: State, edit tx: Tx) {
-    State { rounds } = after  // A new table won't compile until it's listed here.
+    State { rounds, catalogs: _ } = after  // A new table won't compile until it's listed here.
 
     tx.guard_rule(
       "an organizer has at most 100 rounds",

@@ -1,4 +1,4 @@
-// Announcing a round, and reading its terms.
+// Announcing a round, and reading its terms and catalog.
 import error
 import json { Json }
 import server/http { Created, Reply, Request, Response, SignedIn }
@@ -6,19 +6,37 @@ import server/private_rows { Private }
 import server/saved_state { Tx }
 import server/verbs { Verbs }
 import /src/access { Viewer }
+import /src/catalog { Catalog, Code, Compound, max_compounds, Structure }
 import /src/round {
-  Cents, Limits, max_teams, Person, Places, Role, Round, SampleSize, Solubility, Stage, Terms,
-  Title,
+  Cents, Limits, Milligrams, max_teams, Person, Places, Role, Round, SampleSize, Solubility, Stage,
+  Terms, Title,
 }
 import /src/state { database }
+import ./refusals { bad_field }
 
 pub fn add_routes(edit router: http.Router<Text>) {
-  router.write("POST /rounds", announce)
+  // The largest catalog is about 7 MB.
+  router.with(http.Options { max_body: 10 << 20, cpu: 1s }, group => {
+    group.write("POST /rounds", announce)
+  })
+
   router.read("GET /rounds", list)
   router.read("GET /rounds/:id", show)
+  router.read("GET /rounds/:id/catalog", show_catalog)
 }
 
 type TeamNames = List<Text> where 2 <= it.size <= max_teams, "must name 2 to 50 teams"
+
+data CatalogEntry is Json {
+  id: Code,
+  family: Code,
+  cost_cents: Cents,
+  stock_mg: Milligrams,
+  structure: Structure = "",
+}
+
+type CatalogEntries = List<CatalogEntry>
+  where 1 <= it.size <= max_compounds, "must have 1 to 10,000 compounds"
 
 data NewRound is Json {
   title: Title,
@@ -31,6 +49,7 @@ data NewRound is Json {
   sample_mg: SampleSize,
   success_um: Solubility,
   min_depth: Places,
+  catalog: CatalogEntries,
 }
 
 data RoundReply is Json {
@@ -51,9 +70,11 @@ data RoundReply is Json {
 }
 
 fn announce(caller: SignedIn<Text>, request: Request, new: NewRound) -> Response {
+  catalog = catalog_of(new.catalog)
   database.write(request, caller, (state, tx) => {
     id = tx.new_id()
     state.rounds.insert(id, Private(id, Round { terms: new.terms(tx) }))
+    state.catalogs.insert(id, Private(id, catalog))
     Created(describe(id, access.viewer_for(state, tx.user_id, id))).respond()
   })
 }
@@ -97,8 +118,23 @@ fn person_named(tx: Tx, name: Str, field: Str) -> Person {
   Person { id: member.id, name: member.name }
 }
 
-fn bad_field(field: Str, take reason: error.Sentence) -> error.Error {
-  error.with_field(error.bad_request(reason), field)
+// Fails if an id comes twice.
+fn catalog_of(entries: [CatalogEntry]) -> Catalog {
+  var catalog = Catalog()
+  for at, entry in entries {
+    if catalog.has(entry.id) {
+      fail bad_field("catalog[{at}].id", "this id is already used")
+    }
+
+    catalog[entry.id] = Compound {
+      family: entry.family,
+      cost_cents: entry.cost_cents,
+      stock_mg: entry.stock_mg,
+      structure: entry.structure,
+    }
+  }
+
+  catalog
 }
 
 type PageSize = Int where 1 <= it <= 200
@@ -138,4 +174,21 @@ fn describe(id: Str, viewer: Viewer) -> RoundReply {
     success_um: terms.success_um,
     min_depth: terms.min_depth,
   }
+}
+
+data CatalogReply is Json { catalog: List<CatalogEntry> }
+
+fn show_catalog(caller: SignedIn<Text>, request: Request, id: Str) -> CatalogReply {
+  database.read(request, state => {
+    catalog = access.catalog(state, access.viewer_for(state, caller.id, id))
+    CatalogReply {
+      catalog: catalog.map((code, compound) => CatalogEntry {
+        id: code,
+        family: compound.family,
+        cost_cents: compound.cost_cents,
+        stock_mg: compound.stock_mg,
+        structure: compound.structure,
+      }),
+    }
+  })
 }
