@@ -1,7 +1,7 @@
 // Who may see and do what. Handlers look inside rows only through these functions.
 import error
 import server/private_rows { Private, Reader }
-import ./catalog { Catalog }
+import ./catalog { Catalog, RankedList }
 import ./round { Role, Round }
 import ./state { State }
 
@@ -26,9 +26,28 @@ pub fn viewer_for(state: State, member_id: Str, round_id: Str) -> Viewer {
 
 pub fn Viewer.round_id(self) -> Str { @reader.owner }
 
+pub fn Viewer.require_role(self, role: Role) {
+  if @role != role {
+    fail error.forbidden("that isn't your part in this round", code: "wrong_role")
+  }
+}
+
 // Everyone in a round may read its catalog.
 pub fn catalog(state: State, viewer: Viewer) -> Catalog {
   viewer.open(state.catalogs.get(viewer.round_id()) else panic("a round has a catalog"))
+}
+
+// Only its own team may read a list until the results are in, and then everyone in the round may.
+pub fn list(state: State, viewer: Viewer, team_id: Str) -> RankedList {
+  claim if succeeds {
+    team_id == viewer.member_id or viewer.round.stage is :reported
+  }
+
+  if team_id != viewer.member_id and viewer.round.stage is not :reported {
+    fail error.forbidden("this list is sealed until the results are in", code: "sealed")
+  }
+
+  viewer.open(error.found(state.lists.get((viewer.round_id(), team_id))))
 }
 
 fn Viewer.open<T: Copy>(self, stored: Private<T>) -> T {

@@ -21,3 +21,6 @@ pub data Compound {
 
 // The compounds by id, in the order that the organizer gave them.
 pub type Catalog = Map<Text, Compound>
+
+// A team's compounds by id, from the most promising down.
+pub type RankedList = List<Text> where Set.of(it).size == it.size, "can't name a compound twice"

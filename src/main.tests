@@ -1,4 +1,6 @@
 // These tests run the real server on a simulated network, disk and clock.
+import json
+import tasks
 import server/scenarios { Reply, TestClient, anonymous, as_user, kill, start }
 
 with scenarios
@@ -136,5 +138,64 @@ test "everyone in a round reads the same catalog" {
       == `{"id":"A1","family":"amides","cost_cents":100,"stock_mg":10,"structure":"CC(N)=O"}`
     expect cast.bo.get("{round}/catalog").body == catalog.body
     expect stranger.get("{round}/catalog").status() == 404
+  })
+}
+
+// `codes` are separated by spaces.
+fn seal(team: TestClient, round: Str, codes: Str) -> Reply {
+  team.post(
+    "{round}/lists",
+    json.object().put("compounds", codes.words().map(code => Text(code))).finish(),
+  )
+}
+
+test "a sealed list is final, and only its team can read it" {
+  with_server(() => {
+    cast = sign_up_cast()
+    round = cast.announce()
+    expect cast.ann.get("{round}/lists/ann").status() == 404
+    expect seal(cast.ann, round, "E1 A1").status() == 201
+    expect seal(cast.ann, round, "A1 E1").text_at("error") == "already_sealed"
+    expect cast.ann.get("{round}/lists/ann").json_at("entries")
+      == `[{"compound":"E1"},{"compound":"A1"}]`
+
+    for other in [cast.olga, cast.lab, cast.bo] {
+      expect other.get(round).json_at("sealed") == `["ann"]`
+      expect other.get("{round}/lists/ann").text_at("error") == "sealed"
+    }
+  })
+}
+
+test "only a team can seal a list, and it has to be a usable one" {
+  with_server(() => {
+    (cast, stranger) = (sign_up_cast(), sign_up("stranger"))
+    round = cast.announce()
+    expect seal(stranger, round, "A1 A2").status() == 404
+    expect seal(cast.olga, round, "A1 A2").status() == 403
+    expect seal(cast.lab, round, "A1 A2").status() == 403
+    for (codes, field) in [
+      ("", "compounds"),
+      ("A1", "compounds"),
+      ("A1 A2 A1", "compounds"),
+      ("A1 a2", "compounds[1]"),
+    ] {
+      refusal = seal(cast.ann, round, codes)
+      expect refusal.status() == 400 and refusal.text_at("field") == field
+    }
+  })
+}
+
+test "when a team sends two lists at once, the one that's accepted is the one that's kept" {
+  with_server(() => {
+    cast = sign_up_cast()
+    round = cast.announce()
+    firsts = ["A1", "E1"]
+    statuses = simulate(only: [], () => {
+      tasks.map_index(2, i => seal(cast.ann, round, "{firsts[i]} P1").status())
+    })
+
+    expect statuses.sorted() == [201, 409]
+    kept = cast.ann.get("{round}/lists/ann").text_at("entries.0.compound")
+    expect kept == if statuses[0] == 201 { firsts[0] } else { firsts[1] }
   })
 }

@@ -53,3 +53,5 @@ pub fn Terms.role_of(self, member_id: Str) -> Role? {
   if @lab.id == member_id { return :lab }
   if @teams.any(team => team.id == member_id) { :team } else { none }
 }
+
+pub fn Round.takes_lists(self, now: Moment) -> Bool { @stage is :open and now < @terms.closes_at }

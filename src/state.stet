@@ -2,8 +2,8 @@
 import server/private_rows { Private }
 import server/saved_state { Tx }
 import server/store
-import ./catalog { Catalog }
-import ./round { Round }
+import ./catalog { Catalog, RankedList }
+import ./round { Person, Round, Terms }
 
 const max_rounds_per_organizer = 100
 
@@ -20,6 +20,7 @@ pub RoundIndexes is store.Indexes<Text, Private<Round>> {
 pub type State {
   pub rounds: store.Table<Text, Private<Round>, store.InMemory, RoundIndexes> = store.Table(),
   pub catalogs: store.Table<Text, Private<Catalog>> = store.Table(),
+  pub lists: store.Table<(Text, Text), Private<RankedList>> = store.Table(),  // Then by team.
 }
 
 pub State is store.Tables
@@ -29,8 +30,26 @@ pub const database = saved_state.Database<State>.new()
 pub State is saved_state.Stored {
   keeps_members = true
 
-  fn rules(_before: State, after: State, edit tx: Tx) {
-    State { rounds, catalogs: _ } = after  // A new table won't compile until it's listed here.
+  fn rules(before: State, after: State, edit tx: Tx) {
+    State { rounds, catalogs, lists } = after  // A new table won't compile until it's listed here.
+
+    // This reader stays inside the rules, where no route can borrow it.
+    same_terms = rounds.all_changes(before.rounds, (id, was, now) => {
+      reader = private_rows.read_as(id)
+      was is none or was?.read(reader)?.terms == now?.read(reader)?.terms
+    })
+
+    same_catalog = catalogs.all_old_rows(before.catalogs, _ => false)
+    tx.guard_rule("a round's terms and catalog never change", same_terms and same_catalog)
+
+    tx.guard_rule("a sealed list never changes", lists.all_old_rows(before.lists, _ => false))
+
+    sealed_fairly = lists.all_changes(before.lists, ((id, team), _, _) => {
+      round = before.rounds.get(id)?.read(private_rows.read_as(id)) else return false
+      team == tx.user_id and round.terms.role_of(team) == :team and round.takes_lists(tx.now)
+    })
+
+    tx.guard_rule("a list is sealed by its own team, before closing", sealed_fairly)
 
     tx.guard_rule(
       "an organizer has at most 100 rounds",
@@ -38,4 +57,9 @@ pub State is saved_state.Stored {
       message: "You have organized too many rounds.",
     )
   }
+}
+
+// The teams that have sealed a list. That's no secret, though the lists are.
+pub fn State.sealed_teams(self, round_id: Str, terms: Terms) -> List<Person> {
+  terms.teams.filter(team => @lists.has((round_id, team.id)))
 }

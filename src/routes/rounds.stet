@@ -11,7 +11,7 @@ import /src/round {
   Cents, Limits, Milligrams, max_teams, Person, Places, Role, Round, SampleSize, Solubility, Stage,
   Terms, Title,
 }
-import /src/state { database }
+import /src/state { database, State }
 import ./refusals { bad_field }
 
 pub fn add_routes(edit router: http.Router<Text>) {
@@ -60,6 +60,7 @@ data RoundReply is Json {
   organizer: Text,
   lab: Text,
   teams: List<Text>,
+  sealed: List<Text>,
   closes_at: Moment,
   places: Int,
   budget_cents: Int,
@@ -75,7 +76,7 @@ fn announce(caller: SignedIn<Text>, request: Request, new: NewRound) -> Response
     id = tx.new_id()
     state.rounds.insert(id, Private(id, Round { terms: new.terms(tx) }))
     state.catalogs.insert(id, Private(id, catalog))
-    Created(describe(id, access.viewer_for(state, tx.user_id, id))).respond()
+    Created(describe(state, access.viewer_for(state, tx.user_id, id))).respond()
   })
 }
 
@@ -147,25 +148,26 @@ fn list(caller: SignedIn<Text>, request: Request, wanted: Wanted) -> RoundsReply
   database.read(request, state => {
     rows = state.rounds.all_with_key(it => it.person, caller.id).reversed()
     page = rows.page(wanted.from, wanted.limit, (id, _) => id)
-    rounds = page.items.map(id => describe(id, access.viewer_for(state, caller.id, id)))
+    rounds = page.items.map(id => describe(state, access.viewer_for(state, caller.id, id)))
     RoundsReply { rounds, next: page.next }
   })
 }
 
 fn show(caller: SignedIn<Text>, request: Request, id: Str) -> RoundReply {
-  database.read(request, state => describe(id, access.viewer_for(state, caller.id, id)))
+  database.read(request, state => describe(state, access.viewer_for(state, caller.id, id)))
 }
 
-fn describe(id: Str, viewer: Viewer) -> RoundReply {
+fn describe(state: State, viewer: Viewer) -> RoundReply {
   terms = viewer.round.terms
   RoundReply {
-    id,
+    id: viewer.round_id(),
     stage: viewer.round.stage,
     your_role: viewer.role,
     title: terms.title,
     organizer: terms.organizer.name,
     lab: terms.lab.name,
     teams: terms.teams.map(team => team.name),
+    sealed: state.sealed_teams(viewer.round_id(), terms).map(team => team.name),
     closes_at: terms.closes_at,
     places: terms.limits.places,
     budget_cents: terms.limits.budget_cents,

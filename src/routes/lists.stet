@@ -1,0 +1,60 @@
+// Sealing a team's ranked list, and reading one.
+import error
+import json { Json }
+import server/http { Created, Reply, Request, Response, SignedIn }
+import server/private_rows { Private }
+import server/verbs { Verbs }
+import /src/access
+import /src/catalog { RankedList }
+import /src/state { database }
+import ./refusals { bad_field }
+
+pub fn add_routes(edit router: http.Router<Text>) {
+  // A list may rank the whole catalog.
+  router.with(
+    http.Options { max_body: 2 << 20 },
+    group => group.write("POST /rounds/:id/lists", seal),
+  )
+  router.read("GET /rounds/:id/lists/:team", show)
+}
+
+data NewList is Json { compounds: RankedList }
+data SealedReply is Json { size: Int }
+
+fn seal(caller: SignedIn<Text>, request: Request, id: Str, new: NewList) -> Response {
+  database.write(request, caller, (state, tx) => {
+    viewer = access.viewer_for(state, tx.user_id, id)
+    viewer.require_role(:team)
+    if state.lists.has((id, tx.user_id)) {
+      fail error.conflict("your list is already sealed", code: "already_sealed")
+    }
+
+    if not viewer.round.takes_lists(tx.now) {
+      fail error.conflict("the round has closed", code: "closed")
+    }
+
+    if new.compounds.size < viewer.round.terms.min_depth {
+      fail bad_field("compounds", "a list that's shorter than min_depth could never be ranked")
+    }
+
+    catalog = access.catalog(state, viewer)
+    if new.compounds.find_where(code => not catalog.has(code)) is some(at) {
+      fail bad_field("compounds[{at}]", "this compound isn't in the catalog")
+    }
+
+    state.lists.insert((id, tx.user_id), Private(id, new.compounds))
+    Created(SealedReply { size: new.compounds.size }).respond()
+  })
+}
+
+data EntryReply is Json { compound: Text }
+data ListReply is Json { team: Text, entries: List<EntryReply> }
+
+fn show(caller: SignedIn<Text>, request: Request, id: Str, team: Str) -> ListReply {
+  database.read(request, state => {
+    viewer = access.viewer_for(state, caller.id, id)
+    author = error.found(viewer.round.terms.teams.first_where(person => person.name == team))
+    list = access.list(state, viewer, author.id)
+    ListReply { team, entries: list.map(compound => EntryReply { compound }) }
+  })
+}

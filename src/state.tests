@@ -1,0 +1,73 @@
+// These tests break each rule in `State.rules` on purpose. The routes never do, so nothing else
+// would notice if a rule were weakened or removed.
+import ./round { Limits, Stage }
+
+const deadline = Moment.from_seconds(1_000)
+const in_time = Moment.from_seconds(999)
+
+fn person(name: Str) -> Person { Person { id: name, name } }
+
+fn usual_terms() -> Terms {
+  Terms {
+    title: "Spring plate",
+    organizer: person("olga"),
+    lab: person("lab"),
+    teams: [person("ann"), person("bo")],
+    closes_at: deadline,
+    limits: Limits { places: 2, budget_cents: 100, max_per_family: 2, sample_mg: 1 },
+    success_um: 100,
+    min_depth: 1,
+  }
+}
+
+fn State.set_stage(edit self, stage: Stage) {
+  @rounds.put("r", Private("r", Round { terms: usual_terms(), stage }))
+}
+
+fn State.seal(edit self, team: Str, code: Str) {
+  list: RankedList = [code]
+  @lists.put(("r", team), Private("r", list))
+}
+
+// An open round, "r", in which only Ann has sealed a list.
+fn open_round() -> State {
+  var state = State {}
+  state.set_stage(:open)
+  state.catalogs.put("r", Private("r", Catalog()))
+  state.seal("ann", "A1")
+  state
+}
+
+// Returns the name of the rule that refuses this edit by `user_id`, or none if it's allowed.
+fn refusal(before: State, user_id: Str, now: Moment, make_edit: fn(edit State)) -> Text? {
+  var after = copy before, tx = saved_state.fake_tx(user_id, now)
+  make_edit(edit after)
+  saved_state.run_rules(before, after, edit tx)
+  tx.broken_rule.map(broken => "{broken.text()}")
+}
+
+test "a round's terms and catalog never change" {
+  rule = "a round's terms and catalog never change"
+  retitled = Private("r", Round { terms: Terms { ..usual_terms(), title: "Other" } })
+  expect refusal(open_round(), "olga", in_time, state => state.rounds.put("r", retitled)) == rule
+  expect refusal(open_round(), "olga", in_time, state => state.rounds.remove("r")) == rule
+  expect refusal(open_round(), "olga", in_time, state => state.catalogs.remove("r")) == rule
+}
+
+test "a sealed list never changes" {
+  rule = "a sealed list never changes"
+  expect refusal(open_round(), "ann", in_time, state => state.seal("ann", "A2")) == rule
+  expect refusal(open_round(), "ann", in_time, state => state.lists.remove(("r", "ann"))) == rule
+}
+
+test "a list is sealed by its own team, before closing" {
+  rule = "a list is sealed by its own team, before closing"
+  expect refusal(open_round(), "bo", in_time, state => state.seal("bo", "A1")) is none
+  expect refusal(open_round(), "bo", deadline, state => state.seal("bo", "A1")) == rule
+  expect refusal(open_round(), "ann", in_time, state => state.seal("bo", "A1")) == rule
+  expect refusal(open_round(), "lab", in_time, state => state.seal("lab", "A1")) == rule
+
+  var closed = open_round()
+  closed.set_stage(:testing)
+  expect refusal(closed, "bo", in_time, state => state.seal("bo", "A1")) == rule
+}
