@@ -199,3 +199,11 @@ test "when a team sends two lists at once, the one that's accepted is the one th
     expect kept == if statuses[0] == 201 { firsts[0] } else { firsts[1] }
   })
 }
+
+test "each round has a seed of its own" {
+  with_server(() => {
+    cast = sign_up_cast()
+    (first, second) = (cast.ann.get(cast.announce()), cast.ann.get(cast.announce()))
+    expect first.text_at("seed_sha256") != second.text_at("seed_sha256")
+  })
+}

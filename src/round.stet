@@ -29,6 +29,7 @@ pub data Terms {
   lab: Person,
   teams: List<Person>,
   closes_at: Moment,
+  seed: Text,  // It's kept from everyone until the results are in.
   limits: Limits,
   success_um: Solubility,  // A compound that's at least this soluble is a success.
   min_depth: Places,       // A team needs this many measured compounds to be ranked.

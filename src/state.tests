@@ -14,6 +14,7 @@ fn usual_terms() -> Terms {
     lab: person("lab"),
     teams: [person("ann"), person("bo")],
     closes_at: deadline,
+    seed: "00",
     limits: Limits { places: 2, budget_cents: 100, max_per_family: 2, sample_mg: 1 },
     success_um: 100,
     min_depth: 1,

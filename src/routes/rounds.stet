@@ -11,6 +11,7 @@ import /src/round {
   Cents, Limits, Milligrams, max_teams, Person, Places, Role, Round, SampleSize, Solubility, Stage,
   Terms, Title,
 }
+import /src/seed
 import /src/state { database, State }
 import ./refusals { bad_field }
 
@@ -62,6 +63,7 @@ data RoundReply is Json {
   teams: List<Text>,
   sealed: List<Text>,
   closes_at: Moment,
+  seed_sha256: Text,
   places: Int,
   budget_cents: Int,
   max_per_family: Int,
@@ -100,6 +102,7 @@ fn NewRound.terms(self, tx: Tx) -> Terms {
     lab: person_named(tx, @lab, "lab"),
     teams,
     closes_at: @closes_at,
+    seed: seed.draw(),
     limits: Limits {
       places: @places,
       budget_cents: @budget_cents,
@@ -169,6 +172,7 @@ fn describe(state: State, viewer: Viewer) -> RoundReply {
     teams: terms.teams.map(team => team.name),
     sealed: state.sealed_teams(viewer.round_id(), terms).map(team => team.name),
     closes_at: terms.closes_at,
+    seed_sha256: seed.hash(terms.seed),
     places: terms.limits.places,
     budget_cents: terms.limits.budget_cents,
     max_per_family: terms.limits.max_per_family,
