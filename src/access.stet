@@ -2,6 +2,7 @@
 import error
 import server/private_rows { Private, Reader }
 import ./catalog { Catalog, RankedList }
+import ./plate { Batch }
 import ./round { Role, Round }
 import ./state { State }
 
@@ -48,6 +49,18 @@ pub fn list(state: State, viewer: Viewer, team_id: Str) -> RankedList {
   }
 
   viewer.open(error.found(state.lists.get((viewer.round_id(), team_id))))
+}
+
+// The batch gives away the tops of the lists, so teams don't see it until the results are in.
+pub fn batch(state: State, viewer: Viewer) -> Batch {
+  claim if succeeds { viewer.role is not :team or viewer.round.stage is :reported }
+
+  if viewer.role is :team and viewer.round.stage is not :reported {
+    fail error.forbidden("teams see the order once the results are in", code: "sealed")
+  }
+
+  if viewer.round.stage is :open { fail error.conflict("the round is still open", code: "open") }
+  viewer.open(state.batches.get(viewer.round_id()) else panic("a closed round has a batch"))
 }
 
 fn Viewer.open<T: Copy>(self, stored: Private<T>) -> T {

@@ -3,15 +3,15 @@
 // Teams take turns in laps, and every other lap runs backward, so that going first is no lasting
 // advantage. A turn gets a team the next compound on its list that the batch can hold. If a rival
 // has ordered that one already, sharing it is the turn. So all lists are tested about equally deep.
-import ./catalog { Catalog, Compound, RankedList }
-import ./plate { has_room, is_within, Obstacle, Plate }
+import ./catalog { Catalog, RankedList }
+import ./plate { Batch, has_room, is_within, Obstacle, Plate }
 import ./round { Limits }
 
 // What the draft did with one entry of a list.
 pub type Fate = ordered | shared | left_out(Obstacle)
 
 // `fates` has a fate for each entry of each list.
-pub data Draft { batch: Map<Text, Compound>, fates: List<List<Fate>> }
+pub data Draft { batch: Batch, fates: List<List<Fate>> }
 
 // `lists` are in the order of the first lap, and name only compounds that are in the catalog.
 pub fn run(limits: Limits, catalog: Catalog, lists: [RankedList]) -> Draft {

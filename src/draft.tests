@@ -1,4 +1,4 @@
-import ./catalog { Code }
+import ./catalog { Code, Compound }
 
 // Each compound costs 10, and its family is the first letter of its id.
 fn drafted(places: Int, budget_cents: Int, lists: [Str]) -> Draft {

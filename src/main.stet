@@ -11,18 +11,22 @@ import server/members
 import server/private_rows
 import server/saved_state
 import ./access
+import ./closing
 import ./routes/accounts
+import ./routes/laboratory
 import ./routes/lists
 import ./routes/rounds
 import ./state { database }
 
-// A saved row can only be read for someone who takes part in its round, and through access.stet.
-claim never uses private_rows.read_as except [access.viewer_for, state.State.rules]
+// A saved row can only be read for someone who takes part in its round, and through access.stet,
+// apart from what the draft and the rules read.
+claim never uses private_rows.read_as except [access.viewer_for, closing.close, state.State.rules]
 
 fn add_routes(edit router: http.Router<Text>) {
   accounts.add_routes(edit router)
   rounds.add_routes(edit router)
   lists.add_routes(edit router)
+  laboratory.add_routes(edit router)
   router.health("/healthz", () => true)
 }
 

@@ -207,3 +207,54 @@ test "each round has a seed of its own" {
     expect first.text_at("seed_sha256") != second.text_at("seed_sha256")
   })
 }
+
+// These lists give the same batch in any order of turns: A1, A2, E1, K1 and P1.
+fn Cast.seal_all(self, round: Str) {
+  expect seal(@ann, round, "A1 E1 K1").status() == 201
+  expect seal(@bo, round, "A1 E2 A2 A3").status() == 201
+  expect seal(@cy, round, "K2 P1 K1 P2 A2").status() == 201
+}
+
+fn Cast.closed_round(self) -> Text {
+  round = @announce()
+  @seal_all(round)
+  expect @olga.post("{round}/close", "").text_at("stage") == "testing"
+  round
+}
+
+fn ordered_codes(order: Reply) -> Text {
+  List.filled_by(order.int_at("lines.size"), i => order.text_at("lines.{i}.compound")).join(" ")
+}
+
+test "only the organizer can close early, and only once every team has sealed" {
+  with_server(() => {
+    cast = sign_up_cast()
+    round = cast.announce()
+    expect cast.olga.post("{round}/close", "").text_at("error") == "lists_missing"
+    cast.seal_all(round)
+    expect cast.lab.get("{round}/order").text_at("error") == "open"
+    for other in [cast.lab, cast.ann] { expect other.post("{round}/close", "").status() == 403 }
+
+    statuses = simulate(
+      only: [],
+      () => tasks.map_index(2, _ => cast.olga.post("{round}/close", "").status()),
+    )
+    expect statuses.sorted() == [200, 409]
+  })
+}
+
+test "the laboratory's order has each compound once, by id, and says nothing of teams" {
+  with_server(() => {
+    cast = sign_up_cast()
+    round = cast.closed_round()
+    order = cast.lab.get("{round}/order")
+    expect ordered_codes(order) == "A1 A2 E1 K1 P1"
+    expect order.body.starts_with(
+      `{"sample_mg":2,"total_cents":600,"lines":[{"compound":"A1","structure":"CC(N)=O","cost_cents":100},`
+    )
+
+    expect cast.olga.get("{round}/order").body == order.body
+    expect cast.ann.get("{round}/order").text_at("error") == "sealed"
+    expect cast.lab.get("{round}/lists/ann").text_at("error") == "sealed"
+  })
+}

@@ -5,9 +5,12 @@ import ./round { Cents, Limits }
 // Why a compound can't be added.
 pub type Obstacle = out_of_stock | no_place | family_full | over_budget
 
+// The compounds to test, by id, so each is there once.
+pub type Batch = Map<Text, Compound>
+
 pub type Plate {
   pub readonly limits: Limits,
-  pub readonly compounds: Map<Text, Compound> = Map(),  // By id, so each is there once.
+  pub readonly compounds: Batch = Map(),
   spent_cents: Cents = 0,
   family_sizes: Map<Text, Int> = Map(),
 }
@@ -17,17 +20,17 @@ pub type Plate {
     (@family_sizes.get(family) else 0) == family_size(@compounds, family)
   }
 
-pub spec fn total_cost(compounds: Map<Text, Compound>) -> Int {
+pub spec fn total_cost(compounds: Batch) -> Int {
   compounds.values().sum(compound => compound.cost_cents)
 }
 
-pub spec fn family_size(compounds: Map<Text, Compound>, family: Text) -> Int {
+pub spec fn family_size(compounds: Batch, family: Text) -> Int {
   compounds.values().count(compound => compound.family == family)
 }
 
 // Whether a batch of these compounds respects the places, the budget, the stock and the limit on
 // similar compounds.
-pub spec fn is_within(limits: Limits, compounds: Map<Text, Compound>) -> Bool {
+pub spec fn is_within(limits: Limits, compounds: Batch) -> Bool {
   compounds.size <= limits.places
     and total_cost(compounds) <= limits.budget_cents
     and (every _, compound in compounds { compound.stock_mg >= limits.sample_mg })
@@ -35,7 +38,7 @@ pub spec fn is_within(limits: Limits, compounds: Map<Text, Compound>) -> Bool {
 }
 
 // Whether the batch would still respect them with one more compound.
-pub spec fn has_room(limits: Limits, compounds: Map<Text, Compound>, extra: Compound) -> Bool {
+pub spec fn has_room(limits: Limits, compounds: Batch, extra: Compound) -> Bool {
   compounds.size + 1 <= limits.places
     and total_cost(compounds) + extra.cost_cents <= limits.budget_cents
     and extra.stock_mg >= limits.sample_mg

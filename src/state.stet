@@ -3,6 +3,8 @@ import server/private_rows { Private }
 import server/saved_state { Tx }
 import server/store
 import ./catalog { Catalog, RankedList }
+import ./draft { Fate }
+import ./plate { Batch }
 import ./round { Person, Round, Terms }
 
 const max_rounds_per_organizer = 100
@@ -16,11 +18,14 @@ pub RoundIndexes is store.Indexes<Text, Private<Round>> {
   }
 }
 
-// Every row is keyed by its round's id, which is also its `Private` owner.
+// Every row is keyed by its round's id, which is also its `Private` owner. Lists and their fates
+// are then keyed by the team's member id.
 pub type State {
   pub rounds: store.Table<Text, Private<Round>, store.InMemory, RoundIndexes> = store.Table(),
   pub catalogs: store.Table<Text, Private<Catalog>> = store.Table(),
-  pub lists: store.Table<(Text, Text), Private<RankedList>> = store.Table(),  // Then by team.
+  pub lists: store.Table<(Text, Text), Private<RankedList>> = store.Table(),
+  pub batches: store.Table<Text, Private<Batch>> = store.Table(),
+  pub fates: store.Table<(Text, Text), Private<List<Fate>>> = store.Table(),
 }
 
 pub State is store.Tables
@@ -31,7 +36,8 @@ pub State is saved_state.Stored {
   keeps_members = true
 
   fn rules(before: State, after: State, edit tx: Tx) {
-    State { rounds, catalogs, lists } = after  // A new table won't compile until it's listed here.
+    // A new table won't compile until it's listed here.
+    State { rounds, catalogs, lists, batches, fates } = after
 
     // This reader stays inside the rules, where no route can borrow it.
     same_terms = rounds.all_changes(before.rounds, (id, was, now) => {
@@ -51,6 +57,25 @@ pub State is saved_state.Stored {
 
     tx.guard_rule("a list is sealed by its own team, before closing", sealed_fairly)
 
+    same_draft = batches.all_old_rows(before.batches, _ => false)
+      and fates.all_old_rows(before.fates, _ => false)
+    tx.guard_rule("a draft never changes", same_draft)
+
+    closed_fairly = batches.all_changes(before.batches, (id, _, _) => {
+      round = before.rounds.get(id)?.read(private_rows.read_as(id)) else return false
+      round.stage is :open
+        and (tx.now >= round.terms.closes_at or before.has_every_list(id, round.terms))
+    })
+
+    tx.guard_rule("the draft waits for the deadline, or for every list", closed_fairly)
+
+    true_stage = rounds.all_changes(before.rounds, (id, _, stored) => {
+      round = stored?.read(private_rows.read_as(id)) else return false
+      round.stage == if batches.has(id) { :testing } else { :open }
+    })
+
+    tx.guard_rule("a round's stage follows from its rows", true_stage)
+
     tx.guard_rule(
       "an organizer has at most 100 rounds",
       rounds.count_by(it => it.organizer, tx.user_id) <= max_rounds_per_organizer,
@@ -62,4 +87,8 @@ pub State is saved_state.Stored {
 // The teams that have sealed a list. That's no secret, though the lists are.
 pub fn State.sealed_teams(self, round_id: Str, terms: Terms) -> List<Person> {
   terms.teams.filter(team => @lists.has((round_id, team.id)))
+}
+
+pub fn State.has_every_list(self, round_id: Str, terms: Terms) -> Bool {
+  terms.teams.all(team => @lists.has((round_id, team.id)))
 }

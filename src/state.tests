@@ -72,3 +72,38 @@ test "a list is sealed by its own team, before closing" {
   closed.set_stage(:testing)
   expect refusal(closed, "bo", in_time, state => state.seal("bo", "A1")) == rule
 }
+
+fn State.close(edit self) {
+  @batches.put("r", Private("r", Batch()))
+  @set_stage(:testing)
+}
+
+fn closed_round() -> State {
+  var state = open_round()
+  state.close()
+  state
+}
+
+test "the draft waits for the deadline, or for every list" {
+  var round = open_round()
+  expect refusal(round, "olga", in_time, state => state.close())
+    == "the draft waits for the deadline, or for every list"
+  expect refusal(round, "olga", deadline, state => state.close()) is none
+  round.seal("bo", "A1")
+  expect refusal(round, "olga", in_time, state => state.close()) is none
+}
+
+test "a draft never changes" {
+  rule = "a draft never changes"
+  var round = closed_round()
+  round.fates.put(("r", "ann"), Private("r", List.filled(1, Fate.ordered)))
+  expect refusal(round, "olga", deadline, state => state.batches.remove("r")) == rule
+  expect refusal(round, "olga", deadline, state => state.fates.remove(("r", "ann"))) == rule
+}
+
+test "a round's stage follows from its rows" {
+  rule = "a round's stage follows from its rows"
+  expect refusal(open_round(), "olga", deadline, state => state.set_stage(:testing)) == rule
+  expect refusal(closed_round(), "olga", deadline, state => state.set_stage(:open)) == rule
+  expect refusal(closed_round(), "olga", deadline, state => state.set_stage(:reported)) == rule
+}

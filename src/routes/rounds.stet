@@ -1,4 +1,4 @@
-// Announcing a round, and reading its terms and catalog.
+// Announcing a round, reading its terms and catalog, and closing it.
 import error
 import json { Json }
 import server/http { Created, Reply, Request, Response, SignedIn }
@@ -7,6 +7,7 @@ import server/saved_state { Tx }
 import server/verbs { Verbs }
 import /src/access { Viewer }
 import /src/catalog { Catalog, Code, Compound, max_compounds, Structure }
+import /src/closing
 import /src/round {
   Cents, Limits, Milligrams, max_teams, Person, Places, Role, Round, SampleSize, Solubility, Stage,
   Terms, Title,
@@ -16,9 +17,10 @@ import /src/state { database, State }
 import ./refusals { bad_field }
 
 pub fn add_routes(edit router: http.Router<Text>) {
-  // The largest catalog is about 7 MB.
+  // The largest catalog is about 7 MB, and the largest draft goes through 500,000 entries.
   router.with(http.Options { max_body: 10 << 20, cpu: 1s }, group => {
     group.write("POST /rounds", announce)
+    group.write("POST /rounds/:id/close", close)
   })
 
   router.read("GET /rounds", list)
@@ -139,6 +141,24 @@ fn catalog_of(entries: [CatalogEntry]) -> Catalog {
   }
 
   catalog
+}
+
+// An organizer can't shut a team out by closing before it has had its time.
+fn close(caller: SignedIn<Text>, request: Request, id: Str) -> Response {
+  database.write(request, caller, (state, tx) => {
+    viewer = access.viewer_for(state, tx.user_id, id)
+    viewer.require_role(:organizer)
+    if viewer.round.stage is not :open {
+      fail error.conflict("the round has closed", code: "closed")
+    }
+
+    if viewer.round.takes_lists(tx.now) and not state.has_every_list(id, viewer.round.terms) {
+      fail error.conflict("some teams haven't sealed a list yet", code: "lists_missing")
+    }
+
+    closing.close(edit state, id)
+    http.json_of(200, describe(state, access.viewer_for(state, tx.user_id, id)))
+  })
 }
 
 type PageSize = Int where 1 <= it <= 200

@@ -1,0 +1,28 @@
+// Closing a round: its lists are drafted, and the batch is saved, in one change.
+import server/private_rows { Private }
+import ./catalog { RankedList }
+import ./draft
+import ./round { Round }
+import ./seed
+import ./state { State }
+
+// This is the one place that reads every team's list while it's sealed, so it returns nothing.
+pub fn close(edit state: State, id: Str) {
+  reader = private_rows.read_as(id)
+  round = state.rounds.get(id)?.read(reader) else panic("the round exists")
+  catalog = state.catalogs.get(id)?.read(reader) else panic("a round has a catalog")
+  teams = seed.turn_order(round.terms.seed, state.sealed_teams(id, round.terms))
+  var lists = List<RankedList>()
+  for team in teams {
+    list = state.lists.get((id, team.id))?.read(reader) else panic("this team has sealed a list")
+    lists.push(list)
+  }
+
+  drafted = draft.run(round.terms.limits, catalog, lists)
+  for at, team in teams {
+    state.fates.insert((id, team.id), Private(id, drafted.fates[at]))
+  }
+
+  state.batches.insert(id, Private(id, drafted.batch))
+  state.rounds.put(id, Private(id, Round { ..round, stage: :testing }))
+}
