@@ -1,10 +1,21 @@
 // Closing a round: its lists are drafted, and the batch is saved, in one change.
+import server/jobs
 import server/private_rows { Private }
 import ./catalog { RankedList }
 import ./draft
 import ./round { Round }
 import ./seed
-import ./state { State }
+import ./state { database, State }
+
+// Runs for as long as the server does. A deadline that passed while it was down is met as it
+// starts.
+pub fn close_when_due() {
+  jobs.when_due(
+    database,
+    state => state.rounds.times(it => it.closes),
+    (state, _, id) => close(edit state, id),
+  )
+}
 
 // This is the one place that reads every team's list while it's sealed, so it returns nothing.
 pub fn close(edit state: State, id: Str) {

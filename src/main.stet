@@ -27,6 +27,7 @@ fn add_routes(edit router: http.Router<Text>) {
   rounds.add_routes(edit router)
   lists.add_routes(edit router)
   laboratory.add_routes(edit router)
+  router.background(closing.close_when_due)
   router.health("/healthz", () => true)
 }
 

@@ -1,7 +1,8 @@
 // These tests run the real server on a simulated network, disk and clock.
 import json
 import tasks
-import server/scenarios { Reply, TestClient, anonymous, as_user, kill, start }
+import time
+import server/scenarios { Reply, TestClient, anonymous, as_user, day, hour, kill, start, wait }
 
 with scenarios
 
@@ -256,5 +257,54 @@ test "the laboratory's order has each compound once, by id, and says nothing of 
     expect cast.olga.get("{round}/order").body == order.body
     expect cast.ann.get("{round}/order").text_at("error") == "sealed"
     expect cast.lab.get("{round}/lists/ann").text_at("error") == "sealed"
+  })
+}
+
+test "a round closes by itself at its deadline, with the lists that it has" {
+  with_server(() => {
+    cast = sign_up_cast()
+    round = cast.announce()
+    wait(23h)
+    expect seal(cast.ann, round, "K1 A1").status() == 201
+    expect cast.lab.get(round).text_at("stage") == "open"
+
+    wait(hour)
+    expect seal(cast.bo, round, "P1 P2").text_at("error") == "closed"
+    expect ordered_codes(cast.lab.get("{round}/order")) == "A1 K1"
+  })
+}
+
+test "a deadline that passes while the server is down still closes the round" {
+  with_server(() => {
+    cast = sign_up_cast()
+    round = cast.announce()
+    cast.seal_all(round)
+    kill()
+    wait(2 * day)
+    start([])
+    wait(1s)
+    expect ordered_codes(cast.lab.get("{round}/order")) == "A1 A2 E1 K1 P1"
+  })
+}
+
+test "a list that races the deadline is drafted if it was accepted, and not otherwise" {
+  with_server(() => {
+    cast = sign_up_cast()
+    round = cast.announce()
+    expect seal(cast.cy, round, "E1 A1").status() == 201
+    deadline = time.parse(cast.ann.get(round).text_at("closes_at")) else panic("that's a time")
+    wait(deadline - Clock.now() - Duration.from_ms(each(0, 1, 50)))
+    statuses = simulate(only: [], () => {
+      tasks.map(
+        [(cast.ann, "P1 A1"), (cast.bo, "K1 A1")],
+        ((team, codes)) => seal(team, round, codes).status(),
+      )
+    })
+
+    wait(1s)
+    order = ordered_codes(cast.lab.get("{round}/order"))
+    for at, code in ["P1", "K1"] {
+      expect statuses[at] == if order.contains(code) { 201 } else { 409 }
+    }
   })
 }

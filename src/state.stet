@@ -9,12 +9,14 @@ import ./round { Person, Round, Terms }
 
 const max_rounds_per_organizer = 100
 
-pub data RoundIndexes { organizer: store.Index<Text>, person: store.Index<Text> }
+pub data RoundIndexes { organizer: store.Index<Text>, person: store.Index<Text>, closes: store.Due }
 
 pub RoundIndexes is store.Indexes<Text, Private<Round>> {
   fn add_keys(edit self, _id: Text, stored: Private<Round>) {
     @organizer.add(stored.read_for_index(@organizer).terms.organizer.id)
     for person in stored.read_for_index(@person).terms.people() { @person.add(person.id) }
+    round = stored.read_for_index(@closes)
+    if round.stage is :open { @closes.add(round.terms.closes_at) }
   }
 }
 
