@@ -3,7 +3,8 @@ import server/jobs
 import server/private_rows { Private }
 import ./catalog { RankedList }
 import ./draft
-import ./round { Round }
+import ./measurement { Results }
+import ./round { Round, Stage }
 import ./seed
 import ./state { database, State }
 
@@ -35,5 +36,9 @@ pub fn close(edit state: State, id: Str) {
   }
 
   state.batches.insert(id, Private(id, drafted.batch))
-  state.rounds.put(id, Private(id, Round { ..round, stage: :testing }))
+
+  // With nothing to test, there are no results to wait for.
+  if drafted.batch.is_empty() { state.results.insert(id, Private(id, Results())) }
+  stage: Stage = if drafted.batch.is_empty() { :reported } else { :testing }
+  state.rounds.put(id, Private(id, Round { ..round, stage }))
 }

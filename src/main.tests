@@ -308,3 +308,66 @@ test "a list that races the deadline is drafted if it was accepted, and not othe
     }
   })
 }
+
+// A1 and K1 are successes, A2 and P1 are misses, and E1 failed.
+const usual_results = """
+  \{"results": [
+    \{"compound": "A1", "solubility_um": 250.5},
+    \{"compound": "A2", "solubility_um": 99.999},
+    \{"compound": "E1", "failed": true},
+    \{"compound": "K1", "solubility_um": 100},
+    \{"compound": "P1", "solubility_um": 0}
+  ]}
+  """
+
+test "the laboratory sends its results once, and that unseals the round" {
+  with_server(() => {
+    cast = sign_up_cast()
+    expect cast.lab.post("{cast.announce()}/results", usual_results).text_at("error") == "open"
+    round = cast.closed_round()
+    for other in [cast.olga, cast.ann] {
+      expect other.post("{round}/results", usual_results).status() == 403
+    }
+
+    statuses = simulate(only: [], () => {
+      tasks.map_index(2, _ => cast.lab.post("{round}/results", usual_results).status())
+    })
+
+    expect statuses.sorted() == [204, 409]
+    expect cast.bo.get(round).text_at("stage") == "reported"
+    expect cast.bo.get("{round}/lists/ann").int_at("entries.size") == 3
+    expect cast.bo.get("{round}/order").int_at("lines.size") == 5
+  })
+}
+
+test "results that don't match the order are refused whole" {
+  with_server(() => {
+    cast = sign_up_cast()
+    round = cast.closed_round()
+    for (usual, changed, field) in [
+      (`"P1"`, `"P2"`, "results[4]"),
+      (`"P1"`, `"A1"`, "results[4]"),
+      (`{"compound": "E1", "failed": true},`, "", "results"),
+      (`, "failed": true`, "", "results[2]"),
+      (`"failed": true`, `"failed": true, "solubility_um": 1`, "results[2]"),
+      ("250.5", "-1", "results[0].solubility_um"),
+      ("99.999", "99.9999999", "results[1].solubility_um"),
+    ] {
+      refusal = cast.lab.post("{round}/results", usual_results.replace(usual, changed))
+      expect refusal.status() == 400 and refusal.text_at("field") == field
+    }
+
+    expect cast.lab.get(round).text_at("stage") == "testing"
+  })
+}
+
+test "a round with nothing to test doesn't wait for the laboratory" {
+  with_server(() => {
+    cast = sign_up_cast()
+    round = cast.announce()
+    if each(true, false) { expect seal(cast.ann, round, "E2 K2").status() == 201 }
+    wait(day)
+    expect cast.ann.get(round).text_at("stage") == "reported"
+    expect cast.lab.get("{round}/order").int_at("lines.size") == 0
+  })
+}

@@ -4,6 +4,7 @@ import server/saved_state { Tx }
 import server/store
 import ./catalog { Catalog, RankedList }
 import ./draft { Fate }
+import ./measurement { Results }
 import ./plate { Batch }
 import ./round { Person, Round, Terms }
 
@@ -28,6 +29,7 @@ pub type State {
   pub lists: store.Table<(Text, Text), Private<RankedList>> = store.Table(),
   pub batches: store.Table<Text, Private<Batch>> = store.Table(),
   pub fates: store.Table<(Text, Text), Private<List<Fate>>> = store.Table(),
+  pub results: store.Table<Text, Private<Results>> = store.Table(),
 }
 
 pub State is store.Tables
@@ -39,7 +41,7 @@ pub State is saved_state.Stored {
 
   fn rules(before: State, after: State, edit tx: Tx) {
     // A new table won't compile until it's listed here.
-    State { rounds, catalogs, lists, batches, fates } = after
+    State { rounds, catalogs, lists, batches, fates, results } = after
 
     // This reader stays inside the rules, where no route can borrow it.
     same_terms = rounds.all_changes(before.rounds, (id, was, now) => {
@@ -71,9 +73,23 @@ pub State is saved_state.Stored {
 
     tx.guard_rule("the draft waits for the deadline, or for every list", closed_fairly)
 
+    tx.guard_rule("results never change", results.all_old_rows(before.results, _ => false))
+
+    from_the_lab = results.all_changes(before.results, (id, _, stored) => {
+      reader = private_rows.read_as(id)
+      round = rounds.get(id)?.read(reader) else return false
+      batch = batches.get(id)?.read(reader) else return false
+      found = stored?.read(reader) else return false
+      (batch.is_empty() or round.terms.lab.id == tx.user_id)
+        and Set.of(found.keys()) == Set.of(batch.keys())
+    })
+
+    tx.guard_rule("the laboratory gives one result for each compound of the batch", from_the_lab)
+
     true_stage = rounds.all_changes(before.rounds, (id, _, stored) => {
       round = stored?.read(private_rows.read_as(id)) else return false
-      round.stage == if batches.has(id) { :testing } else { :open }
+      round.stage
+        == if results.has(id) { :reported } else if batches.has(id) { :testing } else { :open }
     })
 
     tx.guard_rule("a round's stage follows from its rows", true_stage)

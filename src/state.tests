@@ -1,5 +1,6 @@
 // These tests break each rule in `State.rules` on purpose. The routes never do, so nothing else
 // would notice if a rule were weakened or removed.
+import ./catalog { Compound }
 import ./round { Limits, Stage }
 
 const deadline = Moment.from_seconds(1_000)
@@ -74,7 +75,8 @@ test "a list is sealed by its own team, before closing" {
 }
 
 fn State.close(edit self) {
-  @batches.put("r", Private("r", Batch()))
+  batch: Batch = Map.of_pairs([("A1", Compound { family: "A", cost_cents: 1, stock_mg: 1 })])
+  @batches.put("r", Private("r", batch))
   @set_stage(:testing)
 }
 
@@ -106,4 +108,27 @@ test "a round's stage follows from its rows" {
   expect refusal(open_round(), "olga", deadline, state => state.set_stage(:testing)) == rule
   expect refusal(closed_round(), "olga", deadline, state => state.set_stage(:open)) == rule
   expect refusal(closed_round(), "olga", deadline, state => state.set_stage(:reported)) == rule
+}
+
+fn State.record_failures(edit self, codes: Str) {
+  var results = Results()
+  for code in codes.words() { results[code] = :failed }
+  @results.put("r", Private("r", results))
+  @set_stage(:reported)
+}
+
+test "the laboratory gives one result for each compound of the batch" {
+  rule = "the laboratory gives one result for each compound of the batch"
+  expect refusal(closed_round(), "lab", deadline, state => state.record_failures("A1")) is none
+  expect refusal(closed_round(), "olga", deadline, state => state.record_failures("A1")) == rule
+  expect refusal(open_round(), "lab", deadline, state => state.record_failures("A1")) == rule
+  codes = each("", "A2", "A1 A2")
+  expect refusal(closed_round(), "lab", deadline, state => state.record_failures(codes)) == rule
+}
+
+test "results never change" {
+  var round = closed_round()
+  round.record_failures("A1")
+  expect refusal(round, "lab", deadline, state => state.results.remove("r"))
+    == "results never change"
 }

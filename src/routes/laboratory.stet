@@ -1,13 +1,21 @@
-// The laboratory's order.
+// The laboratory's order, and its results.
+import error
 import json { Json }
-import server/http { Request, SignedIn }
+import server/http { Request, Response, SignedIn }
+import server/private_rows { Private }
 import server/verbs { Verbs }
 import /src/access
+import /src/measurement { Measurement, Results }
 import /src/plate { Batch }
+import /src/round { Round, Solubility }
 import /src/state { database }
+import ./refusals { bad_field }
 
 pub fn add_routes(edit router: http.Router<Text>) {
   router.read("GET /rounds/:id/order", show_order)
+  router.with(http.Options { max_body: 1 << 20 }, group => {
+    group.write("POST /rounds/:id/results", record_results)
+  })
 }
 
 data OrderLine is Json { compound: Text, structure: Text, cost_cents: Int }
@@ -32,4 +40,50 @@ fn order_lines(batch: Batch) -> List<OrderLine> {
   })
 
   lines.sorted_by(line => line.compound[..])
+}
+
+data ResultLine is Json { compound: Text, solubility_um: Solubility? = none, failed: Bool = false }
+data NewResults is Json { results: List<ResultLine> }
+
+// The results come all at once, because they unseal the lists. After that the laboratory is no
+// longer blind, so it can't add to them or correct them.
+fn record_results(caller: SignedIn<Text>, request: Request, id: Str, new: NewResults) -> Response {
+  database.write(request, caller, (state, tx) => {
+    viewer = access.viewer_for(state, tx.user_id, id)
+    viewer.require_role(:lab)
+    if viewer.round.stage is :reported {
+      fail error.conflict("the results are already in", code: "reported")
+    }
+
+    results = results_for(access.batch(state, viewer), new.results)
+    state.results.insert(id, Private(id, results))
+    state.rounds.put(id, Private(id, Round { ..viewer.round, stage: :reported }))
+    http.empty(204)
+  })
+}
+
+// Fails unless there's exactly one line for each compound in the batch.
+fn results_for(batch: Batch, lines: [ResultLine]) -> Results {
+  var results = Results()
+  for at, line in lines {
+    field = "results[{at}]"
+    if not batch.has(line.compound) { fail bad_field(field, "this compound wasn't ordered") }
+    if results.has(line.compound) { fail bad_field(field, "this compound already has a result") }
+    results[line.compound] = line.measurement()
+      else fail bad_field(field, "a result has solubility_um or failed: true, and not both")
+  }
+
+  if results.size < batch.size {
+    fail bad_field("results", "every ordered compound needs a result")
+  }
+
+  results
+}
+
+fn ResultLine.measurement(self) -> Measurement? {
+  match (@solubility_um, @failed) {
+    (some(solubility), false) => :measured(solubility)
+    (none, true) => :failed
+    (some(_), true) | (none, false) => none
+  }
 }
