@@ -2,6 +2,8 @@
 import error
 import server/private_rows { Private, Reader }
 import ./catalog { Catalog, RankedList }
+import ./draft { Fate }
+import ./measurement { Results }
 import ./plate { Batch }
 import ./round { Role, Round }
 import ./state { State }
@@ -61,6 +63,23 @@ pub fn batch(state: State, viewer: Viewer) -> Batch {
 
   if viewer.round.stage is :open { fail error.conflict("the round is still open", code: "open") }
   viewer.open(state.batches.get(viewer.round_id()) else panic("a closed round has a batch"))
+}
+
+// What the draft did with a team's list, which tells of its rivals' lists too. So even that team
+// gets none until the results are in.
+pub fn fates(state: State, viewer: Viewer, team_id: Str) -> List<Fate>? {
+  claim if result is not none { viewer.round.stage is :reported }
+
+  if viewer.round.stage is not :reported { return none }
+  viewer.open(try state.fates.get((viewer.round_id(), team_id)))
+}
+
+pub fn results(state: State, viewer: Viewer) -> Results {
+  if viewer.round.stage is not :reported {
+    fail error.conflict("the results aren't in yet", code: "no_results")
+  }
+
+  viewer.open(state.results.get(viewer.round_id()) else panic("a reported round has results"))
 }
 
 fn Viewer.open<T: Copy>(self, stored: Private<T>) -> T {

@@ -15,6 +15,7 @@ import ./closing
 import ./routes/accounts
 import ./routes/laboratory
 import ./routes/lists
+import ./routes/report
 import ./routes/rounds
 import ./state { database }
 
@@ -27,6 +28,7 @@ fn add_routes(edit router: http.Router<Text>) {
   rounds.add_routes(edit router)
   lists.add_routes(edit router)
   laboratory.add_routes(edit router)
+  report.add_routes(edit router)
   router.background(closing.close_when_due)
   router.health("/healthz", () => true)
 }

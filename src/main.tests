@@ -1,5 +1,7 @@
 // These tests run the real server on a simulated network, disk and clock.
+import codec
 import json
+import sha256
 import tasks
 import time
 import server/scenarios { Reply, TestClient, anonymous, as_user, day, hour, kill, start, wait }
@@ -369,5 +371,74 @@ test "a round with nothing to test doesn't wait for the laboratory" {
     wait(day)
     expect cast.ann.get(round).text_at("stage") == "reported"
     expect cast.lab.get("{round}/order").int_at("lines.size") == 0
+    expect cast.bo.get("{round}/report").int_at("depth") == 0
+  })
+}
+
+fn Cast.reported_round(self) -> Text {
+  round = @closed_round()
+  expect @lab.post("{round}/results", usual_results).status() == 204
+  round
+}
+
+test "the report compares the teams, and credits all who named a compound" {
+  with_server(() => {
+    cast = sign_up_cast()
+    expect cast.olga.get("{cast.closed_round()}/report").text_at("error") == "no_results"
+    report = cast.cy.get("{cast.reported_round()}/report")
+    expect report.int_at("depth") == 2
+    for at, team in [
+      `{"team":"ann","rank":1,"points":3,"successes_at_depth":2,"successes":2,"misses":0,"failed":1}`,
+      `{"team":"bo","rank":2,"points":2,"successes_at_depth":1,"successes":1,"misses":1,"failed":0}`,
+      `{"team":"cy","rank":3,"points":1,"successes_at_depth":1,"successes":1,"misses":2,"failed":0}`,
+    ] {
+      expect report.json_at("teams.{at}") == team
+    }
+
+    expect report.json_at("compounds.0")
+      == `{"compound":"A1","outcome":"success","solubility_um":250.500000,"named_by":["ann","bo"]}`
+    expect report.json_at("compounds.2")
+      == `{"compound":"E1","outcome":"failed","solubility_um":null,"named_by":["ann"]}`
+  })
+}
+
+test "a team with too few measurements comes last, with its credit and no rank" {
+  with_server(() => {
+    cast = sign_up_cast()
+    round = cast.closed_round()
+    results = usual_results.replace(`"solubility_um": 100`, `"failed": true`)
+    expect cast.lab.post("{round}/results", results).status() == 204
+    expect cast.ann.get("{round}/report").json_at("teams.2")
+      == `{"team":"ann","rank":null,"points":null,"successes_at_depth":null,"successes":1,"misses":0,"failed":2}`
+  })
+}
+
+test "the report's seed is the one that was committed to, and the draft followed it" {
+  with_server(() => {
+    cast = sign_up_cast()
+    for _ in 0..8 {
+      round = cast.reported_round()
+      report = cast.bo.get("{round}/report")
+      seed = report.text_at("seed")
+      expect cast.bo.get(round).text_at("seed_sha256") == codec.hex(sha256.sha256(seed))
+
+      order = ["ann", "bo", "cy"].sorted_by(name => codec.hex(sha256.sha256("{seed}:{name}")))
+      for at, name in order { expect report.text_at("turn_order.{at}") == name }
+
+      // Ann and Bo both put A1 first, so whichever of them goes earlier orders it.
+      earlier = order.filter(name => name != "cy")[0]
+      expect cast.cy.get("{round}/lists/{earlier}").text_at("entries.0.fate") == "ordered"
+    }
+  })
+}
+
+test "a list says what the draft did with each entry, but not before the results" {
+  with_server(() => {
+    cast = sign_up_cast()
+    expect not cast.cy.get("{cast.closed_round()}/lists/cy").contains("fate")
+    list = cast.cy.get("{cast.reported_round()}/lists/cy")
+    for at, fate in ["over_budget", "ordered", "ordered", "no_place", "shared"] {
+      expect list.text_at("entries.{at}.fate") == fate
+    }
   })
 }

@@ -1,7 +1,7 @@
 // Crediting and comparing the teams. Nothing here is told whose turn ordered a compound, so it
 // counts alike for every team that named it.
 import ./catalog { RankedList }
-import ./measurement { Measurement }
+import ./measurement { Measurement, Results }
 import ./round { Places, Solubility }
 
 pub type Outcome = success | miss | failed
@@ -14,6 +14,12 @@ pub fn outcome(measurement: Measurement, success_um: Solubility) -> Outcome {
     :measured(solubility) => if solubility >= success_um { :success } else { :miss }
     :failed => :failed
   }
+}
+
+pub fn outcomes_of(results: Results, success_um: Solubility) -> Outcomes {
+  var found = Outcomes()
+  for code, measurement in results { found[code] = outcome(measurement, success_um) }
+  found
 }
 
 // What came of all the tested compounds on a list, however far down.

@@ -6,6 +6,7 @@ import server/private_rows { Private }
 import server/verbs { Verbs }
 import /src/access
 import /src/catalog { RankedList }
+import /src/draft { Fate }
 import /src/state { database }
 import ./refusals { bad_field }
 
@@ -47,7 +48,8 @@ fn seal(caller: SignedIn<Text>, request: Request, id: Str, new: NewList) -> Resp
   })
 }
 
-data EntryReply is Json { compound: Text }
+// `fate` is left out until the results are in.
+data EntryReply is Json { compound: Text, fate: Text? }
 data ListReply is Json { team: Text, entries: List<EntryReply> }
 
 fn show(caller: SignedIn<Text>, request: Request, id: Str, team: Str) -> ListReply {
@@ -55,6 +57,19 @@ fn show(caller: SignedIn<Text>, request: Request, id: Str, team: Str) -> ListRep
     viewer = access.viewer_for(state, caller.id, id)
     author = error.found(viewer.round.terms.teams.first_where(person => person.name == team))
     list = access.list(state, viewer, author.id)
-    ListReply { team, entries: list.map(compound => EntryReply { compound }) }
+    fates = access.fates(state, viewer, author.id)
+    entries = List.filled_by(list.size, at => {
+      EntryReply { compound: list[at], fate: fates.map(all => fate_name(all[at])) }
+    })
+
+    ListReply { team, entries }
   })
+}
+
+fn fate_name(fate: Fate) -> Text {
+  match fate {
+    :ordered => "ordered"
+    :shared => "shared"
+    :left_out(obstacle) => obstacle.name
+  }
 }
