@@ -4,7 +4,10 @@ import json
 import sha256
 import tasks
 import time
+import server/access_test { Customer }
+import server/request_search
 import server/scenarios { Reply, TestClient, anonymous, as_user, day, hour, kill, start, wait }
+import server/two_worlds
 
 with scenarios
 
@@ -441,4 +444,112 @@ test "a list says what the draft did with each entry, but not before the results
       expect list.text_at("entries.{at}.fate") == fate
     }
   })
+}
+
+// Every write of a round, each under a key of its own, so that sending them all again is safe.
+fn Cast.play(self, round: Str) -> List<Reply> {
+  [
+    seal(@ann.with_header("idempotency-key", "seal"), round, "A1 E1 K1"),
+    @olga.with_header("idempotency-key", "close").post("{round}/close", ""),
+    @lab.with_header("idempotency-key", "results").post("{round}/results", usual_results),
+  ]
+}
+
+test "whatever fails, what was acknowledged is kept, and retries finish the round" {
+  set_time_limit(2m)
+  with_server(() => {
+    cast = sign_up_cast()
+    round = cast.announce()
+    expect seal(cast.bo, round, "A1 E2 A2 A3").status() == 201
+    expect seal(cast.cy, round, "K2 P1 K1 P2 A2").status() == 201
+    replies = simulate(() => cast.play(round))
+
+    saved = cast.olga.get(round)
+    if replies[0].end is :status(201) { expect saved.int_at("sealed.size") == 3 }
+    if replies[1].end is :status(200) { expect saved.text_at("stage") != "open" }
+    if replies[2].end is :status(204) { expect saved.text_at("stage") == "reported" }
+
+    expect cast.play(round).map(reply => reply.status()) == [201, 200, 204]
+    expect ordered_codes(cast.lab.get("{round}/order")) == "A1 A2 E1 K1 P1"
+    expect cast.lab.get("{round}/report").int_at("teams.0.points") == 3
+  })
+}
+
+test "while a round is open, nobody else can tell what a team sealed" {
+  set_time_limit(2m)
+  two_worlds.run(with_server, worlds => {
+    cast = sign_up_cast()
+    round = cast.announce()
+    _ = worlds.secretly_either(
+      owner: cast.ann,
+      outsiders: [cast.olga, cast.lab, cast.bo, anonymous()],
+      () => seal(cast.ann, round, "A1 E1 K1"),
+      () => seal(cast.ann, round, "P2 P1"),
+    )
+
+    expect cast.olga.post("{round}/close", "").status() == 409
+    expect cast.lab.post("{round}/results", usual_results).status() == 409
+    worlds.also_get(["{round}/lists/ann"])
+  })
+}
+
+test "after closing, the order doesn't tell who wanted what, or how much" {
+  set_time_limit(2m)
+  two_worlds.run(with_server, worlds => {
+    cast = sign_up_cast()
+    round = cast.announce()
+    expect seal(cast.bo, round, "A1 P1").status() == 201
+    expect seal(cast.cy, round, "P1 A2").status() == 201
+    _ = worlds.secretly_either(
+      owner: cast.ann,
+      outsiders: [cast.olga, cast.lab, cast.bo],
+      () => seal(cast.ann, round, "A1 E1 K1"),
+      () => seal(cast.ann, round, "K1 E2 E1 P1 A2"),
+    )
+
+    expect cast.olga.post("{round}/close", "").status() == 200
+    expect cast.lab.post("{round}/results", usual_results.replace("P1", "E2")).status() == 400
+    worlds.also_get(["{round}/lists/ann", "{round}/lists/bo", "{round}/order"])
+  })
+}
+
+// A customer is the people of some rounds, which here are one at each stage.
+fn set_up_customer(name: Str) -> Customer {
+  cast = Cast {
+    olga: sign_up("{name}-olga"),
+    lab: sign_up("{name}-lab"),
+    ann: sign_up("{name}-ann"),
+    bo: sign_up("{name}-bo"),
+    cy: sign_up("{name}-cy"),
+  }
+
+  var terms = new_round.replace("Spring", name).replace(`"lab": "lab"`, `"lab": "` + name + `-lab"`)
+  for team in ["ann", "bo", "cy"] {
+    terms = terms.replace(json.quote(team), json.quote("{name}-{team}"))
+  }
+
+  for steps in reverse 0..4 {
+    round = "/rounds/{cast.olga.post("/rounds", terms).text_at("id")}"
+    if steps >= 1 { cast.seal_all(round) }
+    if steps >= 2 { expect cast.olga.post("{round}/close", "").status() == 200 }
+    if steps >= 3 {
+      expect cast.lab.post("{round}/results", usual_results).status() == 204
+      expect cast.bo.get("{round}/lists/{name}-ann").status() == 200
+    }
+  }
+
+  Customer { people: [cast.olga, cast.lab, cast.ann, cast.bo, cast.cy] }
+}
+
+test "no route lets the people of one round see or change another" {
+  set_time_limit(5m)
+
+  // An organizer may name any member, since one laboratory or team can serve many organizers.
+  // Those names are all that this route looks up.
+  access_test.run(with_server, set_up_customer, [:shared("POST /rounds")])
+}
+
+test "no sequence of requests breaks a rule or causes a panic" (seed: request_search.Seed) {
+  set_time_limit(5m)
+  request_search.run(with_server, seed, set_up_customer)
 }
