@@ -1,0 +1,120 @@
+// Runs the largest round that the limits allow through the built server, on real sockets and
+// files: 50 teams that each rank all of 10,000 compounds, for 1,536 places.
+import exec
+import json { Json }
+import random
+import settings
+import tasks
+import web
+
+const team_count = 50
+const compound_count = 10_000
+const places = 1_536
+const most_cents = 1_000_000_000_000
+
+data Login is Json { name: Text, password: Text }
+data Compound is Json { id: Text, family: Text, cost_cents: Int, stock_mg: Int, structure: Text }
+data ResultLine is Json { compound: Text, solubility_um: Int?, failed: Bool }
+
+fn start() -> exec.Child {
+  program = settings.program("PROGRAM") else panic("PROGRAM isn't set")
+  options = exec.Start { output: :pipe, error: :inherit, overrides: exec.any_environment() }
+  :started(server) = exec.start(program, options) else panic("the server didn't start")
+  if Exec.stream(server, :output)?.next() is none { panic("the server didn't start") }
+  server
+}
+
+fn join(name: Str) -> web.Client {
+  url = settings.url("URL") else panic("URL isn't set")
+  guest = web.Client { site: web.site(url) }
+  login = json.encode(Login { name, password: "a long password" })
+  token = json.parse(guest.post("/join", :json(login)).body).at("token").text()
+  web.Client { ..guest, auth: web.bearer_from_secret(copy token, url) }
+}
+
+fn code(number: Int) -> Text { number.zero_pad(64) }
+
+fn announce(organizer: web.Client, teams: [Text], closes_at: Moment) -> Text {
+  catalog = List.filled_by(compound_count, number => Compound {
+    id: code(number),
+    family: code(number / 4),
+    cost_cents: most_cents / places - number,
+    stock_mg: number % 50,
+    structure: "C".repeat(500),
+  })
+
+  terms = json.object()
+    .put("title", "The largest plate")
+    .put("lab", "lab")
+    .put("teams", teams)
+    .put("closes_at", "{closes_at}")
+    .put("places", places)
+    .put("budget_cents", most_cents)
+    .put("max_per_family", 2)
+    .put("sample_mg", 1)
+    .put("success_um", 100)
+    .put("min_depth", 10)
+    .put("catalog", catalog)
+
+  json.parse(organizer.post("/rounds", :json(terms.finish())).body).at("id").text()
+}
+
+fn seal_all(teams: [web.Client], id: Str) {
+  var codes = List.filled_by(compound_count, code), rng = random.new(1)
+  for team in teams {
+    rng.shuffle(edit codes)
+    _ = team.post("/rounds/{id}/lists", :json(json.object().put("compounds", codes).finish()))
+  }
+}
+
+fn ordered_codes(lab: web.Client, id: Str) -> List<Text> {
+  order = json.parse(lab.get("/rounds/{id}/order").body)
+  var codes = List<Text>()
+  for line in order.at("lines").items() { codes.push(line.at("compound").text()) }
+  if codes.size != places or Set.of(codes).size != places { panic("the plate isn't exactly full") }
+  if order.at("total_cents").int() > most_cents { panic("the order is over its budget") }
+  codes
+}
+
+fn send_results(lab: web.Client, id: Str) {
+  var lines = List<ResultLine>()
+  for at, compound in ordered_codes(lab, id) {
+    failed = at % 12 == 0
+    lines.push(ResultLine { compound, solubility_um: if failed { none } else { at % 200 }, failed })
+  }
+
+  _ = lab.post("/rounds/{id}/results", :json(json.object().put("results", lines).finish()))
+}
+
+fn main() {
+  var server = start()
+  names = List.filled_by(team_count, number => "team{number}")
+  (organizer, lab, teams) = (join("olga"), join("lab"), names.map(name => join(name)))
+
+  // One round closes by itself, and the organizer closes the other meanwhile.
+  deadline = Clock.now() + 30s
+  timed = announce(organizer, names, deadline)
+  seal_all(teams, timed)
+
+  id = announce(organizer, names, deadline + 24h)
+  seal_all(teams, id)
+  _ = organizer.post("/rounds/{id}/close", :empty)
+  send_results(lab, id)
+
+  report = teams[0].get("/rounds/{id}/report").body
+  if json.parse(report).at("depth").int() != places - places / 12 { panic("the depth is wrong") }
+  _ = teams[0].get("/rounds/{id}/catalog")
+  _ = teams[0].get("/rounds/{id}/lists/team1")
+
+  _ = exec.stop(server, :kill, 0s)
+  server = start()
+  if teams[1].get("/rounds/{id}/report").body != report { panic("a restart changed the report") }
+
+  while json.parse(lab.get("/rounds/{timed}").body).at("stage").text() == "open" {
+    if Clock.now() > deadline + 60s { panic("the round didn't close at its deadline") }
+    _ = tasks.sleep(250ms)
+  }
+
+  _ = ordered_codes(lab, timed)
+  if exec.stop(server, :term, 10s) is not :exited(0) { panic("the server didn't stop cleanly") }
+}
