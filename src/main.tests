@@ -98,6 +98,15 @@ test "nobody has two roles in a round, however their name is spelled" {
   })
 }
 
+test "a member whose name is an email address can take part" {
+  with_server(() => {
+    (cast, dee) = (sign_up_cast(), sign_up("dee@example.com"))
+    round = "/rounds/{cast.announce_with(`"cy"`, `"dee@example.com"`).text_at("id")}"
+    expect seal(dee, round, "A1 A2").status() == 201
+    expect dee.get("{round}/lists/dee%40example.com").int_at("entries.size") == 2
+  })
+}
+
 test "an organizer has at most 100 rounds" {
   with_server(() => {
     olga = sign_up_cast().olga

@@ -120,7 +120,9 @@ fn NewRound.terms(self, tx: Tx) -> Terms {
 }
 
 fn person_named(tx: Tx, name: Str, field: Str) -> Person {
-  member = tx.members.by_name(name) else fail bad_field(field, "no member has this name")
+  // No name is ever confirmed here, so one that looks like an email address is found like any
+  // other.
+  member = tx.members.any_by_name(name) else fail bad_field(field, "no member has this name")
   Person { id: member.id, name: member.name }
 }
 
