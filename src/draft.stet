@@ -13,13 +13,68 @@ pub type Fate = ordered | shared | left_out(Obstacle)
 // `fates` has a fate for each entry of each list.
 pub data Draft { batch: Batch, fates: List<List<Fate>> }
 
+// Whether a compound isn't in the batch, and adding it would break a limit.
+spec fn is_barred(limits: Limits, catalog: Catalog, batch: Batch, code: Text) -> Bool {
+  not batch.has(code)
+    and catalog.get(code) is some(compound)
+    and not has_room(limits, batch, compound)
+}
+
+// Whether the fates that a list has so far are true of the batch.
+spec fn tells_truth(
+  limits: Limits,
+  catalog: Catalog,
+  batch: Batch,
+  list: [Text],
+  fates: [Fate],
+) -> Bool {
+  fates.size <= list.size and every at in 0..fates.size {
+    if fates[at] is :left_out(_) {
+      is_barred(limits, catalog, batch, list[at])
+    } else {
+      batch.has(list[at])
+    }
+  }
+}
+
+// Whether what was in the batch still is, and what was barred from it still is.
+spec fn only_fills(limits: Limits, catalog: Catalog, before: Batch, after: Batch) -> Bool {
+  (every code: Text {
+    if before.has(code) { after.get(code) == before.get(code) }
+  })
+    and every code: Text {
+      if is_barred(limits, catalog, before, code) { is_barred(limits, catalog, after, code) }
+    }
+}
+
 // `lists` are in the order of the first lap, and name only compounds that are in the catalog.
 pub fn run(limits: Limits, catalog: Catalog, lists: [RankedList]) -> Draft {
   claim is_within(limits, result.batch)
 
+  // Nothing is ordered that no team asked for, and prices and stocks are the catalog's.
+  claim every code, compound in result.batch {
+    catalog.get(code) == compound and any list in lists { list.has(code) }
+  }
+
+  // Each entry of each list is in the batch, or else it wouldn't fit, and its fate says which.
+  claim result.fates.size == lists.size and every team in 0..lists.size {
+    result.fates[team].size == lists[team].size
+      and tells_truth(limits, catalog, result.batch, lists[team], result.fates[team])
+  }
+
   var plate = Plate(limits), fates = List.filled(lists.size, List<Fate>()), is_backward = false
   while (any team in 0..lists.size { fates[team].size < lists[team].size }) {
+    invariant plate.limits == limits and fates.size == lists.size
+    invariant every team in 0..lists.size {
+      tells_truth(limits, catalog, plate.compounds, lists[team], fates[team])
+    }
+
     for turn in 0..lists.size {
+      invariant plate.limits == limits and fates.size == lists.size
+      invariant every team in 0..lists.size {
+        tells_truth(limits, catalog, plate.compounds, lists[team], fates[team])
+      }
+
       team = if is_backward { lists.size - 1 - turn } else { turn }
       take_turn(edit plate, catalog, lists[team], edit fates[team])
     }
@@ -33,7 +88,18 @@ pub fn run(limits: Limits, catalog: Catalog, lists: [RankedList]) -> Draft {
 // Goes on down the list until the team gains a compound, or the list ends. What's left out stays
 // out, since the plate only gets fuller.
 fn take_turn(edit plate: Plate, catalog: Catalog, list: [Text], edit fates: List<Fate>) {
+  proved require tells_truth(plate.limits, catalog, plate.compounds, list, fates)
+  claim plate.limits == old plate.limits
+  claim tells_truth(plate.limits, catalog, plate.compounds, list, fates)
+  claim only_fills(plate.limits, catalog, old plate.compounds, plate.compounds)
+  claim every code, compound in plate.compounds {
+    (old plate.compounds).has(code) or (catalog.get(code) == compound and list.has(code))
+  }
+
   while fates.size < list.size {
+    invariant identical(plate, old plate)
+    invariant tells_truth(plate.limits, catalog, plate.compounds, list, fates)
+
     fate = offer(edit plate, catalog, list[fates.size])
     fates.push(fate)
     if fate is not :left_out(_) { return }
