@@ -47,6 +47,25 @@ spec fn only_fills(limits: Limits, catalog: Catalog, before: Batch, after: Batch
     }
 }
 
+spec fn gained(fates: [Fate]) -> Int { fates.count(fate => fate is not :left_out(_)) }
+spec fn places_taken(fates: [Fate]) -> Int { fates.count(fate => fate is :ordered) }
+spec fn lacked_a_place(fates: [Fate]) -> Bool { fates.has(:left_out(:no_place)) }
+
+// Whether each of a team's turns has gained it one compound, until its list ran out.
+spec fn has_had_turns(list: [Text], fates: [Fate], turns: Int) -> Bool {
+  places_taken(fates) <= turns
+    and if fates.size < list.size { gained(fates) == turns } else { true }
+}
+
+// Whether each team that lacked a place has at most one compound fewer than any rival took places.
+spec fn is_even(fates: [List<Fate>]) -> Bool {
+  every team in 0..fates.size {
+    if lacked_a_place(fates[team]) {
+      every rival in 0..fates.size { places_taken(fates[rival]) <= gained(fates[team]) + 1 }
+    }
+  }
+}
+
 // `lists` are in the order of the first lap, and name only compounds that are in the catalog.
 pub fn run(limits: Limits, catalog: Catalog, lists: [RankedList]) -> Draft {
   claim is_within(limits, result.batch)
@@ -62,6 +81,10 @@ pub fn run(limits: Limits, catalog: Catalog, lists: [RankedList]) -> Draft {
       and tells_truth(limits, catalog, result.batch, lists[team], result.fates[team])
   }
 
+  // No rival crowds a team off the plate.
+  claim is_even(result.fates)
+
+  spec var laps = 0
   var plate = Plate(limits), fates = List.filled(lists.size, List<Fate>()), is_backward = false
   while (any team in 0..lists.size { fates[team].size < lists[team].size }) {
     invariant plate.limits == limits and fates.size == lists.size
@@ -69,17 +92,37 @@ pub fn run(limits: Limits, catalog: Catalog, lists: [RankedList]) -> Draft {
       tells_truth(limits, catalog, plate.compounds, lists[team], fates[team])
     }
 
+    invariant every team in 0..lists.size { has_had_turns(lists[team], fates[team], laps) }
+    invariant is_even(fates)
+    invariant plate.is_full() or every team in 0..lists.size { not lacked_a_place(fates[team]) }
+
     for turn in 0..lists.size {
       invariant plate.limits == limits and fates.size == lists.size
       invariant every team in 0..lists.size {
         tells_truth(limits, catalog, plate.compounds, lists[team], fates[team])
       }
 
+      invariant every team in 0..lists.size {
+        has_had_turns(
+          lists[team],
+          fates[team],
+          if (if is_backward { team >= lists.size - turn } else { team < turn }) {
+            laps + 1
+          } else {
+            laps
+          },
+        )
+      }
+
+      invariant is_even(fates)
+      invariant plate.is_full() or every team in 0..lists.size { not lacked_a_place(fates[team]) }
+
       team = if is_backward { lists.size - 1 - turn } else { turn }
       take_turn(edit plate, catalog, lists[team], edit fates[team])
     }
 
     is_backward = not is_backward
+    spec laps += 1
   }
 
   Draft { batch: plate.compounds, fates }
@@ -96,7 +139,25 @@ fn take_turn(edit plate: Plate, catalog: Catalog, list: [Text], edit fates: List
     (old plate.compounds).has(code) or (catalog.get(code) == compound and list.has(code))
   }
 
+  claim gained(fates) >= gained(old fates)
+  claim if fates.size < list.size { gained(fates) == gained(old fates) + 1 }
+  claim fates.size >= (old fates).size
+  claim places_taken(fates) <= places_taken(old fates) + 1
+  claim if (old plate).is_full() {
+    plate.is_full() and places_taken(fates) == places_taken(old fates)
+  }
+
+  claim if lacked_a_place(fates) and not lacked_a_place(old fates) {
+    (old plate).is_full() and (old fates).size < list.size
+  }
+
   while fates.size < list.size {
+    invariant gained(fates) == gained(old fates) and places_taken(fates) == places_taken(old fates)
+    invariant fates.size >= (old fates).size
+    invariant if lacked_a_place(fates) and not lacked_a_place(old fates) {
+      plate.is_full() and (old fates).size < list.size
+    }
+
     invariant identical(plate, old plate)
     invariant tells_truth(plate.limits, catalog, plate.compounds, list, fates)
 

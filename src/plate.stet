@@ -51,6 +51,8 @@ pub fn Plate.new(limits: Limits) -> Plate {
   Plate { limits }
 }
 
+pub fn Plate.is_full(self) -> Bool { @compounds.size >= @limits.places }
+
 // Adds a compound that isn't on the plate yet, or returns what's in its way.
 pub fn Plate.add(edit self, code: Str, compound: Compound) -> Obstacle? {
   require not @compounds.has(code)
@@ -63,7 +65,7 @@ pub fn Plate.add(edit self, code: Str, compound: Compound) -> Obstacle? {
 
   similar = @family_sizes.get(compound.family) else 0
   if compound.stock_mg < @limits.sample_mg { return :out_of_stock }
-  if @compounds.size >= @limits.places { return :no_place }
+  if @is_full() { return :no_place }
   if similar >= @limits.max_per_family { return :family_full }
   if @spent_cents + compound.cost_cents > @limits.budget_cents { return :over_budget }
 
