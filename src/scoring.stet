@@ -17,6 +17,15 @@ pub fn outcome(measurement: Measurement, success_um: Solubility) -> Outcome {
 }
 
 pub fn outcomes_of(results: Results, success_um: Solubility) -> Outcomes {
+  claim every code: Text {
+    match results.get(code) {
+      some(:measured(solubility)) => result.get(code)
+        == if solubility < success_um { :miss } else { :success }
+      some(:failed) => result.get(code) == :failed
+      none => not result.has(code)
+    }
+  }
+
   var found = Outcomes()
   for code, measurement in results { found[code] = outcome(measurement, success_um) }
   found
@@ -40,18 +49,73 @@ pub data Placing { rank: Int, points: Int, successes: Int }
 // `depth` is 0 if none was.
 pub data Comparison { depth: Size, placings: List<Placing?> }
 
+// Whether each measured compound of a list was a success, in the list's order.
+spec fn verdicts(list: [Text], outcomes: Outcomes) -> [Bool] {
+  last = list.last() else return []
+  above = verdicts(list[..list.size - 1], outcomes)
+  if outcomes.get(last) == :success {
+    above + [true]
+  } else if outcomes.get(last) == :miss {
+    above + [false]
+  } else {
+    above
+  }
+}
+
+// The successes down to each depth, added up over all the depths.
+spec fn score(top: [Bool]) -> Int {
+  if top.size == 0 { 0 } else { score(top[..top.size - 1]) + top.count(hit => hit) }
+}
+
 pub fn compare(lists: [RankedList], outcomes: Outcomes, min_depth: Places) -> Comparison {
+  // A team is ranked if enough of its compounds were measured.
+  claim result.placings.size == lists.size and every team in 0..lists.size {
+    (result.placings[team] is not none) == (verdicts(lists[team], outcomes).size >= min_depth)
+  }
+
+  // The depth is the greatest that all of the ranked teams reach.
+  claim every team in 0..lists.size {
+    if result.placings[team] is not none { result.depth <= verdicts(lists[team], outcomes).size }
+  }
+
+  claim if result.placings.any(placing => placing is not none) {
+    result.depth >= min_depth
+      and any list in lists { verdicts(list, outcomes).size == result.depth }
+  }
+
+  // Each team is scored on its own list, down to that depth.
+  claim every team in 0..lists.size {
+    if result.placings[team] is some(placing) {
+      placing.points == score(verdicts(lists[team], outcomes)[..result.depth])
+    }
+  }
+
+  // More points always means a better rank, and equal points the same rank.
+  claim every one in result.placings {
+    every other in result.placings {
+      if one is some(a) and other is some(b) { (a.rank < b.rank) == (a.points > b.points) }
+    }
+  }
+
   compare_hits(lists.map(list => hits(list, outcomes)), min_depth)
 }
 
-// Whether each measured compound of a list was a success, from the top down. A failed measurement
-// takes up no position, so the next compound moves up in its place.
+// A failed measurement takes up no position, so the next compound moves up in its place.
 fn hits(list: [Text], outcomes: Outcomes) -> List<Bool> {
-  list.filter_map(code => match outcomes.get(code) {
-    some(:success) => true
-    some(:miss) => false
-    some(:failed) | none => none
-  })
+  claim result == verdicts(list, outcomes)
+
+  var found = List<Bool>()
+  for at, code in list {
+    invariant found == verdicts(list[..at], outcomes)
+
+    match outcomes.get(code) {
+      some(:success) => found.push(true)
+      some(:miss) => found.push(false)
+      some(:failed) | none => {}
+    }
+  }
+
+  found
 }
 
 fn compare_hits(teams: [List<Bool>], min_depth: Places) -> Comparison {
@@ -70,10 +134,73 @@ fn compare_hits(teams: [List<Bool>], min_depth: Places) -> Comparison {
 
 // A success in the last position earns 1 point, the one above it 2, and so on up.
 fn points(top: [Bool]) -> Int {
+  claim result == score(top)
+
   var total = 0
   for at, is_hit in top {
+    invariant total == score(top[..at]) + top[..at].count(hit => hit) * (top.size - at)
+
     if is_hit { total += top.size - at }
   }
 
   total
+}
+
+// Turning a miss into a success, or moving a success up, can only be good for a team.
+pub proof fn doing_better_earns_no_less(top: [Bool], rival: [Bool]) {
+  require top.size == rival.size
+  require every depth in 0..=top.size {
+    top[..depth].count(hit => hit) >= rival[..depth].count(hit => hit)
+  }
+
+  claim score(top) >= score(rival)
+
+  if top.size > 0 {
+    doing_better_earns_no_less(top[..top.size - 1], rival[..top.size - 1])
+  }
+}
+
+// A success adds to the credit of every team that named the compound, and of no other.
+pub proof fn all_who_named_it_share_the_credit(
+  list: RankedList,
+  before: Outcomes,
+  after: Outcomes,
+  code: Text,
+) {
+  require not before.has(code) and after.get(code) == :success
+  require every other: Text { other == code or after.get(other) == before.get(other) }
+
+  claim credit(list, after).successes
+    == credit(list, before).successes + if list.has(code) { 1 } else { 0 }
+}
+
+// Successes, misses, depth, points and ranks are all as if the compound had never been tested.
+pub proof fn a_failure_counts_as_neither(
+  lists: [RankedList],
+  before: Outcomes,
+  after: Outcomes,
+  code: Text,
+  min_depth: Places,
+) {
+  require not before.has(code) and after.get(code) == :failed
+  require every other: Text { other == code or after.get(other) == before.get(other) }
+
+  claim compare(lists, after, min_depth) == compare(lists, before, min_depth)
+  claim every list in lists {
+    credit(list, after).successes == credit(list, before).successes
+      and credit(list, after).misses == credit(list, before).misses
+  }
+
+  prove every list in lists { verdicts(list, after) == verdicts(list, before) } by {
+    same_verdicts(list, before, after, code)
+  }
+
+  prove lists.map(list => hits(list, after)) == lists.map(list => hits(list, before))
+}
+
+proof fn same_verdicts(list: [Text], before: Outcomes, after: Outcomes, code: Text) {
+  require not before.has(code) and after.get(code) == :failed
+  require every other: Text { other == code or after.get(other) == before.get(other) }
+
+  claim verdicts(list, after) == verdicts(list, before)
 }
