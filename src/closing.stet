@@ -4,6 +4,7 @@ import server/private_rows { Private }
 import ./catalog { RankedList }
 import ./draft
 import ./measurement { Results }
+import ./plate { is_within }
 import ./round { Round, Stage }
 import ./seed
 import ./state { database, State }
@@ -20,6 +21,11 @@ pub fn close_when_due() {
 
 // This is the one place that reads every team's list while it's sealed, so it returns nothing.
 pub fn close(edit state: State, id: Str) {
+  // The batch that's saved is within this round's own limits.
+  claim (old state).rounds.row(id)?.read(private_rows.read_as(id)) is some(announced)
+    and state.batches.row(id)?.read(private_rows.read_as(id)) is some(batch)
+    and is_within(announced.terms.limits, batch)
+
   reader = private_rows.read_as(id)
   round = state.rounds.get(id)?.read(reader) else panic("the round exists")
   catalog = state.catalogs.get(id)?.read(reader) else panic("a round has a catalog")

@@ -73,6 +73,16 @@ pub State is saved_state.Stored {
 
     tx.guard_rule("the draft waits for the deadline, or for every list", closed_fairly)
 
+    affordable = batches.all_changes(before.batches, (id, _, stored) => {
+      reader = private_rows.read_as(id)
+      limits = rounds.get(id)?.read(reader)?.terms.limits else return false
+      batch = stored?.read(reader) else return false
+      batch.size <= limits.places
+        and batch.values().sum(compound => compound.cost_cents) <= limits.budget_cents
+    })
+
+    tx.guard_rule("a batch is within its round's places and budget", affordable)
+
     tx.guard_rule("results never change", results.all_old_rows(before.results, _ => false))
 
     from_the_lab = results.all_changes(before.results, (id, _, stored) => {

@@ -1,7 +1,7 @@
 // These tests break each rule in `State.rules` on purpose. The routes never do, so nothing else
 // would notice if a rule were weakened or removed.
 import ./catalog { Compound }
-import ./round { Limits, Stage }
+import ./round { Cents, Limits, Stage }
 
 const deadline = Moment.from_seconds(1_000)
 const in_time = Moment.from_seconds(999)
@@ -74,8 +74,13 @@ test "a list is sealed by its own team, before closing" {
   expect refusal(closed, "bo", in_time, state => state.seal("bo", "A1")) == rule
 }
 
-fn State.close(edit self) {
-  batch: Batch = Map.of_pairs([("A1", Compound { family: "A", cost_cents: 1, stock_mg: 1 })])
+// The batch has a compound at each of these costs, from A1 on.
+fn State.close(edit self, costs: [Cents] = [1]) {
+  var batch = Batch()
+  for at, cost_cents in costs {
+    batch["A{at + 1}"] = Compound { family: "A", cost_cents, stock_mg: 1 }
+  }
+
   @batches.put("r", Private("r", batch))
   @set_stage(:testing)
 }
@@ -93,6 +98,13 @@ test "the draft waits for the deadline, or for every list" {
   expect refusal(round, "olga", deadline, state => state.close()) is none
   round.seal("bo", "A1")
   expect refusal(round, "olga", in_time, state => state.close()) is none
+}
+
+test "a batch is within its round's places and budget" {
+  rule = "a batch is within its round's places and budget"
+  expect refusal(open_round(), "olga", deadline, state => state.close([60, 40])) is none
+  expect refusal(open_round(), "olga", deadline, state => state.close([60, 41])) == rule
+  expect refusal(open_round(), "olga", deadline, state => state.close([1, 1, 1])) == rule
 }
 
 test "a draft never changes" {

@@ -6,7 +6,7 @@ import server/private_rows { Private }
 import server/verbs { Verbs }
 import /src/access
 import /src/measurement { Measurement, Results }
-import /src/plate { Batch }
+import /src/plate { Batch, total_cost }
 import /src/round { Round, Solubility }
 import /src/state { database }
 import ./refusals { bad_field }
@@ -35,6 +35,10 @@ fn show_order(caller: SignedIn<Text>, request: Request, id: Str) -> Order {
 
 // The lines go by id, since the order in which they were drafted would tell whose they are.
 fn order_lines(batch: Batch) -> List<OrderLine> {
+  claim result.size == batch.size and result.sum(line => line.cost_cents) == total_cost(batch)
+  claim every line in result { batch.has(line.compound) }
+  claim every at in 1..result.size { result[at - 1].compound < result[at].compound }
+
   lines = batch.map((code, compound) => {
     OrderLine { compound: code, structure: compound.structure, cost_cents: compound.cost_cents }
   })
