@@ -10,7 +10,12 @@ import ./state { State }
 
 // Someone who takes part in a round, with the round as it stands. The reader is private, so that
 // a handler can't read a row for itself.
-pub check Viewer { reader: Reader, pub member_id: Text, pub role: Role, pub round: Round }
+pub check Viewer {
+  reader: Reader,
+  pub readonly member_id: Text,
+  pub readonly role: Role,
+  pub readonly round: Round,
+}
 
 // To anyone who has no part in it, a round doesn't exist.
 pub fn viewer_for(state: State, member_id: Str, round_id: Str) -> Viewer {
