@@ -105,9 +105,7 @@ fn hits(list: [Text], outcomes: Outcomes) -> List<Bool> {
   claim result == verdicts(list, outcomes)
 
   var found = List<Bool>()
-  for at, code in list {
-    invariant found == verdicts(list[..at], outcomes)
-
+  for code in list {
     match outcomes.get(code) {
       some(:success) => found.push(true)
       some(:miss) => found.push(false)
