@@ -26,3 +26,21 @@ The spec is a brief. These are the readings that the program takes, for the owne
    wanted what.
 5. Teams take equal turns, in an order that the seed alone decides, and are compared at one depth.
 6. Nobody can change a round's terms, a sealed list, the batch or the results afterward.
+
+## Other rules
+- Nobody has two roles in one round, so an organizer can't also be its laboratory or a team.
+- Any member can be named in a round without being asked. Names aren't verified, even those that
+  look like email addresses, so an organizer has to learn them from the people themselves.
+- Accounts and rounds can't be deleted or renamed. A round with a mistake is left to close empty.
+- Stock and prices are fixed as the round is announced. If a compound turns out to be unavailable,
+  the laboratory reports it as failed.
+- Compound ids and families are 1 to 64 printable ASCII characters with no spaces, and case matters.
+- A list is refused if it repeats a compound, has one that isn't in the catalog, or is shorter than
+  `min_depth`. It may have one that's out of stock or unaffordable, which the draft passes over.
+- A list that arrives exactly at the deadline is late. A team that seals none is left out of the
+  draft and the report.
+- Results come in one request, and are refused whole if a compound is missing, repeated or wasn't
+  ordered. A solubility with more than six places is refused, and not rounded.
+- A round whose batch is empty is reported at once. Any other waits for its laboratory for good.
+- Teams with equal points share a rank, and the next rank is skipped.
+- To someone who has no part in a round, it answers 404.
