@@ -86,8 +86,8 @@ catalog. A member may organize 100 rounds.
   stock, and keeps to the limit for each family.
 - The draft orders only compounds from the lists that it's given, at the catalog's prices, and
   leaves one out only if the batch couldn't hold it too.
-- If a team's compound finds no place, no rival has taken more than one place beyond the number of
-  compounds that the team got.
+- If one of a team's compounds is marked `no_place`, no rival has taken more than one place beyond
+  the number of compounds that the team got.
 - The order's lines have each compound of the batch once, sorted by id, and add up to its cost.
 - A success adds one to the credit of each list that names the compound, and of no other.
 - A failed measurement leaves all successes, misses, points and ranks, and the depth, as they would
@@ -98,7 +98,8 @@ catalog. A member may organize 100 rounds.
   open another team's list or any list's fates, and a team's id doesn't open the batch.
 
 **Checked on every change to the data**
-- Terms, catalogs, sealed lists, batches and results never change.
+- Terms, catalogs, sealed lists, batches and results never change, and a round counts as reported
+  only once it has results.
 - A list comes from its own team before closing, the draft waits for the deadline or for every list,
   and the laboratory gives one result for each compound.
 

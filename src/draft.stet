@@ -83,6 +83,7 @@ pub fn run(limits: Limits, catalog: Catalog, lists: [RankedList]) -> Draft {
 
   // No rival crowds a team off the plate.
   claim is_even(result.fates)
+  claim result.fates.sum(fates => places_taken(fates)) == result.batch.size
 
   spec var laps = 0
   var plate = Plate(limits), fates = List.filled(lists.size, List<Fate>()), is_backward = false
@@ -94,6 +95,7 @@ pub fn run(limits: Limits, catalog: Catalog, lists: [RankedList]) -> Draft {
 
     invariant every team in 0..lists.size { has_had_turns(lists[team], fates[team], laps) }
     invariant is_even(fates)
+    invariant fates.sum(own => places_taken(own)) == plate.compounds.size
     invariant plate.is_full() or every team in 0..lists.size { not lacked_a_place(fates[team]) }
 
     for turn in 0..lists.size {
@@ -115,6 +117,7 @@ pub fn run(limits: Limits, catalog: Catalog, lists: [RankedList]) -> Draft {
       }
 
       invariant is_even(fates)
+      invariant fates.sum(own => places_taken(own)) == plate.compounds.size
       invariant plate.is_full() or every team in 0..lists.size { not lacked_a_place(fates[team]) }
 
       team = if is_backward { lists.size - 1 - turn } else { turn }
@@ -143,6 +146,8 @@ fn take_turn(edit plate: Plate, catalog: Catalog, list: [Text], edit fates: List
   claim if fates.size < list.size { gained(fates) == gained(old fates) + 1 }
   claim fates.size >= (old fates).size
   claim places_taken(fates) <= places_taken(old fates) + 1
+  claim places_taken(fates) - places_taken(old fates)
+    == plate.compounds.size - (old plate.compounds).size
   claim if (old plate).is_full() {
     plate.is_full() and places_taken(fates) == places_taken(old fates)
   }

@@ -50,6 +50,13 @@ pub fn Terms.has_one_role_each(self) -> Bool {
 }
 
 pub fn Terms.role_of(self, member_id: Str) -> Role? {
+  claim match result {
+    some(:organizer) => @organizer.id == member_id
+    some(:lab) => @lab.id == member_id
+    some(:team) => any team in @teams { team.id == member_id }
+    none => every person in @people() { person.id != member_id }
+  }
+
   if @organizer.id == member_id { return :organizer }
   if @lab.id == member_id { return :lab }
   if @teams.any(team => team.id == member_id) { :team } else { none }
