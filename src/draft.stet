@@ -57,13 +57,28 @@ spec fn has_had_turns(list: [Text], fates: [Fate], turns: Int) -> Bool {
     and if fates.size < list.size { gained(fates) == turns } else { true }
 }
 
-// Whether each team that lacked a place has at most one compound fewer than any rival took places.
+// Whether no rival has taken over one place more than a team that lacked one has gained.
 spec fn is_even(fates: [List<Fate>]) -> Bool {
   every team in 0..fates.size {
     if lacked_a_place(fates[team]) {
       every rival in 0..fates.size { places_taken(fates[rival]) <= gained(fates[team]) + 1 }
     }
   }
+}
+
+spec fn holds_between_turns(
+  plate: Plate,
+  catalog: Catalog,
+  lists: [RankedList],
+  fates: [List<Fate>],
+) -> Bool {
+  fates.size == lists.size
+    and (every team in 0..lists.size {
+      tells_truth(plate.limits, catalog, plate.compounds, lists[team], fates[team])
+    })
+    and is_even(fates)
+    and fates.sum(own => places_taken(own)) == plate.compounds.size
+    and (plate.is_full() or every team in 0..lists.size { not lacked_a_place(fates[team]) })
 }
 
 // `lists` are in the order of the first lap, and name only compounds that are in the catalog.
@@ -88,37 +103,15 @@ pub fn run(limits: Limits, catalog: Catalog, lists: [RankedList]) -> Draft {
   spec var laps = 0
   var plate = Plate(limits), fates = List.filled(lists.size, List<Fate>()), is_backward = false
   while (any team in 0..lists.size { fates[team].size < lists[team].size }) {
-    invariant plate.limits == limits and fates.size == lists.size
-    invariant every team in 0..lists.size {
-      tells_truth(limits, catalog, plate.compounds, lists[team], fates[team])
-    }
-
+    invariant plate.limits == limits and holds_between_turns(plate, catalog, lists, fates)
     invariant every team in 0..lists.size { has_had_turns(lists[team], fates[team], laps) }
-    invariant is_even(fates)
-    invariant fates.sum(own => places_taken(own)) == plate.compounds.size
-    invariant plate.is_full() or every team in 0..lists.size { not lacked_a_place(fates[team]) }
 
     for turn in 0..lists.size {
-      invariant plate.limits == limits and fates.size == lists.size
+      invariant plate.limits == limits and holds_between_turns(plate, catalog, lists, fates)
       invariant every team in 0..lists.size {
-        tells_truth(limits, catalog, plate.compounds, lists[team], fates[team])
+        has_gone = if is_backward { team >= lists.size - turn } else { team < turn }
+        has_had_turns(lists[team], fates[team], if has_gone { laps + 1 } else { laps })
       }
-
-      invariant every team in 0..lists.size {
-        has_had_turns(
-          lists[team],
-          fates[team],
-          if (if is_backward { team >= lists.size - turn } else { team < turn }) {
-            laps + 1
-          } else {
-            laps
-          },
-        )
-      }
-
-      invariant is_even(fates)
-      invariant fates.sum(own => places_taken(own)) == plate.compounds.size
-      invariant plate.is_full() or every team in 0..lists.size { not lacked_a_place(fates[team]) }
 
       team = if is_backward { lists.size - 1 - turn } else { turn }
       take_turn(edit plate, catalog, lists[team], edit fates[team])
