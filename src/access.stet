@@ -80,11 +80,22 @@ pub fn fates(state: State, viewer: Viewer, team_id: Str) -> List<Fate>? {
 }
 
 pub fn results(state: State, viewer: Viewer) -> Results {
-  if viewer.round.stage is not :reported {
+  viewer.require_results()
+  viewer.open(state.results.get(viewer.round_id()) else panic("a reported round has results"))
+}
+
+// A team that knew the seed would know its turn, and could fit its list to that.
+pub fn seed(viewer: Viewer) -> Text {
+  claim succeeds == (viewer.round.stage is :reported)
+
+  viewer.require_results()
+  viewer.round.terms.secret_seed()
+}
+
+fn Viewer.require_results(self) {
+  if @round.stage is not :reported {
     fail error.conflict("the results aren't in yet", code: "no_results")
   }
-
-  viewer.open(state.results.get(viewer.round_id()) else panic("a reported round has results"))
 }
 
 fn Viewer.open<T: Copy>(self, stored: Private<T>) -> T {

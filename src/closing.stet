@@ -29,7 +29,7 @@ pub fn close(edit state: State, id: Str) {
   reader = private_rows.read_as(id)
   round = state.rounds.get(id)?.read(reader) else panic("the round exists")
   catalog = state.catalogs.get(id)?.read(reader) else panic("a round has a catalog")
-  teams = seed.turn_order(round.terms.seed, state.sealed_teams(id, round.terms))
+  teams = seed.turn_order(round.terms.secret_seed(), state.sealed_teams(id, round.terms))
   var lists = List<RankedList>()
   for team in teams {
     list = state.lists.get((id, team.id))?.read(reader) else panic("this team has sealed a list")

@@ -12,6 +12,7 @@ import server/private_rows
 import server/saved_state
 import ./access
 import ./closing
+import ./round
 import ./routes/accounts
 import ./routes/laboratory
 import ./routes/lists
@@ -22,6 +23,9 @@ import ./state { database }
 // A saved row can only be read for someone who takes part in its round, and through access.stet,
 // apart from what the draft and the rules read.
 claim never uses private_rows.read_as except [access.viewer_for, closing.close, state.State.rules]
+
+// Only the draft reads a round's seed before the results are in.
+claim never uses round.Terms.secret_seed except [access.seed, closing.close]
 
 fn add_routes(edit router: http.Router<Text>) {
   accounts.add_routes(edit router)

@@ -444,6 +444,48 @@ test "the report's seed is the one that was committed to, and the draft followed
   })
 }
 
+// Has everyone send every request that the server has a route for, apart from those about accounts.
+// The writes have no body, so none is accepted unless it's a close.
+fn Cast.try_every_route(self, round: Str) -> List<Reply> {
+  values: List<Text> = [round.trim_prefix("/rounds/"), "ann", "bo"]
+  var replies = List<Reply>()
+  for (method, pattern) in scenarios.served_routes() {
+    if pattern is "/join" | "/login" | "/logout" { continue }
+    for path in scenarios.fill_in_path(pattern, values) {
+      for client in [@olga, @lab, @ann, @bo, anonymous()] {
+        replies.push(client.call(method, path, ""))
+      }
+    }
+  }
+
+  replies
+}
+
+test "no reply has the seed before the results, and it's never logged" {
+  with_server(() => {
+    since = scenarios.checkpoint()
+    cast = sign_up_cast()
+    var replies: List<Reply> = [cast.olga.post("/rounds", new_round)]
+    round = "/rounds/{replies[0].text_at("id")}"
+    replies.append(cast.try_every_route(round))
+
+    for team in [cast.ann, cast.bo, cast.cy] { replies.push(seal(team, round, "A1 E1")) }
+    replies.push(cast.olga.post("{round}/close", ""))
+    replies.append(cast.try_every_route(round))
+    results =
+      `{"results": [{"compound": "A1", "failed": true}, {"compound": "E1", "failed": true}]}`
+    expect cast.lab.post("{round}/results", results).status() == 204
+
+    seed = cast.ann.get("{round}/report").text_at("seed")
+    expect seed.size == 32
+    expect not replies.any(reply => reply.contains(seed))
+    expect since.places_reached(seed).is_empty()
+
+    // The same search does find it once it's public.
+    expect cast.try_every_route(round).any(reply => reply.contains(seed))
+  })
+}
+
 test "a list says what the draft did with each entry, but not before the results" {
   with_server(() => {
     cast = sign_up_cast()

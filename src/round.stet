@@ -1,4 +1,6 @@
 // A round is one contest for one batch: who takes part, on what terms, and how far it has come.
+import server/store
+import ./seed as seeds
 
 pub const max_places = 1_536  // The wells on the largest standard plate.
 pub const max_teams = 50
@@ -23,17 +25,39 @@ pub data Limits {
 pub data Person { id: Text, name: Text }
 
 // All that's settled when a round is announced.
-pub data Terms {
+pub type Terms {
+  pub readonly title: Title,
+  pub readonly organizer: Person,
+  pub readonly lab: Person,
+  pub readonly teams: List<Person>,
+  pub readonly closes_at: Moment,
+  seed: Text,  // It's private, so that a handler that has the terms can't send it or log it.
+  pub readonly limits: Limits,
+  pub readonly success_um: Solubility,  // A compound that's at least this soluble is a success.
+  pub readonly min_depth: Places,       // A team needs this many measured compounds to be ranked.
+}
+
+pub Terms is Equal
+pub Terms is store.Row
+
+pub fn Terms.new(
   title: Title,
   organizer: Person,
   lab: Person,
   teams: List<Person>,
   closes_at: Moment,
-  seed: Text,  // It's kept from everyone until the results are in.
+  seed: Text,
   limits: Limits,
-  success_um: Solubility,  // A compound that's at least this soluble is a success.
-  min_depth: Places,       // A team needs this many measured compounds to be ranked.
+  success_um: Solubility,
+  min_depth: Places,
+) -> Terms {
+  Terms { title, organizer, lab, teams, closes_at, seed, limits, success_um, min_depth }
 }
+
+pub fn Terms.seed_sha256(self) -> Text { seeds.hash(@seed) }
+
+// The seed is kept from everyone until the results are in, so main.stet limits who calls this.
+pub fn Terms.secret_seed(self) -> Str { @seed }
 
 pub type Stage = open | testing | reported
 

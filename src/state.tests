@@ -1,25 +1,25 @@
 // These tests break each rule in `State.rules` on purpose. The routes never do, so nothing else
 // would notice if a rule were weakened or removed.
 import ./catalog { Compound }
-import ./round { Cents, Limits, Stage }
+import ./round { Cents, Limits, Stage, Title }
 
 const deadline = Moment.from_seconds(1_000)
 const in_time = Moment.from_seconds(999)
 
 fn person(name: Str) -> Person { Person { id: name, name } }
 
-fn usual_terms() -> Terms {
-  Terms {
-    title: "Spring plate",
+fn usual_terms(title: Title = "Spring plate", seed: Text = "00") -> Terms {
+  Terms(
+    title: title,
     organizer: person("olga"),
     lab: person("lab"),
     teams: [person("ann"), person("bo")],
     closes_at: deadline,
-    seed: "00",
+    seed: seed,
     limits: Limits { places: 2, budget_cents: 100, max_per_family: 2, sample_mg: 1 },
     success_um: 100,
     min_depth: 1,
-  }
+  )
 }
 
 fn State.set_stage(edit self, stage: Stage) {
@@ -50,8 +50,9 @@ fn refusal(before: State, user_id: Str, now: Moment, make_edit: fn(edit State)) 
 
 test "a round's terms and catalog never change" {
   rule = "a round's terms and catalog never change"
-  retitled = Private("r", Round { terms: Terms { ..usual_terms(), title: "Other" } })
-  expect refusal(open_round(), "olga", in_time, state => state.rounds.put("r", retitled)) == rule
+  changed =
+    Private("r", Round { terms: each(usual_terms(title: "Other"), usual_terms(seed: "01")) })
+  expect refusal(open_round(), "olga", in_time, state => state.rounds.put("r", changed)) == rule
   expect refusal(open_round(), "olga", in_time, state => state.rounds.remove("r")) == rule
   expect refusal(open_round(), "olga", in_time, state => state.catalogs.remove("r")) == rule
 }

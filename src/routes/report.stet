@@ -46,6 +46,7 @@ fn show(caller: SignedIn<Text>, request: Request, id: Str) -> Report {
   database.read(request, state => {
     viewer = access.viewer_for(state, caller.id, id)
     results = access.results(state, viewer)
+    revealed_seed = access.seed(viewer)
     terms = viewer.round.terms
     teams = state.sealed_teams(id, terms)
     lists = teams.map(team => access.list(state, viewer, team.id))
@@ -57,8 +58,8 @@ fn show(caller: SignedIn<Text>, request: Request, id: Str) -> Report {
     })
 
     Report {
-      seed: terms.seed,
-      turn_order: seed.turn_order(terms.seed, teams).map(team => team.name),
+      seed: revealed_seed,
+      turn_order: seed.turn_order(revealed_seed, teams).map(team => team.name),
       depth: comparison.depth,
       teams: reports.sorted_by(report => (report.rank is none, report.rank else 0)),
       compounds: compound_reports(results, terms.success_um, teams, lists),

@@ -98,11 +98,11 @@ fn NewRound.terms(self, tx: Tx) -> Terms {
   var teams = List<Person>()
   for at, name in @teams { teams.push(person_named(tx, name, "teams[{at}]")) }
 
-  terms = Terms {
+  terms = Terms(
     title: @title,
     organizer: Person { id: tx.user_id, name: organizer.name },
     lab: person_named(tx, @lab, "lab"),
-    teams,
+    teams: teams,
     closes_at: @closes_at,
     seed: seed.draw(),
     limits: Limits {
@@ -113,7 +113,7 @@ fn NewRound.terms(self, tx: Tx) -> Terms {
     },
     success_um: @success_um,
     min_depth: @min_depth,
-  }
+  )
 
   error.check(terms.has_one_role_each(), "nobody may have two roles in a round", code: "two_roles")
   terms
@@ -194,7 +194,7 @@ fn describe(state: State, viewer: Viewer) -> RoundReply {
     teams: terms.teams.map(team => team.name),
     sealed: state.sealed_teams(viewer.round_id(), terms).map(team => team.name),
     closes_at: terms.closes_at,
-    seed_sha256: seed.hash(terms.seed),
+    seed_sha256: terms.seed_sha256(),
     places: terms.limits.places,
     budget_cents: terms.limits.budget_cents,
     max_per_family: terms.limits.max_per_family,
