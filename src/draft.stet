@@ -3,8 +3,10 @@
 // Teams take turns in laps, and every other lap runs backward, so that going first is no lasting
 // advantage. A turn gets a team the next compound on its list that the batch can hold. If a rival
 // has ordered that one already, sharing it is the turn. So all lists are tested about equally deep.
-import ./catalog { Catalog, RankedList }
-import ./plate { Batch, has_room, is_within, Obstacle, Plate }
+part turns, proofs/turns
+
+import ./catalog { Catalog, Compound, RankedList }
+import ./plate { Batch, family_size, has_room, is_stopped, is_within, Obstacle, Plate, total_cost }
 import ./round { Limits }
 
 // What the draft did with one entry of a list.
@@ -66,6 +68,14 @@ spec fn is_even(fates: [List<Fate>]) -> Bool {
   }
 }
 
+spec fn has_ordered(list: [Text], fates: [Fate], code: Text) -> Bool {
+  any at in 0..min(list.size, fates.size) { list[at] == code and fates[at] is :ordered }
+}
+
+spec fn was_ordered(lists: [RankedList], fates: [List<Fate>], code: Text) -> Bool {
+  any team in 0..min(lists.size, fates.size) { has_ordered(lists[team], fates[team], code) }
+}
+
 spec fn holds_between_turns(
   plate: Plate,
   catalog: Catalog,
@@ -76,6 +86,7 @@ spec fn holds_between_turns(
     and (every team in 0..lists.size {
       tells_truth(plate.limits, catalog, plate.compounds, lists[team], fates[team])
     })
+    and (every code, _ in plate.compounds { was_ordered(lists, fates, code) })
     and is_even(fates)
     and fates.sum(own => places_taken(own)) == plate.compounds.size
     and (plate.is_full() or every team in 0..lists.size { not lacked_a_place(fates[team]) })
@@ -96,15 +107,24 @@ pub fn run(limits: Limits, catalog: Catalog, lists: [RankedList]) -> Draft {
       and tells_truth(limits, catalog, result.batch, lists[team], result.fates[team])
   }
 
+  // Each compound of the batch is marked as ordered on just one list.
+  claim every code, _ in result.batch { was_ordered(lists, result.fates, code) }
+  claim result.fates.sum(fates => places_taken(fates)) == result.batch.size
+
   // No rival crowds a team off the plate.
   claim is_even(result.fates)
-  claim result.fates.sum(fates => places_taken(fates)) == result.batch.size
+
+  // Nor out of the budget or a family. A compound gives way only to those of earlier turns, and by
+  // then no rival has had over one turn more than its team.
+  claim loses_only_to_earlier_turns(limits, catalog, lists, result.fates)
 
   spec var laps = 0
   var plate = Plate(limits), fates = List.filled(lists.size, List<Fate>()), is_backward = false
   while (any team in 0..lists.size { fates[team].size < lists[team].size }) {
     invariant plate.limits == limits and holds_between_turns(plate, catalog, lists, fates)
     invariant every team in 0..lists.size { has_had_turns(lists[team], fates[team], laps) }
+    invariant laps >= 0 and is_backward == (laps % 2 == 1)
+    invariant is_fair_so_far(plate, catalog, lists, fates, team_at(0, laps, lists.size), laps)
 
     for turn in 0..lists.size {
       invariant plate.limits == limits and holds_between_turns(plate, catalog, lists, fates)
@@ -113,8 +133,13 @@ pub fn run(limits: Limits, catalog: Catalog, lists: [RankedList]) -> Draft {
         has_had_turns(lists[team], fates[team], if has_gone { laps + 1 } else { laps })
       }
 
+      invariant is_fair_so_far(plate, catalog, lists, fates, team_at(turn, laps, lists.size), laps)
+
       team = if is_backward { lists.size - 1 - turn } else { turn }
+      spec had = fates
+      spec before = plate
       take_turn(edit plate, catalog, lists[team], edit fates[team])
+      proof a_turn_keeps_it_fair(catalog, lists, had, fates, before, plate, team, laps)
     }
 
     is_backward = not is_backward
@@ -132,9 +157,11 @@ fn take_turn(edit plate: Plate, catalog: Catalog, list: [Text], edit fates: List
   claim tells_truth(plate.limits, catalog, plate.compounds, list, fates)
   claim only_fills(plate.limits, catalog, old plate.compounds, plate.compounds)
   claim every code, compound in plate.compounds {
-    (old plate.compounds).has(code) or (catalog.get(code) == compound and list.has(code))
+    (old plate.compounds).has(code)
+      or (catalog.get(code) == compound and has_ordered(list, fates, code))
   }
 
+  claim is_one_turn(catalog, list, old fates, fates, old plate, plate)
   claim gained(fates) >= gained(old fates)
   claim if fates.size < list.size { gained(fates) == gained(old fates) + 1 }
   claim fates.size >= (old fates).size
@@ -157,6 +184,7 @@ fn take_turn(edit plate: Plate, catalog: Catalog, list: [Text], edit fates: List
     }
 
     invariant identical(plate, old plate)
+    invariant is_one_turn(catalog, list, old fates, fates, plate, plate)
     invariant tells_truth(plate.limits, catalog, plate.compounds, list, fates)
 
     fate = offer(edit plate, catalog, list[fates.size])

@@ -25,6 +25,12 @@ test "a compound that two teams name is ordered and paid for once, and takes a t
   expect draft.fates[1] == [:shared, :ordered, :left_out(:over_budget)]
 }
 
+test "when the budget runs out first, it has gone to the earliest turns" {
+  draft = drafted(9, 40, ["a b c", "d e f", "g h i"])
+  expect draft.batch.keys() == ["a", "d", "g", "h"]
+  expect draft.fates[0] == [:ordered, :left_out(:over_budget), :left_out(:over_budget)]
+}
+
 test "a compound that's left out doesn't cost its team a turn" {
   draft = drafted(3, 1_000, ["a1 b", "a2 a3 c"])
   expect draft.batch.keys() == ["a1", "a2", "c"]

@@ -45,6 +45,21 @@ pub spec fn has_room(limits: Limits, compounds: Batch, extra: Compound) -> Bool 
     and family_size(compounds, extra.family) + 1 <= limits.max_per_family
 }
 
+// Whether this obstacle is a true reason that the batch can't take one more compound.
+pub spec fn is_stopped(
+  limits: Limits,
+  compounds: Batch,
+  extra: Compound,
+  obstacle: Obstacle,
+) -> Bool {
+  match obstacle {
+    :out_of_stock => extra.stock_mg < limits.sample_mg
+    :no_place => compounds.size >= limits.places
+    :family_full => family_size(compounds, extra.family) >= limits.max_per_family
+    :over_budget => total_cost(compounds) + extra.cost_cents > limits.budget_cents
+  }
+}
+
 pub fn Plate.new(limits: Limits) -> Plate {
   claim result.limits == limits and result.compounds.is_empty()
 
@@ -58,6 +73,7 @@ pub fn Plate.add(edit self, code: Str, compound: Compound) -> Obstacle? {
   require not @compounds.has(code)
   claim @limits == old @limits
   claim (result is none) == has_room(@limits, old @compounds, compound)
+  claim if result is some(obstacle) { is_stopped(@limits, old @compounds, compound, obstacle) }
   claim if result is none { @compounds.get(code) == compound } else { identical(self, old self) }
   claim every other: Text {
     other == code or @compounds.get(other) == (old @compounds).get(other)
