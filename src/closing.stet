@@ -2,10 +2,10 @@
 import server/jobs
 import server/private_rows { Private }
 import ./catalog { RankedList }
-import ./draft
+import ./draft { Draft }
 import ./measurement { Results }
 import ./plate { is_within }
-import ./round { Round, Stage }
+import ./round { Person, Round, Stage }
 import ./seed
 import ./state { database, State }
 
@@ -19,25 +19,50 @@ pub fn close_when_due() {
   )
 }
 
+// Whether the batch that's saved is the draft of all the lists that were sealed for this round, in
+// its seed's order, and each of those teams has the fates of its own list.
+pub spec fn saves_the_draft(before: State, after: State, id: Str) -> Bool {
+  round = before.saved_round(id) else return false
+  catalog = before.saved_catalog(id) else return false
+  sealed = round.terms.teams.filter(team => before.lists.row((id, team.id)) is not none)
+  teams = seed.turn_order(round.terms.secret_seed(), sealed)
+  any lists: List<RankedList> {
+    before.are_lists_of(id, teams, lists)
+      and holds_draft(after, id, teams, draft.run(round.terms.limits, catalog, lists))
+  }
+}
+
+spec fn holds_draft(state: State, id: Str, teams: [Person], drafted: Draft) -> Bool {
+  state.saved_batch(id) == drafted.batch
+    and drafted.fates.size == teams.size
+    and every at, team in teams { state.saved_fates(id, team) == drafted.fates[at] }
+}
+
 // This is the one place that reads every team's list while it's sealed, so it returns nothing.
 pub fn close(edit state: State, id: Str) {
   // The batch that's saved is within this round's own limits.
-  claim (old state).rounds.row(id)?.read(private_rows.read_as(id)) is some(announced)
-    and state.batches.row(id)?.read(private_rows.read_as(id)) is some(batch)
+  claim (old state).saved_round(id) is some(announced)
+    and state.saved_batch(id) is some(batch)
     and is_within(announced.terms.limits, batch)
+
+  claim saves_the_draft(old state, state, id)
 
   reader = private_rows.read_as(id)
   round = state.rounds.get(id)?.read(reader) else panic("the round exists")
   catalog = state.catalogs.get(id)?.read(reader) else panic("a round has a catalog")
   teams = seed.turn_order(round.terms.secret_seed(), state.sealed_teams(id, round.terms))
   var lists = List<RankedList>()
-  for team in teams {
+  for at, team in teams {
+    invariant state.are_lists_of(id, teams[..at], lists)
+
     list = state.lists.get((id, team.id))?.read(reader) else panic("this team has sealed a list")
     lists.push(list)
   }
 
   drafted = draft.run(round.terms.limits, catalog, lists)
   for at, team in teams {
+    invariant every done in 0..at { state.saved_fates(id, teams[done]) == drafted.fates[done] }
+
     state.fates.insert((id, team.id), Private(id, drafted.fates[at]))
   }
 
@@ -47,4 +72,5 @@ pub fn close(edit state: State, id: Str) {
   if drafted.batch.is_empty() { state.results.insert(id, Private(id, Results())) }
   stage: Stage = if drafted.batch.is_empty() { :reported } else { :testing }
   state.rounds.put(id, Private(id, Round { ..round, stage }))
+  prove (old state).are_lists_of(id, teams, lists) and holds_draft(state, id, teams, drafted)
 }

@@ -11,5 +11,10 @@ pub fn hash(text: Str) -> Text { codec.hex(sha256.sha256(text)) }
 // Each team's key depends only on the seed and its own name, so neither sealing early nor being
 // named first by the organizer moves a team up.
 pub fn turn_order(seed: Str, teams: [Person]) -> List<Person> {
-  teams.sorted_by(team => hash("{seed}:{team.name}"))
+  claim is_permutation(result, teams)
+  claim every at in 1..result.size { key(seed, result[at - 1]) <= key(seed, result[at]) }
+
+  teams.sorted_by(team => key(seed, team))
 }
+
+fn key(seed: Str, team: Person) -> Text { hash("{seed}:{team.name}") }

@@ -112,8 +112,35 @@ pub State is saved_state.Stored {
   }
 }
 
+// A round's rows as claims read them. Nothing that runs can call these.
+pub spec fn State.saved_round(self, id: Str) -> Round? {
+  @rounds.row(id)?.read(private_rows.read_as(id))
+}
+
+pub spec fn State.saved_catalog(self, id: Str) -> Catalog? {
+  @catalogs.row(id)?.read(private_rows.read_as(id))
+}
+
+pub spec fn State.saved_list(self, id: Str, team: Person) -> RankedList? {
+  @lists.row((id, team.id))?.read(private_rows.read_as(id))
+}
+
+pub spec fn State.are_lists_of(self, id: Str, teams: [Person], found: [RankedList]) -> Bool {
+  found.size == teams.size and every at, team in teams { @saved_list(id, team) == found[at] }
+}
+
+pub spec fn State.saved_batch(self, id: Str) -> Batch? {
+  @batches.row(id)?.read(private_rows.read_as(id))
+}
+
+pub spec fn State.saved_fates(self, id: Str, team: Person) -> List<Fate>? {
+  @fates.row((id, team.id))?.read(private_rows.read_as(id))
+}
+
 // The teams that have sealed a list. That's no secret, though the lists are.
 pub fn State.sealed_teams(self, round_id: Str, terms: Terms) -> List<Person> {
+  claim result == terms.teams.filter(team => @lists.row((round_id, team.id)) is not none)
+
   terms.teams.filter(team => @lists.has((round_id, team.id)))
 }
 
