@@ -15,7 +15,7 @@ pub fn close_when_due() {
   jobs.when_due(
     database,
     state => state.rounds.times(it => it.closes),
-    (state, _, id) => close(edit state, id),
+    (state, tx, id) => close(edit state, id, tx.now),
   )
 }
 
@@ -39,7 +39,7 @@ spec fn holds_draft(state: State, id: Str, teams: [Person], drafted: Draft) -> B
 }
 
 // This is the one place that reads every team's list while it's sealed, so it returns nothing.
-pub fn close(edit state: State, id: Str) {
+pub fn close(edit state: State, id: Str, now: Moment) {
   // The batch that's saved is within this round's own limits.
   claim (old state).saved_round(id) is some(announced)
     and state.saved_batch(id) is some(batch)
@@ -47,8 +47,29 @@ pub fn close(edit state: State, id: Str) {
 
   claim saves_the_draft(old state, state, id)
 
+  // The round moves on to its next stage, and its terms stay as they were.
+  claim state.rounds.differs_only_at((old state).rounds, id)
+  claim (old state).saved_round(id) is some(announced)
+    and state.saved_round(id) is some(closed)
+    and closed.terms == announced.terms
+    and state.saved_batch(id) is some(batch)
+    and closed.stage == if batch.is_empty() { :reported } else { :testing }
+
+  claim state.batches.differs_only_at((old state).batches, id)
+    and (old state).batches.row(id) is none
+  claim if state.saved_batch(id) is some(batch) and batch.is_empty() {
+    state.results.differs_only_at((old state).results, id)
+      and (old state).results.row(id) is none
+      and state.saved_results(id) is some(found)
+      and found.is_empty()
+  } else {
+    identical(state.results, (old state).results)
+  }
+
   reader = private_rows.read_as(id)
   round = state.rounds.get(id)?.read(reader) else panic("the round exists")
+  is_due = now >= round.terms.closes_at or state.has_every_list(id, round.terms)
+  if round.stage is not :open or not is_due { panic("only an open round that's due is closed") }
   catalog = state.catalogs.get(id)?.read(reader) else panic("a round has a catalog")
   teams = seed.turn_order(round.terms.secret_seed(), state.sealed_teams(id, round.terms))
   var lists = List<RankedList>()

@@ -50,20 +50,27 @@ pub State is saved_state.Stored {
     })
 
     same_catalog = catalogs.all_old_rows(before.catalogs, _ => false)
-    tx.guard_rule("a round's terms and catalog never change", same_terms and same_catalog)
+    kept_terms =
+      tx.keeps_rule("a round's terms and catalog never change", same_terms and same_catalog)
+    proved require kept_terms
 
-    tx.guard_rule("a sealed list never changes", lists.all_old_rows(before.lists, _ => false))
+    kept_lists =
+      tx.keeps_rule("a sealed list never changes", lists.all_old_rows(before.lists, _ => false))
+    proved require kept_lists
 
     sealed_fairly = lists.all_changes(before.lists, ((id, team), _, _) => {
       round = before.rounds.get(id)?.read(private_rows.read_as(id)) else return false
       team == tx.user_id and round.terms.role_of(team) == :team and round.takes_lists(tx.now)
     })
 
-    tx.guard_rule("a list is sealed by its own team, before closing", sealed_fairly)
+    kept_sealed_fairly =
+      tx.keeps_rule("a list is sealed by its own team, before closing", sealed_fairly)
+    proved require kept_sealed_fairly
 
     same_draft = batches.all_old_rows(before.batches, _ => false)
       and fates.all_old_rows(before.fates, _ => false)
-    tx.guard_rule("a draft never changes", same_draft)
+    kept_draft = tx.keeps_rule("a draft never changes", same_draft)
+    proved require kept_draft
 
     closed_fairly = batches.all_changes(before.batches, (id, _, _) => {
       round = before.rounds.get(id)?.read(private_rows.read_as(id)) else return false
@@ -71,7 +78,9 @@ pub State is saved_state.Stored {
         and (tx.now >= round.terms.closes_at or before.has_every_list(id, round.terms))
     })
 
-    tx.guard_rule("the draft waits for the deadline, or for every list", closed_fairly)
+    kept_closed_fairly =
+      tx.keeps_rule("the draft waits for the deadline, or for every list", closed_fairly)
+    proved require kept_closed_fairly
 
     affordable = batches.all_changes(before.batches, (id, _, stored) => {
       reader = private_rows.read_as(id)
@@ -81,9 +90,12 @@ pub State is saved_state.Stored {
         and batch.values().sum(compound => compound.cost_cents) <= limits.budget_cents
     })
 
-    tx.guard_rule("a batch is within its round's places and budget", affordable)
+    kept_affordable = tx.keeps_rule("a batch is within its round's places and budget", affordable)
+    proved require kept_affordable
 
-    tx.guard_rule("results never change", results.all_old_rows(before.results, _ => false))
+    kept_results =
+      tx.keeps_rule("results never change", results.all_old_rows(before.results, _ => false))
+    proved require kept_results
 
     from_the_lab = results.all_changes(before.results, (id, _, stored) => {
       reader = private_rows.read_as(id)
@@ -91,10 +103,13 @@ pub State is saved_state.Stored {
       batch = batches.get(id)?.read(reader) else return false
       found = stored?.read(reader) else return false
       (batch.is_empty() or round.terms.lab.id == tx.user_id)
-        and Set.of(found.keys()) == Set.of(batch.keys())
+        and found.size == batch.size
+        and batch.keys().all(code => found.has(code))
     })
 
-    tx.guard_rule("the laboratory gives one result for each compound of the batch", from_the_lab)
+    kept_from_the_lab =
+      tx.keeps_rule("the laboratory gives one result for each compound of the batch", from_the_lab)
+    proved require kept_from_the_lab
 
     true_stage = rounds.all_changes(before.rounds, (id, _, stored) => {
       round = stored?.read(private_rows.read_as(id)) else return false
@@ -109,8 +124,23 @@ pub State is saved_state.Stored {
       rounds.count_by(it => it.organizer, tx.user_id) <= max_rounds_per_organizer,
       message: "You have organized too many rounds.",
     )
+
+    // These never run. They're proved of every route and job, and so of any that's added later.
+    if not tx.skips_proof {
+      proved require if before.is_in_order() { after.is_in_order() and true_stage }
+    }
   }
 }
+
+// Whether each round got its rows in the order of its stages.
+spec fn State.is_in_order(self) -> Bool {
+  every id: Text {
+    (@results.row(id) is none or @batches.row(id) is not none)
+      and (@batches.row(id) is none or @rounds.row(id) is not none)
+  }
+}
+
+pub proof fn a_new_state_is_in_order() { claim State {}.is_in_order() }
 
 // A round's rows as claims read them. Nothing that runs can call these.
 pub spec fn State.saved_round(self, id: Str) -> Round? {
@@ -135,6 +165,10 @@ pub spec fn State.saved_batch(self, id: Str) -> Batch? {
 
 pub spec fn State.saved_fates(self, id: Str, team: Person) -> List<Fate>? {
   @fates.row((id, team.id))?.read(private_rows.read_as(id))
+}
+
+pub spec fn State.saved_results(self, id: Str) -> Results? {
+  @results.row(id)?.read(private_rows.read_as(id))
 }
 
 // The teams that have sealed a list. That's no secret, though the lists are.

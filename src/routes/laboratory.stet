@@ -68,8 +68,14 @@ fn record_results(caller: SignedIn<Text>, request: Request, id: Str, new: NewRes
 
 // Fails unless there's exactly one line for each compound in the batch.
 fn results_for(batch: Batch, lines: [ResultLine]) -> Results {
+  claim if succeeds {
+    result.size == batch.size and every code, _ in batch { result.has(code) }
+  }
+
   var results = Results()
   for at, line in lines {
+    invariant every code, _ in results { batch.has(code) }
+
     field = "results[{at}]"
     if not batch.has(line.compound) { fail bad_field(field, "this compound wasn't ordered") }
     if results.has(line.compound) { fail bad_field(field, "this compound already has a result") }
@@ -77,6 +83,7 @@ fn results_for(batch: Batch, lines: [ResultLine]) -> Results {
       else fail bad_field(field, "a result has solubility_um or failed: true, and not both")
   }
 
+  proof pigeonhole(results.keys(), code => code, batch.keys())
   if results.size < batch.size {
     fail bad_field("results", "every ordered compound needs a result")
   }

@@ -158,7 +158,7 @@ fn close(caller: SignedIn<Text>, request: Request, id: Str) -> Response {
       fail error.conflict("some teams haven't sealed a list yet", code: "lists_missing")
     }
 
-    closing.close(edit state, id)
+    closing.close(edit state, id, tx.now)
     http.json_of(200, describe(state, access.viewer_for(state, tx.user_id, id)))
   })
 }
