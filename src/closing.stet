@@ -2,10 +2,10 @@
 import server/jobs
 import server/private_rows { Private }
 import ./catalog { RankedList }
-import ./draft { Draft }
+import ./draft
 import ./measurement { Results }
 import ./plate { is_within }
-import ./round { Person, Round, Stage }
+import ./round { Round, Stage }
 import ./seed
 import ./state { database, State }
 
@@ -21,21 +21,15 @@ pub fn close_when_due() {
 
 // Whether the batch that's saved is the draft of all the lists that were sealed for this round, in
 // its seed's order, and each of those teams has the fates of its own list.
-pub spec fn saves_the_draft(before: State, after: State, id: Str) -> Bool {
+spec fn saves_the_draft(before: State, after: State, id: Str) -> Bool {
   round = before.saved_round(id) else return false
   catalog = before.saved_catalog(id) else return false
   sealed = round.terms.teams.filter(team => before.lists.row((id, team.id)) is not none)
   teams = seed.turn_order(round.terms.secret_seed(), sealed)
   any lists: List<RankedList> {
     before.are_lists_of(id, teams, lists)
-      and holds_draft(after, id, teams, draft.run(round.terms.limits, catalog, lists))
+      and after.holds_draft(id, teams, draft.run(round.terms.limits, catalog, lists))
   }
-}
-
-spec fn holds_draft(state: State, id: Str, teams: [Person], drafted: Draft) -> Bool {
-  state.saved_batch(id) == drafted.batch
-    and drafted.fates.size == teams.size
-    and every at, team in teams { state.saved_fates(id, team) == drafted.fates[at] }
 }
 
 // This is the one place that reads every team's list while it's sealed, so it returns nothing.
@@ -57,6 +51,11 @@ pub fn close(edit state: State, id: Str, now: Moment) {
 
   claim state.batches.differs_only_at((old state).batches, id)
     and (old state).batches.row(id) is none
+  claim every key: (Text, Text) {
+    identical(state.fates.row(key), (old state).fates.row(key))
+      or (key.0 == id and (old state).fates.row(key) is none)
+  }
+
   claim if state.saved_batch(id) is some(batch) and batch.is_empty() {
     state.results.differs_only_at((old state).results, id)
       and (old state).results.row(id) is none
@@ -81,17 +80,11 @@ pub fn close(edit state: State, id: Str, now: Moment) {
   }
 
   drafted = draft.run(round.terms.limits, catalog, lists)
-  for at, team in teams {
-    invariant every done in 0..at { state.saved_fates(id, teams[done]) == drafted.fates[done] }
-
-    state.fates.insert((id, team.id), Private(id, drafted.fates[at]))
-  }
-
-  state.batches.insert(id, Private(id, drafted.batch))
+  state.save_draft(id, teams, drafted)
 
   // With nothing to test, there are no results to wait for.
   if drafted.batch.is_empty() { state.results.insert(id, Private(id, Results())) }
   stage: Stage = if drafted.batch.is_empty() { :reported } else { :testing }
   state.rounds.put(id, Private(id, Round { ..round, stage }))
-  prove (old state).are_lists_of(id, teams, lists) and holds_draft(state, id, teams, drafted)
+  prove (old state).are_lists_of(id, teams, lists) and state.holds_draft(id, teams, drafted)
 }

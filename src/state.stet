@@ -3,10 +3,10 @@ import server/private_rows { Private }
 import server/saved_state { Tx }
 import server/store
 import ./catalog { Catalog, RankedList }
-import ./draft { Fate }
+import ./draft { Draft, Fate }
 import ./measurement { Results }
-import ./plate { Batch }
-import ./round { Person, Round, Terms }
+import ./plate { Batch, is_within }
+import ./round { Person, Round, Stage, Terms }
 
 const max_rounds_per_organizer = 100
 
@@ -27,8 +27,8 @@ pub type State {
   pub rounds: store.Table<Text, Private<Round>, store.InMemory, RoundIndexes> = store.Table(),
   pub catalogs: store.Table<Text, Private<Catalog>> = store.Table(),
   pub lists: store.Table<(Text, Text), Private<RankedList>> = store.Table(),
-  pub batches: store.Table<Text, Private<Batch>> = store.Table(),
-  pub fates: store.Table<(Text, Text), Private<List<Fate>>> = store.Table(),
+  pub readonly batches: store.Table<Text, Private<Batch>> = store.Table(),
+  pub readonly fates: store.Table<(Text, Text), Private<List<Fate>>> = store.Table(),
   pub results: store.Table<Text, Private<Results>> = store.Table(),
 }
 
@@ -54,6 +54,13 @@ pub State is saved_state.Stored {
       tx.keeps_rule("a round's terms and catalog never change", same_terms and same_catalog)
     proved require kept_terms
 
+    one_role_each = rounds.all_changes(before.rounds, (id, was, now) => {
+      was is not none or now?.read(private_rows.read_as(id))?.terms.has_one_role_each() == true
+    })
+
+    kept_one_role_each = tx.keeps_rule("nobody has two roles in a round", one_role_each)
+    proved require kept_one_role_each
+
     kept_lists =
       tx.keeps_rule("a sealed list never changes", lists.all_old_rows(before.lists, _ => false))
     proved require kept_lists
@@ -67,8 +74,13 @@ pub State is saved_state.Stored {
       tx.keeps_rule("a list is sealed by its own team, before closing", sealed_fairly)
     proved require kept_sealed_fairly
 
+    // Fates are saved with their batch, so one that's added later would change the draft too.
     same_draft = batches.all_old_rows(before.batches, _ => false)
       and fates.all_old_rows(before.fates, _ => false)
+      and fates.all_changes(
+        before.fates,
+        ((id, _), _, _) => batches.has(id) and not before.batches.has(id),
+      )
     kept_draft = tx.keeps_rule("a draft never changes", same_draft)
     proved require kept_draft
 
@@ -117,7 +129,13 @@ pub State is saved_state.Stored {
         == if results.has(id) { :reported } else if batches.has(id) { :testing } else { :open }
     })
 
-    tx.guard_rule("a round's stage follows from its rows", true_stage)
+    // That only looks at the rounds that changed, so a batch or results have to change theirs.
+    moved_on = batches.all_changes(
+      before.batches,
+      (id, _, _) => after.stage(id) != before.stage(id),
+    ) and results.all_changes(before.results, (id, _, _) => after.stage(id) != before.stage(id))
+
+    tx.guard_rule("a round's stage follows from its rows", true_stage and moved_on)
 
     tx.guard_rule(
       "an organizer has at most 100 rounds",
@@ -127,10 +145,17 @@ pub State is saved_state.Stored {
 
     // These never run. They're proved of every route and job, and so of any that's added later.
     if not tx.skips_proof {
-      proved require if before.is_in_order() { after.is_in_order() and true_stage }
+      proved require if before.is_in_order() { after.is_in_order() and true_stage and moved_on }
+      proved require every id: Text {
+        if before.batches.row(id) is none and batches.row(id) is not none {
+          after.is_within_limits(id)
+        }
+      }
     }
   }
 }
+
+fn State.stage(self, id: Str) -> Stage? { @rounds.get(id)?.read(private_rows.read_as(id))?.stage }
 
 // Whether each round got its rows in the order of its stages.
 spec fn State.is_in_order(self) -> Bool {
@@ -169,6 +194,40 @@ pub spec fn State.saved_fates(self, id: Str, team: Person) -> List<Fate>? {
 
 pub spec fn State.saved_results(self, id: Str) -> Results? {
   @results.row(id)?.read(private_rows.read_as(id))
+}
+
+// Whether a round's batch keeps to its places, budget, stock and limit for each family.
+pub spec fn State.is_within_limits(self, id: Str) -> Bool {
+  @saved_round(id) is some(round)
+    and @saved_batch(id) is some(batch)
+    and is_within(round.terms.limits, batch)
+}
+
+// Whether these are a round's batch, and the fates of these teams.
+pub spec fn State.holds_draft(self, id: Str, teams: [Person], drafted: Draft) -> Bool {
+  @saved_batch(id) == drafted.batch
+    and drafted.fates.size == teams.size
+    and every at, team in teams { @saved_fates(id, team) == drafted.fates[at] }
+}
+
+// main.stet lets only closing call this, so what's proved there is true of every saved draft.
+pub fn State.save_draft(edit self, id: Str, teams: [Person], drafted: Draft) {
+  require drafted.fates.size == teams.size
+  claim @holds_draft(id, teams, drafted)
+  claim @batches.differs_only_at(old @batches, id) and (old @batches).row(id) is none
+  claim identical(@saved_batch(id), some(drafted.batch))
+  claim every key: (Text, Text) {
+    identical(@fates.row(key), (old @fates).row(key))
+      or (key.0 == id and (old @fates).row(key) is none)
+  }
+
+  for at, team in teams {
+    invariant every done in 0..at { @saved_fates(id, teams[done]) == drafted.fates[done] }
+
+    @fates.insert((id, team.id), Private(id, drafted.fates[at]))
+  }
+
+  @batches.insert(id, Private(id, drafted.batch))
 }
 
 // The teams that have sealed a list. That's no secret, though the lists are.

@@ -8,11 +8,11 @@ const in_time = Moment.from_seconds(999)
 
 fn person(name: Str) -> Person { Person { id: name, name } }
 
-fn usual_terms(title: Title = "Spring plate", seed: Text = "00") -> Terms {
+fn usual_terms(title: Title = "Spring plate", seed: Text = "00", lab: Str = "lab") -> Terms {
   Terms(
     title: title,
     organizer: person("olga"),
-    lab: person("lab"),
+    lab: person(lab),
     teams: [person("ann"), person("bo")],
     closes_at: deadline,
     seed: seed,
@@ -55,6 +55,13 @@ test "a round's terms and catalog never change" {
   expect refusal(open_round(), "olga", in_time, state => state.rounds.put("r", changed)) == rule
   expect refusal(open_round(), "olga", in_time, state => state.rounds.remove("r")) == rule
   expect refusal(open_round(), "olga", in_time, state => state.catalogs.remove("r")) == rule
+}
+
+test "nobody has two roles in a round" {
+  expect refusal(State {}, "olga", in_time, state => state.set_stage(:open)) is none
+  doubled = Private("r", Round { terms: usual_terms(lab: each("olga", "bo")) })
+  expect refusal(State {}, "olga", in_time, state => state.rounds.put("r", doubled))
+    == "nobody has two roles in a round"
 }
 
 test "a sealed list never changes" {
@@ -108,12 +115,18 @@ test "a batch is within its round's places and budget" {
   expect refusal(open_round(), "olga", deadline, state => state.close([1, 1, 1])) == rule
 }
 
+fn State.give_fate(edit self, team: Str) {
+  @fates.put(("r", team), Private("r", List.filled(1, Fate.ordered)))
+}
+
 test "a draft never changes" {
   rule = "a draft never changes"
   var round = closed_round()
-  round.fates.put(("r", "ann"), Private("r", List.filled(1, Fate.ordered)))
+  round.give_fate("ann")
   expect refusal(round, "olga", deadline, state => state.batches.remove("r")) == rule
   expect refusal(round, "olga", deadline, state => state.fates.remove(("r", "ann"))) == rule
+  expect refusal(round, "olga", deadline, state => state.give_fate("bo")) == rule
+  expect refusal(open_round(), "olga", deadline, state => state.give_fate("ann")) == rule
 }
 
 test "a round's stage follows from its rows" {
@@ -128,6 +141,21 @@ fn State.record_failures(edit self, codes: Str) {
   for code in codes.words() { results[code] = :failed }
   @results.put("r", Private("r", results))
   @set_stage(:reported)
+}
+
+test "a batch or results can't be saved without moving the round on" {
+  rule = "a round's stage follows from its rows"
+  still_open = refusal(open_round(), "olga", deadline, state => {
+    state.close()
+    state.set_stage(:open)
+  })
+
+  still_testing = refusal(closed_round(), "lab", deadline, state => {
+    state.record_failures("A1")
+    state.set_stage(:testing)
+  })
+
+  expect still_open == rule and still_testing == rule
 }
 
 test "the laboratory gives one result for each compound of the batch" {
