@@ -86,7 +86,8 @@ pub fn compare(lists: [RankedList], outcomes: Outcomes, min_depth: Places) -> Co
   // Each team is scored on its own list, down to that depth.
   claim every team in 0..lists.size {
     if result.placings[team] is some(placing) {
-      placing.points == score(verdicts(lists[team], outcomes)[..result.depth])
+      top = verdicts(lists[team], outcomes)[..result.depth]
+      placing.points == score(top) and placing.successes == top.count(hit => hit)
     }
   }
 
@@ -94,6 +95,14 @@ pub fn compare(lists: [RankedList], outcomes: Outcomes, min_depth: Places) -> Co
   claim every one in result.placings {
     every other in result.placings {
       if one is some(a) and other is some(b) { (a.rank < b.rank) == (a.points > b.points) }
+    }
+  }
+
+  // A team's rank is one more than the number of teams that are ahead of it.
+  claim every one in result.placings {
+    if one is some(own) {
+      own.rank
+        == 1 + result.placings.count(other => other is some(rival) and rival.points > own.points)
     }
   }
 

@@ -1,4 +1,6 @@
 // The report on a round whose results are in.
+part true_report
+
 import json { Json }
 import server/http { Request, SignedIn }
 import server/verbs { Verbs }
@@ -6,9 +8,9 @@ import /src/access
 import /src/catalog { RankedList }
 import /src/measurement { Results }
 import /src/round { Person, Solubility }
-import /src/scoring { Outcome }
+import /src/scoring { Comparison, Credit, Outcome, Outcomes, Placing }
 import /src/seed
-import /src/state { database }
+import /src/state { database, State }
 
 pub fn add_routes(edit router: http.Router<Text>) { router.read("GET /rounds/:id/report", show) }
 
@@ -43,31 +45,49 @@ CompoundReport is Json { writes_null = true }
 Report is Json
 
 fn show(caller: SignedIn<Text>, request: Request, id: Str) -> Report {
-  database.read(request, state => {
-    viewer = access.viewer_for(state, caller.id, id)
-    results = access.results(state, viewer)
-    revealed_seed = access.seed(viewer)
-    terms = viewer.round.terms
-    teams = state.sealed_teams(id, terms)
-    lists = teams.map(team => access.list(state, viewer, team.id))
-    outcomes = scoring.outcomes_of(results, terms.success_um)
-    comparison = scoring.compare(lists, outcomes, terms.min_depth)
-
-    reports = List.filled_by(teams.size, at => {
-      team_report(teams[at], comparison.placings[at], scoring.credit(lists[at], outcomes))
-    })
-
-    Report {
-      seed: revealed_seed,
-      turn_order: seed.turn_order(revealed_seed, teams).map(team => team.name),
-      depth: comparison.depth,
-      teams: reports.sorted_by(report => (report.rank is none, report.rank else 0)),
-      compounds: compound_reports(results, terms.success_um, teams, lists),
-    }
-  })
+  database.read(request, state => report_for(state, caller.id, id))
 }
 
-fn team_report(team: Person, placing: scoring.Placing?, credit: scoring.Credit) -> TeamReport {
+fn report_for(state: State, member_id: Str, id: Str) -> Report {
+  // It's made from this round's own results, and from every list that was sealed for it.
+  claim if succeeds { is_report_of(result, state, id) }
+
+  viewer = access.viewer_for(state, member_id, id)
+  results = access.results(state, viewer)
+  revealed_seed = access.seed(viewer)
+  terms = viewer.round.terms
+  teams = state.sealed_teams(id, terms)
+  lists = teams.map(team => access.list(state, viewer, team.id))
+  outcomes = scoring.outcomes_of(results, terms.success_um)
+  comparison = scoring.compare(lists, outcomes, terms.min_depth)
+
+  prove state.are_lists_of(id, teams, lists)
+  Report {
+    seed: revealed_seed,
+    turn_order: seed.turn_order(revealed_seed, teams).map(team => team.name),
+    depth: comparison.depth,
+    teams: team_reports(teams, lists, outcomes, comparison),
+    compounds: compound_reports(results, terms.success_um, teams, lists),
+  }
+}
+
+fn team_reports(
+  teams: [Person],
+  lists: [RankedList],
+  outcomes: Outcomes,
+  comparison: Comparison,
+) -> List<TeamReport> {
+  require lists.size == teams.size, comparison.placings.size == teams.size
+  claim are_standings(result, teams, lists, outcomes, comparison)
+
+  reports = List.filled_by(teams.size, at => {
+    team_report(teams[at], comparison.placings[at], scoring.credit(lists[at], outcomes))
+  })
+
+  reports.sorted_by(report => (report.rank is none, report.rank else 0))
+}
+
+fn team_report(team: Person, placing: Placing?, credit: Credit) -> TeamReport {
   TeamReport {
     team: team.name,
     rank: placing?.rank,
@@ -85,8 +105,19 @@ fn compound_reports(
   teams: [Person],
   lists: [RankedList],
 ) -> List<CompoundReport> {
+  require lists.size == teams.size
+  claim are_findings(result, results, success_um, teams, lists)
+
   var reports = Map<Text, CompoundReport>()
   for compound, measurement in results {
+    invariant reports.size + _rest.size() == results.size
+    invariant every code, report in reports {
+      not _rest.has(code)
+        and report.compound == code
+        and tells_result(report, results, success_um)
+        and report.named_by.is_empty()
+    }
+
     reports[compound] = CompoundReport {
       compound,
       outcome: scoring.outcome(measurement, success_um),
@@ -96,7 +127,23 @@ fn compound_reports(
   }
 
   for at, list in lists {
-    for compound in list {
+    invariant reports.size == results.size
+    invariant every code, report in reports {
+      report.compound == code
+        and tells_result(report, results, success_um)
+        and report.named_by == who_named(code, teams, lists[..at])
+    }
+
+    for done, compound in list {
+      invariant reports.size == results.size
+      invariant every code, report in reports {
+        report.compound == code
+          and tells_result(report, results, success_um)
+          and report.named_by
+            == who_named(code, teams, lists[..at])
+              + if list[..done].has(code) { [teams[at].name] } else { [] }
+      }
+
       if edit reports.get(compound) is some(report) { report.named_by.push(teams[at].name) }
     }
   }

@@ -1,0 +1,92 @@
+// What a report has to say, given a round's saved rows. scoring.stet has the claims on `compare`.
+part of report
+
+spec fn is_report_of(report: Report, state: State, id: Str) -> Bool {
+  terms = state.saved_round(id)?.terms else return false
+  results = state.saved_results(id) else return false
+  teams = terms.teams.filter(team => state.lists.row((id, team.id)) is not none)
+  outcomes = scoring.outcomes_of(results, terms.success_um)
+  report.seed == terms.secret_seed()
+    and report.turn_order == seed.turn_order(report.seed, teams).map(team => team.name)
+    and any lists: List<RankedList> {
+      comparison = scoring.compare(lists, outcomes, terms.min_depth)
+      state.are_lists_of(id, teams, lists)
+        and report.depth == comparison.depth
+        and are_standings(report.teams, teams, lists, outcomes, comparison)
+        and are_findings(report.compounds, results, terms.success_um, teams, lists)
+    }
+}
+
+// Whether each team has a row with its own numbers, and the rows go by rank, with the unranked
+// last.
+spec fn are_standings(
+  rows: [TeamReport],
+  teams: [Person],
+  lists: [RankedList],
+  outcomes: Outcomes,
+  comparison: Comparison,
+) -> Bool {
+  rows.size == teams.size
+    and lists.size == teams.size
+    and comparison.placings.size == teams.size
+    and (every at, team in teams {
+      any row in rows {
+        is_own_row(row, team, lists[at], outcomes, comparison.placings[at])
+      }
+    })
+    and every at in 1..rows.size {
+      if rows[at].rank is some(rank) { rows[at - 1].rank is some(above) and above <= rank }
+    }
+}
+
+spec fn is_own_row(
+  row: TeamReport,
+  team: Person,
+  list: [Text],
+  outcomes: Outcomes,
+  placing: Placing?,
+) -> Bool {
+  row.team == team.name
+    and row.rank == placing?.rank
+    and row.points == placing?.points
+    and row.successes_at_depth == placing?.successes
+    and row.successes == list.count(code => outcomes.get(code) == :success)
+    and row.misses == list.count(code => outcomes.get(code) == :miss)
+    and row.failed == list.count(code => outcomes.get(code) == :failed)
+}
+
+// Whether each tested compound has one row, with its own result and all who named it, and the rows
+// go by id.
+spec fn are_findings(
+  rows: [CompoundReport],
+  results: Results,
+  success_um: Solubility,
+  teams: [Person],
+  lists: [RankedList],
+) -> Bool {
+  rows.size == results.size
+    and (every row in rows {
+      tells_result(row, results, success_um)
+        and row.named_by == who_named(row.compound, teams, lists)
+    })
+    and every at in 1..rows.size { rows[at - 1].compound < rows[at].compound }
+}
+
+spec fn tells_result(row: CompoundReport, results: Results, success_um: Solubility) -> Bool {
+  match results.get(row.compound) {
+    some(:measured(solubility)) => row.solubility_um == solubility
+      and row.outcome == if solubility < success_um { :miss } else { :success }
+    some(:failed) => row.solubility_um is none and row.outcome is :failed
+    none => false
+  }
+}
+
+spec fn who_named(code: Text, teams: [Person], lists: [RankedList]) -> [Text] {
+  list = lists.last() else return []
+  others = who_named(code, teams, lists[..lists.size - 1])
+  if list.has(code) and teams.get(lists.size - 1) is some(team) {
+    others + [team.name]
+  } else {
+    others
+  }
+}
