@@ -7,7 +7,8 @@ import server/verbs { Verbs }
 import /src/access
 import /src/catalog { RankedList }
 import /src/draft { Fate }
-import /src/state { database }
+import /src/round { Person, Round }
+import /src/state { database, State }
 import ./refusals { bad_field }
 
 pub fn add_routes(edit router: http.Router<Text>) {
@@ -53,17 +54,39 @@ data EntryReply is Json { compound: Text, fate: Text? }
 data ListReply is Json { team: Text, entries: List<EntryReply> }
 
 fn show(caller: SignedIn<Text>, request: Request, id: Str, team: Str) -> ListReply {
-  database.read(request, state => {
-    viewer = access.viewer_for(state, caller.id, id)
-    author = error.found(viewer.round.terms.teams.first_where(person => person.name == team))
-    list = access.list(state, viewer, author.id)
-    fates = access.fates(state, viewer, author.id)
-    entries = List.filled_by(list.size, at => {
-      EntryReply { compound: list[at], fate: fates.map(all => fate_name(all[at])) }
-    })
+  database.read(request, state => list_for(state, caller.id, id, team))
+}
 
-    ListReply { team, entries }
+fn list_for(state: State, member_id: Str, id: Str, team: Str) -> ListReply {
+  claim if succeeds {
+    state.saved_round(id) is some(round) and any author in round.terms.teams {
+      author.name == team and shows_list(result, state, round, id, author)
+    }
+  }
+
+  viewer = access.viewer_for(state, member_id, id)
+  author = error.found(viewer.round.terms.teams.first_where(person => person.name == team))
+  list = access.list(state, viewer, author.id)
+  fates = access.fates(state, viewer, author.id)
+  entries = List.filled_by(list.size, at => {
+    EntryReply { compound: list[at], fate: fates.map(all => fate_name(all[at])) }
   })
+
+  ListReply { team, entries }
+}
+
+// Whether a reply has its author's own list, in order, and once the results are in its own fates.
+spec fn shows_list(reply: ListReply, state: State, round: Round, id: Str, author: Person) -> Bool {
+  list = state.saved_list(id, author) else return false
+  fates = if round.stage is :reported { state.saved_fates(id, author) } else { none }
+  reply.entries.size == list.size and every at, entry in reply.entries {
+    entry.compound == list[at]
+      and if fates?.get(at) is some(fate) {
+        entry.fate == fate_name(fate)
+      } else {
+        entry.fate is none
+      }
+  }
 }
 
 fn fate_name(fate: Fate) -> Text {
