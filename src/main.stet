@@ -12,6 +12,7 @@ import server/private_rows
 import server/saved_state
 import ./access
 import ./closing
+import ./privacy
 import ./round
 import ./routes/accounts
 import ./routes/laboratory

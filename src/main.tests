@@ -564,6 +564,36 @@ test "after closing, the order doesn't tell who wanted what, or how much" {
   })
 }
 
+test "until the results are in, a team can't tell what a rival's list did to the batch" {
+  set_time_limit(2m)
+  two_worlds.run(with_server, worlds => {
+    cast = sign_up_cast()
+    round = cast.announce()
+    expect seal(cast.bo, round, "A1 A2 P1 K1").status() == 201
+    expect seal(cast.cy, round, "K2 E2").status() == 201
+
+    // Bo gets all that he named in one world, and loses A2 to the limit on amides in the other.
+    _ = worlds.secretly_either(
+      owner: cast.ann,
+      outsiders: [cast.bo, cast.cy, anonymous()],
+      () => seal(cast.ann, round, "A1 P1"),
+      () => seal(cast.ann, round, "A3 E1 P2"),
+    )
+
+    expect cast.olga.post("{round}/close", "").text_at("stage") == "testing"
+
+    // These results fit the first world's batch alone.
+    results = usual_results.replace(`{"compound": "E1", "failed": true},`, "")
+    for team in [cast.bo, cast.cy] {
+      expect team.post("{round}/results", results).status() == 403
+      expect team.post("{round}/close", "").status() == 403
+      expect seal(team, round, "A3 E1").status() == 409
+    }
+
+    worlds.also_get(["{round}/lists/ann", "{round}/lists/bo", "{round}/order", "{round}/report"])
+  })
+}
+
 // A customer is the people of some rounds, which here are one at each stage.
 fn set_up_customer(name: Str) -> Customer {
   cast = Cast {

@@ -18,14 +18,14 @@ pub fn add_routes(edit router: http.Router<Text>) {
   })
 }
 
-data OrderLine is Json { compound: Text, structure: Text, cost_cents: Int }
-data Order is Json { sample_mg: Int, total_cents: Int, lines: List<OrderLine> }
+pub data OrderLine is Json { compound: Text, structure: Text, cost_cents: Int }
+pub data Order is Json { sample_mg: Int, total_cents: Int, lines: List<OrderLine> }
 
 fn show_order(caller: SignedIn<Text>, request: Request, id: Str) -> Order {
   database.read(request, state => order_for(state, caller.id, id))
 }
 
-fn order_for(state: State, member_id: Str, id: Str) -> Order {
+pub fn order_for(state: State, member_id: Str, id: Str) -> Order {
   claim if succeeds {
     state.saved_batch(id) is some(batch)
       and are_lines_of(result.lines, batch)

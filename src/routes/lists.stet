@@ -50,14 +50,14 @@ fn seal(caller: SignedIn<Text>, request: Request, id: Str, new: NewList) -> Resp
 }
 
 // `fate` is left out until the results are in.
-data EntryReply is Json { compound: Text, fate: Text? }
-data ListReply is Json { team: Text, entries: List<EntryReply> }
+pub data EntryReply is Json { compound: Text, fate: Text? }
+pub data ListReply is Json { team: Text, entries: List<EntryReply> }
 
 fn show(caller: SignedIn<Text>, request: Request, id: Str, team: Str) -> ListReply {
   database.read(request, state => list_for(state, caller.id, id, team))
 }
 
-fn list_for(state: State, member_id: Str, id: Str, team: Str) -> ListReply {
+pub fn list_for(state: State, member_id: Str, id: Str, team: Str) -> ListReply {
   claim if succeeds {
     state.saved_round(id) is some(round) and any author in round.terms.teams {
       author.name == team and shows_list(result, state, round, id, author)

@@ -15,7 +15,7 @@ import /src/state { database, State }
 pub fn add_routes(edit router: http.Router<Text>) { router.read("GET /rounds/:id/report", show) }
 
 // The rank and the next two fields are null for a team that isn't ranked.
-data TeamReport {
+pub data TeamReport {
   team: Text,
   rank: Int?,
   points: Int?,
@@ -25,14 +25,14 @@ data TeamReport {
   failed: Int,
 }
 
-data CompoundReport {
+pub data CompoundReport {
   compound: Text,
   outcome: Outcome,
   solubility_um: Solubility?,
   named_by: List<Text>,
 }
 
-data Report {
+pub data Report {
   seed: Text,
   turn_order: List<Text>,
   depth: Int,
@@ -48,7 +48,7 @@ fn show(caller: SignedIn<Text>, request: Request, id: Str) -> Report {
   database.read(request, state => report_for(state, caller.id, id))
 }
 
-fn report_for(state: State, member_id: Str, id: Str) -> Report {
+pub fn report_for(state: State, member_id: Str, id: Str) -> Report {
   // It's made from this round's own results, and from every list that was sealed for it.
   claim if succeeds { is_report_of(result, state, id) }
 

@@ -5,7 +5,7 @@ import server/http { Created, Reply, Request, Response, SignedIn }
 import server/private_rows { Private }
 import server/saved_state { Tx }
 import server/verbs { Verbs }
-import /src/access { Viewer }
+import /src/access
 import /src/catalog { Catalog, Code, Compound, max_compounds, Structure }
 import /src/closing
 import /src/round {
@@ -30,7 +30,7 @@ pub fn add_routes(edit router: http.Router<Text>) {
 
 type TeamNames = List<Text> where 2 <= it.size <= max_teams, "must name 2 to 50 teams"
 
-data CatalogEntry is Json {
+pub data CatalogEntry is Json {
   id: Code,
   family: Code,
   cost_cents: Cents,
@@ -55,7 +55,7 @@ data NewRound is Json {
   catalog: CatalogEntries,
 }
 
-data RoundReply is Json {
+pub data RoundReply is Json {
   id: Text,
   stage: Stage,
   your_role: Role,
@@ -80,7 +80,7 @@ fn announce(caller: SignedIn<Text>, request: Request, new: NewRound) -> Response
     id = tx.new_id()
     state.rounds.insert(id, Private(id, Round { terms: new.terms(tx) }))
     state.catalogs.insert(id, Private(id, catalog))
-    Created(describe(state, access.viewer_for(state, tx.user_id, id))).respond()
+    Created(round_for(state, tx.user_id, id)).respond()
   })
 }
 
@@ -159,7 +159,7 @@ fn close(caller: SignedIn<Text>, request: Request, id: Str) -> Response {
     }
 
     closing.close(edit state, id, tx.now)
-    http.json_of(200, describe(state, access.viewer_for(state, tx.user_id, id)))
+    http.json_of(200, round_for(state, tx.user_id, id))
   })
 }
 
@@ -170,19 +170,25 @@ data RoundsReply { rounds: List<RoundReply>, next: Text? }
 RoundsReply is Json { writes_null = true }
 
 fn list(caller: SignedIn<Text>, request: Request, wanted: Wanted) -> RoundsReply {
-  database.read(request, state => {
-    rows = state.rounds.all_with_key(it => it.person, caller.id).reversed()
-    page = rows.page(wanted.from, wanted.limit, (id, _) => id)
-    rounds = page.items.map(id => describe(state, access.viewer_for(state, caller.id, id)))
-    RoundsReply { rounds, next: page.next }
-  })
+  database.read(request, state => rounds_for(state, caller.id, wanted))
+}
+
+fn rounds_for(state: State, member_id: Str, wanted: Wanted) -> RoundsReply {
+  claim if succeeds {
+    every shown in result.rounds { shown == round_for(state, member_id, shown.id) }
+  }
+
+  rows = state.rounds.all_with_key(it => it.person, member_id).reversed()
+  page = rows.page(wanted.from, wanted.limit, (id, _) => id)
+  RoundsReply { rounds: page.items.map(id => round_for(state, member_id, id)), next: page.next }
 }
 
 fn show(caller: SignedIn<Text>, request: Request, id: Str) -> RoundReply {
-  database.read(request, state => describe(state, access.viewer_for(state, caller.id, id)))
+  database.read(request, state => round_for(state, caller.id, id))
 }
 
-fn describe(state: State, viewer: Viewer) -> RoundReply {
+pub fn round_for(state: State, member_id: Str, id: Str) -> RoundReply {
+  viewer = access.viewer_for(state, member_id, id)
   terms = viewer.round.terms
   RoundReply {
     id: viewer.round_id(),
@@ -204,19 +210,21 @@ fn describe(state: State, viewer: Viewer) -> RoundReply {
   }
 }
 
-data CatalogReply is Json { catalog: List<CatalogEntry> }
+pub data CatalogReply is Json { catalog: List<CatalogEntry> }
 
 fn show_catalog(caller: SignedIn<Text>, request: Request, id: Str) -> CatalogReply {
-  database.read(request, state => {
-    catalog = access.catalog(state, access.viewer_for(state, caller.id, id))
-    CatalogReply {
-      catalog: catalog.map((code, compound) => CatalogEntry {
-        id: code,
-        family: compound.family,
-        cost_cents: compound.cost_cents,
-        stock_mg: compound.stock_mg,
-        structure: compound.structure,
-      }),
-    }
-  })
+  database.read(request, state => catalog_for(state, caller.id, id))
+}
+
+pub fn catalog_for(state: State, member_id: Str, id: Str) -> CatalogReply {
+  catalog = access.catalog(state, access.viewer_for(state, member_id, id))
+  CatalogReply {
+    catalog: catalog.map((code, compound) => CatalogEntry {
+      id: code,
+      family: compound.family,
+      cost_cents: compound.cost_cents,
+      stock_mg: compound.stock_mg,
+      structure: compound.structure,
+    }),
+  }
 }
