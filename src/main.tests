@@ -540,6 +540,14 @@ test "while a round is open, nobody else can tell what a team sealed" {
 
     expect cast.olga.post("{round}/close", "").status() == 409
     expect cast.lab.post("{round}/results", usual_results).status() == 409
+    for outsider in [cast.lab, cast.bo] {
+      expect outsider.post("{round}/close", "").status() == 403
+    }
+
+    for outsider in [cast.olga, cast.bo] {
+      expect outsider.post("{round}/results", usual_results).status() == 403
+    }
+
     worlds.also_get(["{round}/lists/ann"])
   })
 }
@@ -560,6 +568,10 @@ test "after closing, the order doesn't tell who wanted what, or how much" {
 
     expect cast.olga.post("{round}/close", "").status() == 200
     expect cast.lab.post("{round}/results", usual_results.replace("P1", "E2")).status() == 400
+    for outsider in [cast.olga, cast.bo] {
+      expect outsider.post("{round}/results", usual_results).status() == 403
+    }
+
     worlds.also_get(["{round}/lists/ann", "{round}/lists/bo", "{round}/order"])
   })
 }
