@@ -67,6 +67,21 @@ test "a round is announced once for each idempotency key, even across a crash" {
   })
 }
 
+test "a round's terms read back as they were announced" {
+  with_server(() => {
+    cast = sign_up_cast()
+    terms = new_round
+      .replace(`"sample_mg": 2`, `"sample_mg": 3`)
+      .replace(`"min_depth": 2`, `"min_depth": 4`)
+    round = cast.bo.get("/rounds/{cast.olga.post("/rounds", terms).text_at("id")}")
+    expect round.text_at("title") == "Spring plate" and round.text_at("lab") == "lab"
+    expect time.parse(round.text_at("closes_at")) == time.parse("2027-03-02T09:00:00Z")
+    expect round.body.ends_with(
+      `"places":5,"budget_cents":1000,"max_per_family":2,"sample_mg":3,"success_um":100.000000,"min_depth":4}`
+    )
+  })
+}
+
 test "terms that can't work are refused, with the field at fault" {
   with_server(() => {
     cast = sign_up_cast()

@@ -86,6 +86,19 @@ fn announce(caller: SignedIn<Text>, request: Request, new: NewRound) -> Response
 
 // Fails unless a round could be run on these terms.
 fn NewRound.terms(self, tx: Tx) -> Terms {
+  // The limits that the batch is held to, and the rules of scoring, are the ones that were sent.
+  claim if succeeds {
+    result.limits.places == @places
+      and result.limits.budget_cents == @budget_cents
+      and result.limits.max_per_family == @max_per_family
+      and result.limits.sample_mg == @sample_mg
+      and result.success_um == @success_um
+      and result.min_depth == @min_depth
+      and result.closes_at == @closes_at
+  }
+
+  claim if succeeds { result.has_one_role_each() }
+
   if @closes_at <= tx.now {
     fail bad_field("closes_at", "closes_at must be in the future")
   }
@@ -128,6 +141,16 @@ fn person_named(tx: Tx, name: Str, field: Str) -> Person {
 
 // Fails if an id comes twice.
 fn catalog_of(entries: [CatalogEntry]) -> Catalog {
+  claim if succeeds {
+    result.size == entries.size and every entry in entries {
+      result.get(entry.id) is some(compound)
+        and compound.family == entry.family
+        and compound.cost_cents == entry.cost_cents
+        and compound.stock_mg == entry.stock_mg
+        and compound.structure == entry.structure
+    }
+  }
+
   var catalog = Catalog()
   for at, entry in entries {
     if catalog.has(entry.id) {
