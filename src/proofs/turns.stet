@@ -89,7 +89,6 @@ proof fn a_turn_keeps_it_fair(
           + used(resource, after)
           - used(resource, before)
         <= taken(resource, catalog, list, own, lap + 1) by {
-      taken_only_grows(resource, catalog, list, had[team], own, lap, lap + 1)
       if own.size > had[team].size {
         taken_only_grows(resource, catalog, list, had[team], own[..own.size - 1], lap, lap + 1)
       }
@@ -179,9 +178,6 @@ proof fn total_only_grows(
     turns = turns_before(rival, team, lap)
     taken(resource, catalog, lists[rival], had[rival], turns)
       <= taken(resource, catalog, lists[rival], fates[rival], turns)
-  } by {
-    turns = turns_before(rival, team, lap)
-    taken_only_grows(resource, catalog, lists[rival], had[rival], fates[rival], turns, turns)
   }
 }
 
