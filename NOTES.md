@@ -16,6 +16,9 @@ The spec is a brief. These are the readings that the program takes, for the owne
 - **Who picks the seed?** The service, so that an organizer can't choose who goes first.
 - **Has each team a share of the budget?** No. Teams get equal turns and draw on one budget, so a
   costly pick leaves less for all of them.
+- **May teams know before the results that the batch isn't empty?** Yes. An empty batch is reported
+  at once, so a team none of whose compounds could be ordered learns from `testing` that some
+  rival's could. Hiding that would make the laboratory answer an empty order.
 
 ## Rules that must always hold
 1. The batch never exceeds its budget or its number of places, holds nothing that's out of stock,
@@ -23,9 +26,9 @@ The spec is a brief. These are the readings that the program takes, for the owne
 2. A compound is ordered once, however many teams named it, and all of them share the credit.
 3. A failed measurement counts as neither a success nor a miss.
 4. Nobody else sees my list until the results are in, and the laboratory's order doesn't say who
-   wanted what.
+   wanted what. Until then the seed is secret too, and teams learn nothing of what's in the batch.
 5. Teams take equal turns, in an order that the seed alone decides, and are compared at one depth.
-6. Nobody can change a round's terms, a sealed list, the batch or the results afterward.
+6. Nobody can change a round's terms, a sealed list, the draft or the results afterward.
 
 ## Other rules
 - Nobody has two roles in one round, so an organizer can't also be its laboratory or a team.

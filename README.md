@@ -81,32 +81,69 @@ A round has 2 to 50 teams, and up to 10,000 compounds and 1,536 places. A list m
 catalog. A member may organize 100 rounds.
 
 ## What's proved, and what isn't
-**Proved**
-- The batch that closing saves is within the round's budget and places, has nothing that's out of
-  stock, and keeps to the limit for each family.
-- The draft orders only compounds from the lists that it's given, at the catalog's prices, and
-  leaves one out only if the batch couldn't hold it too.
-- If one of a team's compounds is marked `no_place`, no rival has taken more than one place beyond
-  the number of compounds that the team got.
-- The order's lines have each compound of the batch once, sorted by id, and add up to its cost.
+**Proved of the batch**
+- A round's limits and prices are the ones that its organizer sent. Every batch that's saved is
+  within that budget and those places, has nothing that's out of stock, and keeps to the limit for
+  each family.
+- Only closing saves a batch. It's the draft of all the lists that were sealed for that round, with
+  the teams sorted by their keys from the seed, and each team is given the fates of its own list.
+- The draft orders only compounds from those lists, at the catalog's prices, and marks each as
+  ordered on just one list.
+- Turns are equal, whichever limit runs out first. A compound is left out only if it's short of
+  stock, or the turns before its own left too few places, too little money or no room in its family.
+  Its fate names a limit that did stop it. By that turn, no rival has had more than one turn beyond
+  its team's. Equal turns aren't equal spending.
+- The order has each compound of the saved batch once, sorted by id, with its price and their total.
+
+**Proved of the results and the report**
+- The saved results are the lines that the laboratory sent. The check on those lines accepts just
+  the answers that have a solubility or a failure for each ordered compound, once.
+- Each team that sealed a list has a row in the report, with the numbers of its own list. The rows
+  go by rank. Each tested compound has a row with its own result, and `named_by` has just the teams
+  that named it.
 - A success adds one to the credit of each list that names the compound, and of no other.
 - A failed measurement leaves all successes, misses, points and ranks, and the depth, as they would
   be had the compound not been tested.
-- Ranked teams are scored at one depth, which is the greatest that they all reach. More points
-  means a better rank, and more or earlier successes never earn fewer points.
-- A member's id opens only the rounds that they take part in. Until the results are in, it doesn't
-  open another team's list or any list's fates, and a team's id doesn't open the batch.
+- Ranked teams get their points and `successes_at_depth` at one depth, which is the greatest that
+  they all reach. A team's rank is one more than the number of teams with more points, and more or
+  earlier successes never earn fewer points.
 
-**Checked on every change to the data**
-- Terms, catalogs, sealed lists, batches and results never change, and a round counts as reported
-  only once it has results.
-- A list comes from its own team before closing, the draft waits for the deadline or for every list,
-  and the laboratory gives one result for each compound.
+**Proved of secrets**
+- A member's id opens only the rounds that they take part in.
+- Until a round's results are in, no reply or refusal to a GET of that round, or of its catalog,
+  lists, order or report, depends on another team's list or on any fate. A team's don't depend on
+  the batch either. This takes as public who has sealed, and the round's stage, which tells whether
+  the batch is empty (NOTES.md).
+- A handler can get the seed only of a round that's reported. Before that, only closing and the
+  function that hashes it can read it.
+
+**Proved of every route and job, and checked again on every change to the data**
+- Terms, catalogs, sealed lists, batches, fates and results never change once they're saved.
+- Nobody has two roles in a round. A list comes from its own team before closing, and a result
+  from the laboratory, with one for each compound of the batch.
+- A round counts as closed just when it has a batch, and as reported just when it has results. This
+  proof is for data that only this service has written.
+
+**Checked at run time**
+- The draft waits for the deadline or for every list. Closing tests that on every call, and so does
+  the store.
+- An organizer has at most 100 rounds.
+
+**Where the proofs stop**
+- They start from a member's id and end at a reply's record, and they trust the library's store.
+- They're about calls that return, so they don't say that a round ever closes, or that a valid
+  request is accepted.
+- The proof on GETs, in src/privacy.stet, covers the routes that it lists, and not how long they
+  take.
 
 **Only tested**
-- That the routes pass those proved functions the caller's own id and the round's own lists, and
-  put their answers in the replies.
-- The order of turns, the exact picks, the number of each rank, and the reason that's given for
-  leaving a compound out. The draft and the comparison are both tested against plain models.
-- That replies don't give away a sealed list, closing at the deadline, callers who race, crashes and
-  disk faults, and the largest round.
+- Signing in, that each handler passes on its caller's own id, and the JSON, with the names of fates.
+- That valid requests are accepted, that a list is saved as it was sent, that a round's people are
+  those who were named, and which rounds `GET /rounds` lists.
+- That the seed is random, that `seed_sha256` and the teams' keys are the hashes given above, and
+  that the seed is in no earlier reply and no log.
+- That no other request gives away a sealed list, or what it did to the batch.
+- Which of the teams that named a compound has it marked as ordered.
+- Closing at the deadline, callers who race, crashes and disk faults, and the largest round.
+
+The draft and the comparison are also tested against plain models.
