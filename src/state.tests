@@ -173,3 +173,17 @@ test "results never change" {
   expect refusal(round, "lab", deadline, state => state.results.remove("r"))
     == "results never change"
 }
+
+// This compiles only for a table that's on disk.
+fn is_on_disk<K: store.SavedKey, V: Copy + Owned + store.DiskRow, By: store.Indexes<K, V>>(
+  _table: store.Table<K, V, store.OnDisk, By>,
+) -> Bool {
+  true
+}
+
+test "no table is kept in memory, where rows that are never deleted would fill it" {
+  // A new table won't compile until it's listed here.
+  State { rounds, catalogs, lists, batches, fates, results } = State {}
+  expect is_on_disk(rounds) and is_on_disk(catalogs) and is_on_disk(lists)
+  expect is_on_disk(batches) and is_on_disk(fates) and is_on_disk(results)
+}
