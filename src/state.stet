@@ -1,7 +1,7 @@
 // The stored data, and the rules that every change to it has to pass.
 import server/private_rows { Private }
 import server/saved_state { Tx }
-import server/store
+import server/store { OnDisk }
 import ./catalog { Catalog, RankedList }
 import ./draft { Draft, Fate }
 import ./measurement { Results }
@@ -22,14 +22,14 @@ pub RoundIndexes is store.Indexes<Text, Private<Round>> {
 }
 
 // Every row is keyed by its round's id, which is also its `Private` owner. Lists and their fates
-// are then keyed by the team's member id.
+// are then keyed by the team's member id. Rows are never deleted, so every table is on disk.
 pub type State {
-  pub rounds: store.Table<Text, Private<Round>, store.InMemory, RoundIndexes> = store.Table(),
-  pub catalogs: store.Table<Text, Private<Catalog>> = store.Table(),
-  pub lists: store.Table<(Text, Text), Private<RankedList>> = store.Table(),
-  pub readonly batches: store.Table<Text, Private<Batch>> = store.Table(),
-  pub readonly fates: store.Table<(Text, Text), Private<List<Fate>>> = store.Table(),
-  pub results: store.Table<Text, Private<Results>> = store.Table(),
+  pub rounds: store.Table<Text, Private<Round>, OnDisk, RoundIndexes> = store.Table(),
+  pub catalogs: store.Table<Text, Private<Catalog>, OnDisk> = store.Table(),
+  pub lists: store.Table<(Text, Text), Private<RankedList>, OnDisk> = store.Table(),
+  pub readonly batches: store.Table<Text, Private<Batch>, OnDisk> = store.Table(),
+  pub readonly fates: store.Table<(Text, Text), Private<List<Fate>>, OnDisk> = store.Table(),
+  pub results: store.Table<Text, Private<Results>, OnDisk> = store.Table(),
 }
 
 pub State is store.Tables

@@ -57,7 +57,13 @@ pub fn report_for(state: State, member_id: Str, id: Str) -> Report {
   revealed_seed = access.seed(viewer)
   terms = viewer.round.terms
   teams = state.sealed_teams(id, terms)
-  lists = teams.map(team => access.list(state, viewer, team.id))
+  var lists = List<RankedList>()
+  for at, team in teams {
+    invariant state.are_lists_of(id, teams[..at], lists)
+
+    lists.push(access.list(state, viewer, team.id))
+  }
+
   outcomes = scoring.outcomes_of(results, terms.success_um)
   comparison = scoring.compare(lists, outcomes, terms.min_depth)
 

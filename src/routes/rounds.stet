@@ -198,7 +198,7 @@ fn list(caller: SignedIn<Text>, request: Request, wanted: Wanted) -> RoundsReply
 
 fn rounds_for(state: State, member_id: Str, wanted: Wanted) -> RoundsReply {
   claim if succeeds {
-    every shown in result.rounds { shown == round_for(state, member_id, shown.id) }
+    every shown in result.rounds { shows_round(shown, state, member_id, shown.id) }
   }
 
   rows = state.rounds.all_with_key(it => it.person, member_id).reversed()
@@ -211,17 +211,34 @@ fn show(caller: SignedIn<Text>, request: Request, id: Str) -> RoundReply {
 }
 
 pub fn round_for(state: State, member_id: Str, id: Str) -> RoundReply {
+  claim if succeeds {
+    result.id == id and shows_round(result, state, member_id, id)
+  }
+
   viewer = access.viewer_for(state, member_id, id)
-  terms = viewer.round.terms
+  round_reply(id, viewer.round, viewer.role, state.sealed_teams(id, viewer.round.terms))
+}
+
+// Whether a reply is about a round that the member takes part in, and is made only of that round's
+// own row and of who has sealed a list.
+spec fn shows_round(reply: RoundReply, state: State, member_id: Str, id: Str) -> Bool {
+  round = state.saved_round(id) else return false
+  role = round.terms.role_of(member_id) else return false
+  sealed = round.terms.teams.filter(team => state.lists.row((id, team.id)) is not none)
+  reply == round_reply(id, round, role, sealed)
+}
+
+fn round_reply(id: Str, round: Round, role: Role, sealed: [Person]) -> RoundReply {
+  terms = round.terms
   RoundReply {
-    id: viewer.round_id(),
-    stage: viewer.round.stage,
-    your_role: viewer.role,
+    id,
+    stage: round.stage,
+    your_role: role,
     title: terms.title,
     organizer: terms.organizer.name,
     lab: terms.lab.name,
     teams: terms.teams.map(team => team.name),
-    sealed: state.sealed_teams(viewer.round_id(), terms).map(team => team.name),
+    sealed: sealed.map(team => team.name),
     closes_at: terms.closes_at,
     seed_sha256: terms.seed_sha256(),
     places: terms.limits.places,
