@@ -18,7 +18,13 @@ data ResultLine is Json { compound: Text, solubility_um: Int?, failed: Bool }
 
 fn start() -> exec.Child {
   program = settings.program("PROGRAM") else panic("PROGRAM isn't set")
-  options = exec.Start { output: :pipe, error: :inherit, overrides: exec.any_environment() }
+  options = exec.Start {
+    output: :pipe,
+    error: :inherit,
+    settings: [exec.EnvVar { name: "STET_MEMORY", value: "1G" }],
+    overrides: exec.any_environment(),
+  }
+
   :started(server) = exec.start(program, options) else panic("the server didn't start")
   if Exec.stream(server, :output)?.next() is none { panic("the server didn't start") }
   server
@@ -26,7 +32,7 @@ fn start() -> exec.Child {
 
 fn join(name: Str) -> web.Client {
   url = settings.url("URL") else panic("URL isn't set")
-  guest = web.Client { site: web.site(url) }
+  guest = web.Client { site: web.site(url), timeout: 60s }
   login = json.encode(Login { name, password: "a long password" })
   token = json.parse(guest.post("/join", :json(login)).body).at("token").text()
   web.Client { ..guest, auth: web.bearer_from_secret(copy token, url) }
@@ -103,6 +109,11 @@ fn main() {
 
   report = teams[0].get("/rounds/{id}/report").body
   if json.parse(report).at("depth").int() != places - places / 12 { panic("the depth is wrong") }
+
+  // Every team asks for it at once.
+  copies = tasks.map(teams, team => team.get("/rounds/{id}/report").body == report)
+  if copies.has(false) { panic("the teams got different reports") }
+
   _ = teams[0].get("/rounds/{id}/catalog")
   _ = teams[0].get("/rounds/{id}/lists/team1")
 
