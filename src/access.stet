@@ -23,6 +23,7 @@ pub fn viewer_for(state: State, member_id: Str, round_id: Str) -> Viewer {
     result.reader.owner == round_id and result.member_id == member_id
   }
 
+  claim if succeeds { identical(state.saved_round(round_id), some(result.round)) }
   claim if succeeds { result.round.terms.role_of(member_id) == result.role }
 
   reader = private_rows.read_as(round_id)

@@ -139,6 +139,49 @@ fn compare_hits(teams: [List<Bool>], min_depth: Places) -> Comparison {
   Comparison { depth, placings }
 }
 
+// A list without its untested compounds, which count for nothing.
+pub fn tested_part(list: RankedList, outcomes: Outcomes) -> RankedList {
+  claim scores_like(result, list, outcomes)
+
+  var tested = List<Text>()
+  for at, code in list {
+    invariant scores_like(tested, list[..at], outcomes)
+
+    if outcomes.has(code) { tested.push(code) }
+  }
+
+  RankedList(tested)
+}
+
+spec fn scores_like(list: [Text], other: [Text], outcomes: Outcomes) -> Bool {
+  verdicts(list, outcomes) == verdicts(other, outcomes)
+    and credit(list, outcomes) == credit(other, outcomes)
+    and every code: Text {
+      if outcomes.has(code) { list.has(code) == other.has(code) }
+    }
+}
+
+pub spec fn score_alike(lists: [RankedList], others: [RankedList], outcomes: Outcomes) -> Bool {
+  lists.size == others.size
+    and every at in 0..lists.size { scores_like(lists[at], others[at], outcomes) }
+}
+
+pub proof fn compare_alike(
+  lists: [RankedList],
+  others: [RankedList],
+  outcomes: Outcomes,
+  min_depth: Places,
+) {
+  require score_alike(lists, others, outcomes)
+
+  claim if compare(lists, outcomes, min_depth) returns comparison {
+    compare(others, outcomes, min_depth) returns _
+      and compare(others, outcomes, min_depth) == comparison
+  }
+
+  prove lists.map(list => hits(list, outcomes)) == others.map(list => hits(list, outcomes))
+}
+
 // A success in the last position earns 1 point, the one above it 2, and so on up.
 fn points(top: [Bool]) -> Int {
   claim result == score(top)

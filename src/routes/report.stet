@@ -1,5 +1,5 @@
 // The report on a round whose results are in.
-part true_report
+part true_report, proofs/tested_parts
 
 import json { Json }
 import server/http { Request, SignedIn }
@@ -7,12 +7,16 @@ import server/verbs { Verbs }
 import /src/access
 import /src/catalog { RankedList }
 import /src/measurement { Results }
-import /src/round { Person, Solubility }
+import /src/round { Person, Solubility, Terms }
 import /src/scoring { Comparison, Credit, Outcome, Outcomes, Placing }
 import /src/seed
 import /src/state { database, State }
 
-pub fn add_routes(edit router: http.Router<Text>) { router.read("GET /rounds/:id/report", show) }
+pub fn add_routes(edit router: http.Router<Text>) {
+  // The largest report goes through 500,000 entries. Without a time limit of its own, only a few
+  // reads that long may run at once.
+  router.with(http.Options { time_limit: 60s }, group => group.read("GET /rounds/:id/report", show))
+}
 
 // The rank and the next two fields are null for a team that isn't ranked.
 pub data TeamReport {
@@ -57,24 +61,49 @@ pub fn report_for(state: State, member_id: Str, id: Str) -> Report {
   revealed_seed = access.seed(viewer)
   terms = viewer.round.terms
   teams = state.sealed_teams(id, terms)
-  var lists = List<RankedList>()
-  for at, team in teams {
-    invariant state.are_lists_of(id, teams[..at], lists)
-
-    lists.push(access.list(state, viewer, team.id))
-  }
-
   outcomes = scoring.outcomes_of(results, terms.success_um)
+  lists = tested_lists(state, viewer, teams, outcomes)
   comparison = scoring.compare(lists, outcomes, terms.min_depth)
-
-  prove state.are_lists_of(id, teams, lists)
-  Report {
+  report = Report {
     seed: revealed_seed,
     turn_order: seed.turn_order(revealed_seed, teams).map(team => team.name),
     depth: comparison.depth,
     teams: team_reports(teams, lists, outcomes, comparison),
     compounds: compound_reports(results, terms.success_um, teams, lists),
   }
+
+  proof is_true_of_whole_lists(report, state, id, terms, results, outcomes, teams, lists)
+  report
+}
+
+// Whole lists can take 50 MB, and everyone in a round may ask for its report at once. So this keeps
+// only what was tested of each.
+fn tested_lists(
+  state: State,
+  viewer: access.Viewer,
+  teams: [Person],
+  outcomes: Outcomes,
+) -> List<RankedList> {
+  claim if succeeds {
+    any whole: List<RankedList> {
+      state.are_lists_of(viewer.round_id(), teams, whole)
+        and scoring.score_alike(result, whole, outcomes)
+    }
+  }
+
+  spec var sealed = List<RankedList>()
+  var lists = List<RankedList>()
+  for at, team in teams {
+    invariant state.are_lists_of(viewer.round_id(), teams[..at], sealed)
+    invariant scoring.score_alike(lists, sealed, outcomes)
+
+    list = access.list(state, viewer, team.id)
+    lists.push(scoring.tested_part(list, outcomes))
+    spec sealed.push(list)
+  }
+
+  prove state.are_lists_of(viewer.round_id(), teams, sealed)
+  lists
 }
 
 fn team_reports(

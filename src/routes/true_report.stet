@@ -9,12 +9,23 @@ spec fn is_report_of(report: Report, state: State, id: Str) -> Bool {
   report.seed == terms.secret_seed()
     and report.turn_order == seed.turn_order(report.seed, teams).map(team => team.name)
     and any lists: List<RankedList> {
-      comparison = scoring.compare(lists, outcomes, terms.min_depth)
       state.are_lists_of(id, teams, lists)
-        and report.depth == comparison.depth
-        and are_standings(report.teams, teams, lists, outcomes, comparison)
-        and are_findings(report.compounds, results, terms.success_um, teams, lists)
+        and follows_from(report, terms, results, outcomes, teams, lists)
     }
+}
+
+spec fn follows_from(
+  report: Report,
+  terms: Terms,
+  results: Results,
+  outcomes: Outcomes,
+  teams: [Person],
+  lists: [RankedList],
+) -> Bool {
+  comparison = scoring.compare(lists, outcomes, terms.min_depth)
+  report.depth == comparison.depth
+    and are_standings(report.teams, teams, lists, outcomes, comparison)
+    and are_findings(report.compounds, results, terms.success_um, teams, lists)
 }
 
 // Whether each team has a row with its own numbers, and the rows go by rank, with the unranked
