@@ -122,6 +122,23 @@ test "a member whose name is an email address can take part" {
   })
 }
 
+test "a team's list is found under any spelling that the team can be named by" {
+  with_server(() => {
+    (cast, zoe) = (sign_up_cast(), sign_up("Zo%C3%AB"))
+    spelling = each("Zoë", "zoë", "ZOË", "Zoe\u{308}")
+    round = "/rounds/{cast.announce_with(`"cy"`, json.quote(spelling)).text_at("id")}"
+    expect seal(zoe, round, "A1 A2").status() == 201
+
+    path = "{round}/lists/{spelling.percent_encode()}"
+    expect zoe.get(path).status() == 200 and zoe.get(path).text_at("team") == "Zoë"
+    expect cast.ann.get(path).text_at("error") == "sealed"
+
+    // A member who isn't a team is as unknown here as a name that nobody has.
+    expect zoe.get("{round}/lists/cy").body == zoe.get("{round}/lists/nobody").body
+    expect zoe.get("{round}/lists/lab").status() == 404
+  })
+}
+
 test "an organizer has at most 100 rounds" {
   with_server(() => {
     olga = sign_up_cast().olga
