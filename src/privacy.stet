@@ -73,13 +73,13 @@ pub fn a_list_tells_nothing(
   other: State,
   member_id: Str,
   id: Str,
-  team: Str,
+  team_id: Str,
 ) -> ProofOnly<Bool> fails nothing {
   proved require look_alike(one, other, member_id)
   claim result
 
-  first = answer(() => lists.list_for(one, member_id, id, team))
-  second = answer(() => lists.list_for(other, member_id, id, team))
+  first = answer(() => lists.list_for(one, member_id, id, team_id))
+  second = answer(() => lists.list_for(other, member_id, id, team_id))
   proof_only(identical(first, second))
 }
 

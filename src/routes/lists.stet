@@ -54,25 +54,29 @@ pub data EntryReply is Json { compound: Text, fate: Text? }
 pub data ListReply is Json { team: Text, entries: List<EntryReply> }
 
 fn show(caller: SignedIn<Text>, request: Request, id: Str, team: Str) -> ListReply {
-  database.read(request, state => list_for(state, caller.id, id, team))
+  // This finds a name as announcing does, so both take the same spellings.
+  member = error.found(database.members().any_by_name(team))
+  database.read(request, state => list_for(state, caller.id, id, member.id))
 }
 
-pub fn list_for(state: State, member_id: Str, id: Str, team: Str) -> ListReply {
+pub fn list_for(state: State, member_id: Str, id: Str, team_id: Str) -> ListReply {
   claim if succeeds {
     state.saved_round(id) is some(round) and any author in round.terms.teams {
-      author.name == team and shows_list(result, state, round, id, author)
+      author.id == team_id
+        and result.team == author.name
+        and shows_list(result, state, round, id, author)
     }
   }
 
   viewer = access.viewer_for(state, member_id, id)
-  author = error.found(viewer.round.terms.teams.first_where(person => person.name == team))
+  author = error.found(viewer.round.terms.teams.first_where(person => person.id == team_id))
   list = access.list(state, viewer, author.id)
   fates = access.fates(state, viewer, author.id)
   entries = List.filled_by(list.size, at => {
     EntryReply { compound: list[at], fate: fates.map(all => fate_name(all[at])) }
   })
 
-  ListReply { team, entries }
+  ListReply { team: author.name, entries }
 }
 
 // Whether a reply has its author's own list, in order, and once the results are in its own fates.
