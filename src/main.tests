@@ -87,6 +87,7 @@ test "terms that can't work are refused, with the field at fault" {
     cast = sign_up_cast()
     for (usual, changed, field) in [
       ("2027-03-02", "2027-03-01", "closes_at"),
+      ("2027-03-02T09:00:00Z", "9999-12-31T23:59:59-05:00", "closes_at"),
       (`"min_depth": 2`, `"min_depth": 6`, "min_depth"),
       (`"places": 5`, `"places": 0`, "places"),
       (`"budget_cents": 1000`, `"budget_cents": -1`, "budget_cents"),
