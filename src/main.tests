@@ -105,6 +105,25 @@ test "terms that can't work are refused, with the field at fault" {
   })
 }
 
+type Hour = Int where 0 <= it <= 23
+
+test "a deadline is accepted just when a client could read it back" (at: Hour, zone: Hour) {
+  with_server(() => {
+    cast = sign_up_cast()
+    for date in ["2027-03-09", "9999-12-31"] {
+      for rest in ["59:59.999999+", "59:59.999999-", "00:00-", "59:60-"] {
+        sent = "{date}T{at.zero_pad(2)}:{rest}{zone.zero_pad(2)}:00"
+        reply = cast.announce_with("2027-03-02T09:00:00Z", sent)
+        if time.parse(sent) is some(deadline) and time.parse(time.format(deadline)) == deadline {
+          expect time.parse(reply.text_at("closes_at")) == deadline
+        } else {
+          expect reply.status() == 400 and reply.text_at("field") == "closes_at"
+        }
+      }
+    }
+  })
+}
+
 test "nobody has two roles in a round, however their name is spelled" {
   with_server(() => {
     cast = sign_up_cast()
