@@ -30,6 +30,10 @@ pub fn add_routes(edit router: http.Router<Text>) {
 
 type TeamNames = List<Text> where 2 <= it.size <= max_teams, "must name 2 to 50 teams"
 
+// A reply gives times in UTC, and RFC 3339 has four digits for the year.
+const year_10000 = Moment.from_seconds(253_402_300_800)
+type Deadline = Moment where it < year_10000, "must be before the year 10000, in UTC"
+
 pub data CatalogEntry is Json {
   id: Code,
   family: Code,
@@ -45,7 +49,7 @@ data NewRound is Json {
   title: Title,
   lab: Text,
   teams: TeamNames,
-  closes_at: Moment,
+  closes_at: Deadline,
   places: Places,
   budget_cents: Cents,
   max_per_family: Places,
