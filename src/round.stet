@@ -69,6 +69,12 @@ pub fn Terms.people(self) -> List<Person> { [@organizer, @lab] + @teams }
 
 // The laboratory has to be blind, and a team mustn't see the order, so no one has two roles.
 pub fn Terms.has_one_role_each(self) -> Bool {
+  claim if result {
+    @organizer.id != @lab.id
+      and @teams.all_distinct(team => team.id)
+      and every team in @teams { team.id != @organizer.id and team.id != @lab.id }
+  }
+
   people = @people()
   Set.of(people.map(person => person.id)).size == people.size
 }

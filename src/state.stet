@@ -40,6 +40,9 @@ pub State is saved_state.Stored {
   keeps_members = true
 
   fn rules(before: State, after: State, edit tx: Tx) {
+    // These spell out their deadlines, and don't call the routes' helpers, or a mistake in one
+    // would change the rule along with the route.
+
     // A new table won't compile until it's listed here.
     State { rounds, catalogs, lists, batches, fates, results } = after
 
@@ -67,7 +70,10 @@ pub State is saved_state.Stored {
 
     sealed_fairly = lists.all_changes(before.lists, ((id, team), _, _) => {
       round = before.rounds.get(id)?.read(private_rows.read_as(id)) else return false
-      team == tx.user_id and round.terms.role_of(team) == :team and round.takes_lists(tx.now)
+      team == tx.user_id
+        and round.terms.role_of(team) == :team
+        and round.stage is :open
+        and tx.now < round.terms.closes_at
     })
 
     kept_sealed_fairly =
@@ -87,7 +93,8 @@ pub State is saved_state.Stored {
     closed_fairly = batches.all_changes(before.batches, (id, _, _) => {
       round = before.rounds.get(id)?.read(private_rows.read_as(id)) else return false
       round.stage is :open
-        and (tx.now >= round.terms.closes_at or before.has_every_list(id, round.terms))
+        and (tx.now >= round.terms.closes_at
+          or round.terms.teams.all(team => before.lists.has((id, team.id))))
     })
 
     kept_closed_fairly =
