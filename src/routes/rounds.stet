@@ -82,25 +82,50 @@ fn announce(caller: SignedIn<Text>, request: Request, new: NewRound) -> Response
   catalog = catalog_of(new.catalog)
   database.write(request, caller, (state, tx) => {
     id = tx.new_id()
-    state.rounds.insert(id, Private(id, Round { terms: new.terms(tx) }))
-    state.catalogs.insert(id, Private(id, catalog))
+    save_round(edit state, tx, id, new, catalog)
     Created(round_for(state, tx.user_id, id)).respond()
   })
 }
 
-// Fails unless a round could be run on these terms.
-fn NewRound.terms(self, tx: Tx) -> Terms {
-  // The limits that the batch is held to, and the rules of scoring, are the ones that were sent.
+// The catalog is built beforehand, since other writers wait for a change.
+fn save_round(edit state: State, tx: Tx, id: Str, new: NewRound, catalog: Catalog) {
+  proved require has_entries(catalog, new.catalog)
   claim if succeeds {
-    result.limits.places == @places
-      and result.limits.budget_cents == @budget_cents
-      and result.limits.max_per_family == @max_per_family
-      and result.limits.sample_mg == @sample_mg
-      and result.success_um == @success_um
-      and result.min_depth == @min_depth
-      and result.closes_at == @closes_at
+    state.saved_round(id) is some(round)
+      and new.has_numbers_of(round.terms)
+      and state.saved_catalog(id) is some(saved)
+      and has_entries(saved, new.catalog)
   }
 
+  state.rounds.insert(id, Private(id, Round { terms: new.terms(tx) }))
+  state.catalogs.insert(id, Private(id, catalog))
+}
+
+// Whether the limits that the batch is held to, and the rules of scoring, are the ones that were
+// sent.
+spec fn NewRound.has_numbers_of(self, terms: Terms) -> Bool {
+  terms.limits.places == @places
+    and terms.limits.budget_cents == @budget_cents
+    and terms.limits.max_per_family == @max_per_family
+    and terms.limits.sample_mg == @sample_mg
+    and terms.success_um == @success_um
+    and terms.min_depth == @min_depth
+    and terms.closes_at == @closes_at
+}
+
+spec fn has_entries(catalog: Catalog, entries: [CatalogEntry]) -> Bool {
+  catalog.size == entries.size and every entry in entries {
+    catalog.get(entry.id) is some(compound)
+      and compound.family == entry.family
+      and compound.cost_cents == entry.cost_cents
+      and compound.stock_mg == entry.stock_mg
+      and compound.structure == entry.structure
+  }
+}
+
+// Fails unless a round could be run on these terms.
+fn NewRound.terms(self, tx: Tx) -> Terms {
+  claim if succeeds { @has_numbers_of(result) }
   claim if succeeds { result.has_one_role_each() }
 
   if @closes_at <= tx.now {
@@ -145,15 +170,7 @@ fn person_named(tx: Tx, name: Str, field: Str) -> Person {
 
 // Fails if an id comes twice.
 fn catalog_of(entries: [CatalogEntry]) -> Catalog {
-  claim if succeeds {
-    result.size == entries.size and every entry in entries {
-      result.get(entry.id) is some(compound)
-        and compound.family == entry.family
-        and compound.cost_cents == entry.cost_cents
-        and compound.stock_mg == entry.stock_mg
-        and compound.structure == entry.structure
-    }
-  }
+  claim if succeeds { has_entries(result, entries) }
 
   var catalog = Catalog()
   for at, entry in entries {
