@@ -3,6 +3,7 @@ import error
 import json { Json }
 import server/http { Created, Reply, Request, Response, SignedIn }
 import server/private_rows { Private }
+import server/saved_state { Tx }
 import server/verbs { Verbs }
 import /src/access
 import /src/catalog { RankedList }
@@ -25,28 +26,43 @@ data SealedReply is Json { size: Int }
 
 fn seal(caller: SignedIn<Text>, request: Request, id: Str, new: NewList) -> Response {
   database.write(request, caller, (state, tx) => {
-    viewer = access.viewer_for(state, tx.user_id, id)
-    viewer.require_role(:team)
-    if state.lists.has((id, tx.user_id)) {
-      fail error.conflict("your list is already sealed", code: "already_sealed")
-    }
-
-    if not viewer.round.takes_lists(tx.now) {
-      fail error.conflict("the round has closed", code: "closed")
-    }
-
-    if new.compounds.size < viewer.round.terms.min_depth {
-      fail bad_field("compounds", "a list that's shorter than min_depth could never be ranked")
-    }
-
-    catalog = access.catalog(state, viewer)
-    if new.compounds.find_where(code => not catalog.has(code)) is some(at) {
-      fail bad_field("compounds[{at}]", "this compound isn't in the catalog")
-    }
-
-    state.lists.insert((id, tx.user_id), Private(id, new.compounds))
+    save_list(edit state, tx, id, new.compounds)
     Created(SealedReply { size: new.compounds.size }).respond()
   })
+}
+
+fn save_list(edit state: State, tx: Tx, id: Str, list: RankedList) {
+  claim if succeeds {
+    state.saved_round(id) is some(round) and any team in round.terms.teams {
+      team.id == tx.user_id and state.saved_list(id, team) == list
+    }
+  }
+
+  // A compound that the draft couldn't find would keep the round from ever closing.
+  claim if succeeds {
+    state.saved_catalog(id) is some(saved) and every code in list { saved.has(code) }
+  }
+
+  viewer = access.viewer_for(state, tx.user_id, id)
+  viewer.require_role(:team)
+  if state.lists.has((id, tx.user_id)) {
+    fail error.conflict("your list is already sealed", code: "already_sealed")
+  }
+
+  if not viewer.round.takes_lists(tx.now) {
+    fail error.conflict("the round has closed", code: "closed")
+  }
+
+  if list.size < viewer.round.terms.min_depth {
+    fail bad_field("compounds", "a list that's shorter than min_depth could never be ranked")
+  }
+
+  catalog = access.catalog(state, viewer)
+  if list.find_where(code => not catalog.has(code)) is some(at) {
+    fail bad_field("compounds[{at}]", "this compound isn't in the catalog")
+  }
+
+  state.lists.insert((id, tx.user_id), Private(id, list))
 }
 
 // `fate` is left out until the results are in.
