@@ -95,6 +95,8 @@ fn tested_lists(
   var lists = List<RankedList>()
   for at, team in teams {
     invariant state.are_lists_of(viewer.round_id(), teams[..at], sealed)
+
+    // This is all that ties what's kept to what was sealed.
     invariant scoring.score_alike(lists, sealed, outcomes)
 
     list = access.list(state, viewer, team.id)
@@ -102,7 +104,6 @@ fn tested_lists(
     spec sealed.push(list)
   }
 
-  prove state.are_lists_of(viewer.round_id(), teams, sealed)
   lists
 }
 

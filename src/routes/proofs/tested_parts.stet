@@ -25,7 +25,6 @@ proof fn is_true_of_whole_lists(
 
   claim is_report_of(report, state, id)
 
-  prove every code, _ in results { outcomes.has(code) }
   prove every lists: List<RankedList> {
     if scoring.score_alike(parts, lists, outcomes) {
       scoring.compare(lists, outcomes, terms.min_depth) returns _
@@ -56,7 +55,6 @@ proof fn follows_from_whole_lists(
 
   scoring.compare_alike(parts, lists, outcomes, terms.min_depth)
   prove every row in report.compounds { row.named_by == who_named(row.compound, teams, lists) } by {
-    prove outcomes.has(row.compound)
     named_alike(row.compound, teams, parts, lists)
   }
 
