@@ -7,7 +7,8 @@ laboratory batch, and then credits each team for the results.
     tmp/main
 
 It listens on 127.0.0.1:8080 and keeps its data in data/. `HOST`, `PORT` and `DATA` change those,
-and `HOSTS` lists the names that it answers to.
+and `HOSTS` lists the names that it answers to. Data from a build that kept its tables in memory is
+moved to disk at the first start, and that build can't open it again, so take a backup first.
 
 ## A round
 1. **An organizer announces it,** with a catalog, a laboratory, the teams, the limits and a deadline.
@@ -78,13 +79,15 @@ measures at least `success_um`. A refusal has an `error` code, a `message`, and 
 at fault. A write to a round that repeats an `idempotency-key` header gets its first reply.
 
 A round has 2 to 50 teams, and up to 10,000 compounds and 1,536 places. A list may rank the whole
-catalog. A member may organize 100 rounds.
+catalog. A member may organize 100 rounds. A request's JSON, with its escapes, may take 10 MiB for a
+round, 2 MiB for a list and 1 MiB for results.
 
 ## What's proved, and what isn't
 **Proved of the batch**
-- A round's limits and prices are the ones that its organizer sent. Every batch that's saved is
-  within that budget and those places, has nothing that's out of stock, and keeps to the limit for
-  each family.
+- The limits and prices that are saved for a round are the ones that its organizer sent. Every batch
+  that's saved is within that budget and those places, has nothing that's out of stock, and keeps to
+  the limit for each family.
+- Sealing saves a list as it was sent, and only if all its compounds are in the catalog.
 - Only closing saves a batch. It's the draft of all the lists that were sealed for that round, with
   the teams sorted by their keys from the seed, and each team is given the fates of its own list.
 - The draft orders only compounds from those lists, at the catalog's prices, and marks each as
@@ -114,8 +117,9 @@ catalog. A member may organize 100 rounds.
   lists, order or report, depends on another team's list or on any fate. A team's don't depend on
   the batch either. This takes as public who has sealed, and the round's stage, which tells whether
   the batch is empty (NOTES.md).
-- A handler can get the seed only of a round that's reported. Before that, only closing and the
-  function that hashes it can read it.
+- A handler can get a saved seed only of a round that's reported. Before that, only closing and the
+  function that hashes it can read it. The route that announces a round draws the seed, and that it
+  tells nobody is only tested.
 
 **Proved of every route and job, and checked again on every change to the data**
 - Terms, catalogs, sealed lists, batches, fates and results never change once they're saved.
@@ -137,13 +141,16 @@ catalog. A member may organize 100 rounds.
   take.
 
 **Only tested**
-- Signing in, that each handler passes on its caller's own id, and the JSON, with the names of fates.
-- That valid requests are accepted, that a list is saved as it was sent, that a round's people are
-  those who were named, and which rounds `GET /rounds` lists.
+- Signing in, that each handler passes on its caller's own id and its request's own body, and the
+  JSON, with the names of fates.
+- That valid requests are accepted, that names lead to the right members, that only the organizer
+  closes early, and which rounds `GET /rounds` lists.
+- That the terms and the catalog read back as they were saved.
 - That the seed is random, that `seed_sha256` and the teams' keys are the hashes given above, and
   that the seed is in no earlier reply and no log.
 - That no other request gives away a sealed list, or what it did to the batch.
 - Which of the teams that named a compound has it marked as ordered.
-- Closing at the deadline, callers who race, crashes and disk faults, and the largest round.
+- Closing at the deadline, callers who race, crashes and disk faults, the largest round, and more
+  data than fits in memory.
 
 The draft and the comparison are also tested against plain models.
