@@ -549,6 +549,98 @@ test "a list says what the draft did with each entry, but not before the results
   })
 }
 
+// The terms of README.md's example, but with a deadline that a scene can wait for.
+const example_round = """
+  \{"title": "Spring plate", "lab": "lab", "teams": ["ann", "bo"],
+   "closes_at": "2027-03-02T09:00:00Z", "places": 4, "budget_cents": 50000, "max_per_family": 2,
+   "sample_mg": 2, "success_um": 100, "min_depth": 2,
+   "catalog": [
+     \{"id": "A1", "family": "amides", "cost_cents": 9000, "stock_mg": 10, "structure": "CC(N)=O"},
+     \{"id": "A2", "family": "amides", "cost_cents": 9000, "stock_mg": 1},
+     \{"id": "E1", "family": "esters", "cost_cents": 12000, "stock_mg": 10},
+     \{"id": "K1", "family": "ketones", "cost_cents": 15000, "stock_mg": 10},
+     \{"id": "P1", "family": "phenols", "cost_cents": 5000, "stock_mg": 10}
+   ]}
+  """
+
+fn Cast.announce_example(self, budget_cents: Int = 50_000, teams: Str = `["ann", "bo"]`) -> Text {
+  terms = example_round.replace("50000", "{budget_cents}").replace(`["ann", "bo"]`, teams)
+  "/rounds/{@olga.post("/rounds", terms).text_at("id")}"
+}
+
+fn Cast.seal_example(self, round: Str) {
+  expect seal(@ann, round, "A1 E1 K1").status() == 201
+  expect seal(@bo, round, "A2 P1 A1").status() == 201
+}
+
+// A reply's status and error code, as in "403 sealed".
+fn refusal_of(reply: Reply) -> Text {
+  if reply.status() < 400 { "not refused" } else { "{reply.status()} {reply.text_at("error")}" }
+}
+
+// Tries each route of a void round, in which Ann sealed the example's list.
+fn Cast.expect_void(self, round: Str) {
+  for other in [@bo, @olga, @lab] {
+    expect refusal_of(other.get("{round}/lists/ann")) == "403 sealed"
+  }
+
+  expect @ann.get("{round}/lists/ann").json_at("entries")
+    == `[{"compound":"A1"},{"compound":"E1"},{"compound":"K1"}]`
+
+  for client in [@ann, @bo, @olga, @lab] {
+    expect client.get(round).text_at("stage") == "void"
+    expect client.get("{round}/catalog").int_at("catalog.size") == 5
+    expect refusal_of(client.get("{round}/order")) == "409 void"
+    expect refusal_of(client.get("{round}/report")) == "409 void"
+  }
+
+  expect refusal_of(@lab.post("{round}/results", `{"results": []}`)) == "409 void"
+  expect refusal_of(@ann.post("{round}/results", `{"results": []}`)) == "403 wrong_role"
+  expect refusal_of(@olga.post("{round}/close", "")) == "409 closed"
+  expect refusal_of(@ann.post("{round}/close", "")) == "403 wrong_role"
+  expect refusal_of(seal(@ann, round, "P1 A1")) == "409 already_sealed"
+
+  // Cy has no part in the example.
+  for path in ["", "/catalog", "/lists/ann", "/order", "/report"] {
+    expect @cy.get("{round}{path}").status() == 404
+  }
+}
+
+test "a round whose draft orders nothing is void, and its lists stay sealed" {
+  with_server(() => {
+    cast = sign_up_cast()
+    round = cast.announce_example(budget_cents: each(500, 4_999))
+    cast.seal_example(round)
+    before = cast.olga.get(round)
+    closed = cast.olga.post("{round}/close", "")
+    cast.expect_void(round)
+    expect closed.status() == 200 and closed.body == before.body.replace(`"open"`, `"void"`)
+
+    // Neither a restart nor the deadline changes that.
+    kill()
+    start([])
+    wait(2 * day)
+    cast.expect_void(round)
+  })
+}
+
+test "a batch of one compound is tested and reported" {
+  with_server(() => {
+    cast = sign_up_cast()
+    round = cast.announce_example(budget_cents: 5_000)
+    cast.seal_example(round)
+    expect cast.olga.post("{round}/close", "").text_at("stage") == "testing"
+    order = cast.lab.get("{round}/order")
+    expect ordered_codes(order) == "P1" and order.int_at("total_cents") == 5_000
+
+    results = `{"results": [{"compound": "P1", "solubility_um": 3.2}]}`
+    expect cast.lab.post("{round}/results", results).status() == 204
+    expect cast.bo.get(round).text_at("stage") == "reported"
+    list = cast.bo.get("{round}/lists/ann")
+    for at in 0..3 { expect list.text_at("entries.{at}.fate") == "over_budget" }
+  })
+}
+
 // Every write of a round, each under a key of its own, so that sending them all again is safe.
 fn Cast.play(self, round: Str) -> List<Reply> {
   [
