@@ -112,16 +112,26 @@ pub State is saved_state.Stored {
     kept_affordable = tx.keeps_rule("a batch is within its round's places and budget", affordable)
     proved require kept_affordable
 
+    // The laboratory could answer an empty order, and so unseal the lists with nothing tested.
+    has_contest = batches.all_changes(before.batches, (id, _, stored) => {
+      batch = stored?.read(private_rows.read_as(id)) else return false
+      not batch.is_empty()
+    })
+
+    kept_has_contest = tx.keeps_rule("only a round with a contest has a batch", has_contest)
+    proved require kept_has_contest
+
     kept_results =
       tx.keeps_rule("results never change", results.all_old_rows(before.results, _ => false))
     proved require kept_results
 
+    // Results unseal the lists, so nobody may save them in the laboratory's place.
     from_the_lab = results.all_changes(before.results, (id, _, stored) => {
       reader = private_rows.read_as(id)
       round = rounds.get(id)?.read(reader) else return false
       batch = batches.get(id)?.read(reader) else return false
       found = stored?.read(reader) else return false
-      (batch.is_empty() or round.terms.lab.id == tx.user_id)
+      round.terms.lab.id == tx.user_id
         and found.size == batch.size
         and batch.keys().all(code => found.has(code))
     })

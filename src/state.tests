@@ -115,6 +115,11 @@ test "a batch is within its round's places and budget" {
   expect refusal(open_round(), "olga", deadline, state => state.close([1, 1, 1])) == rule
 }
 
+test "only a round with a contest has a batch" {
+  expect refusal(open_round(), "olga", deadline, state => state.close([]))
+    == "only a round with a contest has a batch"
+}
+
 fn State.give_fate(edit self, team: Str) {
   @fates.put(("r", team), Private("r", List.filled(1, Fate.ordered)))
 }
@@ -165,6 +170,13 @@ test "the laboratory gives one result for each compound of the batch" {
   expect refusal(open_round(), "lab", deadline, state => state.record_failures("A1")) == rule
   codes = each("", "A2", "A1 A2")
   expect refusal(closed_round(), "lab", deadline, state => state.record_failures(codes)) == rule
+}
+
+test "nobody reports in the laboratory's place, even on an empty batch" {
+  var round = open_round()
+  round.close([])
+  expect refusal(round, each("olga", ""), deadline, state => state.record_failures(""))
+    == "the laboratory gives one result for each compound of the batch"
 }
 
 test "results never change" {
