@@ -27,12 +27,6 @@ The spec is a brief. These are the readings that the program takes, for the owne
 - **Has each team a share of the budget?** No. Teams get equal turns and draw on one budget, so a
   costly pick leaves less for all of them. One that takes the whole budget wins even if it's a miss,
   unless a rival named it too or `min_depth` is over 1.
-- **May teams know before the results that the batch isn't empty?** Yes. An empty batch is reported
-  at once, so a team none of whose compounds could be ordered learns from `testing` that some
-  rival's could. Hiding that would make the laboratory answer an empty order.
-- **Does an empty batch unseal the lists?** Yes, as any report does. So if a round's budget was
-  mistyped and nothing fits, rivals can read each other's lists before it's run again. The
-  alternative is that those lists stay sealed for good.
 - **Is a round with one sealed list drafted?** Yes. Everyone can see who has sealed, so its
   laboratory and organizer then know whose compounds the order has. The alternative is to order
   nothing, since there's nobody to compare.
@@ -42,7 +36,7 @@ The spec is a brief. These are the readings that the program takes, for the owne
    and has no more similar compounds than the round allows.
 2. A compound is ordered once, however many teams named it, and all of them share the credit.
 3. A failed measurement counts as neither a success nor a miss.
-4. Nobody else sees my list until the results are in, and the laboratory's order doesn't say who
+4. Nobody else sees my list unless the laboratory has sent results, and its order doesn't say who
    wanted what. Until then the seed is secret too, and teams learn nothing of what's in the batch.
 5. Teams take equal turns, in an order that the seed alone decides, and are compared at one depth.
 6. Nobody can change a round's terms, a sealed list, the draft or the results afterward.
@@ -54,7 +48,7 @@ The spec is a brief. These are the readings that the program takes, for the owne
   look like email addresses, so an organizer has to learn them from the people themselves.
 - A name is the same in any case, whether in a login, a round's terms or the path of a list.
 - Accounts and rounds can't be deleted or renamed, and a password can't be changed or reset. A round
-  with a mistake is left to close empty.
+  with a mistake is left to become void.
 - Stock and prices are fixed as the round is announced. If a compound turns out to be unavailable,
   the laboratory reports it as failed.
 - Compound ids and families are 1 to 64 printable ASCII characters with no spaces, and case matters.
@@ -65,6 +59,7 @@ The spec is a brief. These are the readings that the program takes, for the owne
   draft and the report.
 - Results come in one request, and are refused whole if a compound is missing, repeated or wasn't
   ordered. A solubility with more than six places is refused, and not rounded.
-- A round whose batch is empty is reported at once. Any other waits for its laboratory for good.
+- A round that's `testing` waits for its laboratory for good.
+- Teams may tell `void` from `testing`, and so learn whether anything was ordered.
 - Teams with equal points share a rank, and the next rank is skipped.
 - To someone who has no part in a round, it answers 404.

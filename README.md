@@ -24,6 +24,11 @@ moved to disk at the first start, and that build can't open it again, so take a 
    are ranked, and the shortest of their lists sets the depth. At a depth of 10, a success earns 10
    points in first position, 9 in second, and so on down to 1.
 
+A round is **void** for good if its draft orders nothing. Its terms, its catalog and who sealed read
+as before, and each team can read its own list, without fates. Anyone else in the round gets 403
+`sealed` for that list, and the seed is never shown. The order, the report and the laboratory's
+results get 409 `void`.
+
 To check the order of turns, see that the SHA-256 of the report's `seed` is the round's
 `seed_sha256`, and sort the teams by the SHA-256 of `SEED:NAME`.
 
@@ -64,7 +69,7 @@ Ann comes first with 3 points at a depth of 2, and Bo has 1. Both are credited w
 | `POST /logout` | A member | Ends the session |
 | `POST /rounds` | A member | Announces a round, as its organizer |
 | `GET /rounds` | A member | Their rounds, newest first. Takes `limit`, and the last page's `next` as `from` |
-| `GET /rounds/:id` | Anyone in the round | The terms, who has sealed, and the `stage`: `open`, `testing` or `reported` |
+| `GET /rounds/:id` | Anyone in the round | The terms, who has sealed, and the `stage`: `open`, `testing`, `reported` or `void` |
 | `GET /rounds/:id/catalog` | Anyone in the round | The compounds |
 | `POST /rounds/:id/lists` | A team | Seals its list |
 | `GET /rounds/:id/lists/:team` | That team, and after the results anyone in the round | The list. After the results, each entry has a `fate`: `ordered`, `shared`, `out_of_stock`, `no_place`, `family_full` or `over_budget` |

@@ -63,12 +63,13 @@ pub fn list(state: State, viewer: Viewer, team_id: Str) -> RankedList {
 pub fn batch(state: State, viewer: Viewer) -> Batch {
   claim if succeeds { viewer.role is not :team or viewer.round.stage is :reported }
 
+  viewer.refuse_if_void()
   if viewer.role is :team and viewer.round.stage is not :reported {
     fail error.forbidden("teams see the order once the results are in", code: "sealed")
   }
 
   if viewer.round.stage is :open { fail error.conflict("the round is still open", code: "open") }
-  viewer.open(state.batches.get(viewer.round_id()) else panic("a closed round has a batch"))
+  viewer.open(state.batches.get(viewer.round_id()) else panic("this stage has a batch"))
 }
 
 // What the draft did with a team's list, which tells of its rivals' lists too. So even that team
@@ -93,7 +94,14 @@ pub fn seed(viewer: Viewer) -> Text {
   viewer.round.terms.secret_seed()
 }
 
+fn Viewer.refuse_if_void(self) {
+  if @round.stage is :void {
+    fail error.conflict("the round is void, since it closed with no contest", code: "void")
+  }
+}
+
 fn Viewer.require_results(self) {
+  @refuse_if_void()
   if @round.stage is not :reported {
     fail error.conflict("the results aren't in yet", code: "no_results")
   }

@@ -1,9 +1,8 @@
-// Closing a round: its lists are drafted, and the batch is saved, in one change.
+// Closing a round: in one change, its lists are drafted, and it gets its batch or becomes void.
 import server/jobs
 import server/private_rows { Private }
 import ./catalog { RankedList }
 import ./draft
-import ./measurement { Results }
 import ./plate { is_within }
 import ./round { Round, Stage }
 import ./seed
@@ -32,38 +31,50 @@ spec fn saves_the_draft(before: State, after: State, id: Str) -> Bool {
   }
 }
 
+// Whether the draft of this round's lists orders nothing.
+spec fn has_no_contest(state: State, id: Str) -> Bool {
+  round = state.saved_round(id) else return false
+  catalog = state.saved_catalog(id) else return false
+  sealed = round.terms.teams.filter(team => state.lists.row((id, team.id)) is not none)
+  teams = seed.turn_order(round.terms.secret_seed(), sealed)
+  any lists: List<RankedList> {
+    state.are_lists_of(id, teams, lists)
+      and draft.run(round.terms.limits, catalog, lists).batch.is_empty()
+  }
+}
+
 // This is the one place that reads every team's list while it's sealed, so it returns nothing.
 pub fn close(edit state: State, id: Str, now: Moment) {
-  // The batch that's saved is within this round's own limits.
-  claim (old state).saved_round(id) is some(announced)
-    and state.saved_batch(id) is some(batch)
-    and is_within(announced.terms.limits, batch)
+  // The round either gets a batch that's within its own limits, or else it's void.
+  claim state.saved_round(id)?.stage is some(:testing | :void)
+  claim if state.saved_round(id)?.stage == :testing {
+    (old state).saved_round(id) is some(announced)
+      and (old state).batches.row(id) is none
+      and state.saved_batch(id) is some(batch)
+      and is_within(announced.terms.limits, batch)
+      and not batch.is_empty()
+  }
 
-  claim saves_the_draft(old state, state, id)
+  claim if state.saved_round(id)?.stage == :testing { saves_the_draft(old state, state, id) }
+  claim if state.saved_round(id)?.stage == :void {
+    has_no_contest(old state, id)
+      and identical(state.batches, (old state).batches)
+      and identical(state.fates, (old state).fates)
+  }
 
-  // The round moves on to its next stage, and its terms stay as they were.
+  // No other round changes, and this one's terms stay as they were.
   claim state.rounds.differs_only_at((old state).rounds, id)
   claim (old state).saved_round(id) is some(announced)
     and state.saved_round(id) is some(closed)
     and closed.terms == announced.terms
-    and state.saved_batch(id) is some(batch)
-    and closed.stage == if batch.is_empty() { :reported } else { :testing }
 
   claim state.batches.differs_only_at((old state).batches, id)
-    and (old state).batches.row(id) is none
   claim every key: (Text, Text) {
     identical(state.fates.row(key), (old state).fates.row(key))
       or (key.0 == id and (old state).fates.row(key) is none)
   }
 
-  claim if state.saved_batch(id) is some(batch) and batch.is_empty() {
-    state.results.differs_only_at((old state).results, id)
-      and (old state).results.row(id) is none
-      and state.saved_results(id) is some(found)
-      and found.is_empty()
-  } else {
-    identical(state.results, (old state).results)
-  }
+  claim identical(state.results, (old state).results)
 
   reader = private_rows.read_as(id)
   round = state.rounds.get(id)?.read(reader) else panic("the round exists")
@@ -80,11 +91,10 @@ pub fn close(edit state: State, id: Str, now: Moment) {
   }
 
   drafted = draft.run(round.terms.limits, catalog, lists)
-  state.save_draft(id, teams, drafted)
-
-  // With nothing to test, there are no results to wait for.
-  if drafted.batch.is_empty() { state.results.insert(id, Private(id, Results())) }
-  stage: Stage = if drafted.batch.is_empty() { :reported } else { :testing }
+  has_contest = not drafted.batch.is_empty()
+  if has_contest { state.save_draft(id, teams, drafted) }
+  stage: Stage = if has_contest { :testing } else { :void }
   state.rounds.put(id, Private(id, Round { ..round, stage }))
-  prove (old state).are_lists_of(id, teams, lists) and state.holds_draft(id, teams, drafted)
+  prove (old state).are_lists_of(id, teams, lists)
+    and if has_contest { state.holds_draft(id, teams, drafted) }
 }

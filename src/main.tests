@@ -433,9 +433,9 @@ test "a round with nothing to test doesn't wait for the laboratory" {
     round = cast.announce()
     if each(true, false) { expect seal(cast.ann, round, "E2 K2").status() == 201 }
     wait(day)
-    expect cast.ann.get(round).text_at("stage") == "reported"
-    expect cast.lab.get("{round}/order").int_at("lines.size") == 0
-    expect cast.bo.get("{round}/report").int_at("depth") == 0
+    expect cast.ann.get(round).text_at("stage") == "void"
+    expect refusal_of(cast.lab.get("{round}/order")) == "409 void"
+    expect refusal_of(cast.bo.get("{round}/report")) == "409 void"
   })
 }
 
@@ -720,6 +720,29 @@ test "after closing, the order doesn't tell who wanted what, or how much" {
   })
 }
 
+test "nobody else can tell what a team sealed in a void round" {
+  set_time_limit(2m)
+  two_worlds.run(with_server, worlds => {
+    cast = sign_up_cast()
+    round = cast.announce_example(budget_cents: 500)
+    expect seal(cast.bo, round, "A2 P1 A1").status() == 201
+    _ = worlds.secretly_either(
+      owner: cast.ann,
+      outsiders: [cast.olga, cast.lab, cast.bo],
+      () => seal(cast.ann, round, "A1 E1 K1"),
+      () => seal(cast.ann, round, "P1 A2"),
+    )
+
+    expect cast.olga.post("{round}/close", "").text_at("stage") == "void"
+    for outsider in [cast.olga, cast.lab, cast.bo] {
+      _ = outsider.post("{round}/results", `{"results": []}`)
+      _ = outsider.post("{round}/close", "")
+    }
+
+    worlds.also_get(["{round}/lists/ann", "{round}/order", "{round}/report"])
+  })
+}
+
 test "until the results are in, a team can't tell what a rival's list did to the batch" {
   set_time_limit(2m)
   two_worlds.run(with_server, worlds => {
@@ -764,6 +787,10 @@ fn set_up_customer(name: Str) -> Customer {
   for team in ["ann", "bo", "cy"] {
     terms = terms.replace(json.quote(team), json.quote("{name}-{team}"))
   }
+
+  void = "/rounds/{cast.olga.post("/rounds", terms.replace(": 1000,", ": 0,")).text_at("id")}"
+  cast.seal_all(void)
+  expect cast.olga.post("{void}/close", "").text_at("stage") == "void"
 
   for steps in reverse 0..4 {
     round = "/rounds/{cast.olga.post("/rounds", terms).text_at("id")}"

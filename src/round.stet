@@ -59,7 +59,8 @@ pub fn Terms.seed_sha256(self) -> Text { seeds.hash(@seed) }
 // The seed is kept from everyone until the results are in, so main.stet limits who calls this.
 pub fn Terms.secret_seed(self) -> Str { @seed }
 
-pub type Stage = open | testing | reported
+// A round that closes with no contest is void for good. It has no batch, and is never unsealed.
+pub type Stage = open | testing | reported | void
 
 pub type Role = organizer | lab | team
 

@@ -90,16 +90,19 @@ pub State is saved_state.Stored {
     kept_draft = tx.keeps_rule("a draft never changes", same_draft)
     proved require kept_draft
 
-    closed_fairly = batches.all_changes(before.batches, (id, _, _) => {
-      round = before.rounds.get(id)?.read(private_rows.read_as(id)) else return false
-      round.stage is :open
-        and (tx.now >= round.terms.closes_at
-          or round.terms.teams.all(team => before.lists.has((id, team.id))))
-    })
-
+    closed_fairly = batches.all_changes(before.batches, (id, _, _) => before.is_due(id, tx.now))
     kept_closed_fairly =
       tx.keeps_rule("the draft waits for the deadline, or for every list", closed_fairly)
     proved require kept_closed_fairly
+
+    voided_fairly = rounds.all_changes(before.rounds, (id, _, _) => {
+      is_void = after.stage(id) == :void
+      if before.stage(id) == :void { is_void } else { not is_void or before.is_due(id, tx.now) }
+    })
+
+    kept_voided_fairly =
+      tx.keeps_rule("a round becomes void only as it closes, and stays void", voided_fairly)
+    proved require kept_voided_fairly
 
     affordable = batches.all_changes(before.batches, (id, _, stored) => {
       reader = private_rows.read_as(id)
@@ -142,8 +145,11 @@ pub State is saved_state.Stored {
 
     true_stage = rounds.all_changes(before.rounds, (id, _, stored) => {
       round = stored?.read(private_rows.read_as(id)) else return false
-      round.stage
-        == if results.has(id) { :reported } else if batches.has(id) { :testing } else { :open }
+      match round.stage {
+        :open | :void => not batches.has(id) and not results.has(id)
+        :testing => batches.has(id) and not results.has(id)
+        :reported => results.has(id)
+      }
     })
 
     // That only looks at the rounds that changed, so a batch or results have to change theirs.
@@ -174,11 +180,18 @@ pub State is saved_state.Stored {
 
 fn State.stage(self, id: Str) -> Stage? { @rounds.get(id)?.read(private_rows.read_as(id))?.stage }
 
+// Whether a round is open, and has reached its deadline or has every list.
+fn State.is_due(self, id: Str, now: Moment) -> Bool {
+  round = @rounds.get(id)?.read(private_rows.read_as(id)) else return false
+  round.stage is :open
+    and (now >= round.terms.closes_at or round.terms.teams.all(team => @lists.has((id, team.id))))
+}
+
 // Whether each round got its rows in the order of its stages.
 spec fn State.is_in_order(self) -> Bool {
   every id: Text {
     (@results.row(id) is none or @batches.row(id) is not none)
-      and (@batches.row(id) is none or @rounds.row(id) is not none)
+      and (@batches.row(id) is none or @saved_round(id)?.stage is some(:testing | :reported))
   }
 }
 

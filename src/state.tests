@@ -108,6 +108,20 @@ test "the draft waits for the deadline, or for every list" {
   expect refusal(round, "olga", in_time, state => state.close()) is none
 }
 
+test "a round becomes void only as it closes, and stays void" {
+  rule = "a round becomes void only as it closes, and stays void"
+  var round = open_round()
+  expect refusal(round, "olga", in_time, state => state.set_stage(:void)) == rule
+  expect refusal(round, "olga", deadline, state => state.set_stage(:void)) is none
+  expect refusal(closed_round(), "olga", deadline, state => state.set_stage(:void)) == rule
+  round.seal("bo", "A1")
+  expect refusal(round, "olga", in_time, state => state.set_stage(:void)) is none
+
+  round.set_stage(:void)
+  later: Stage = each(:open, :testing, :reported)
+  expect refusal(round, "olga", deadline, state => state.set_stage(later)) == rule
+}
+
 test "a batch is within its round's places and budget" {
   rule = "a batch is within its round's places and budget"
   expect refusal(open_round(), "olga", deadline, state => state.close([60, 40])) is none
