@@ -641,6 +641,32 @@ test "a batch of one compound is tested and reported" {
   })
 }
 
+test "a lone list isn't drafted, and its round is void" {
+  with_server(() => {
+    cast = sign_up_cast()
+    round = cast.announce_example()
+    expect seal(cast.ann, round, "A1 E1 K1").status() == 201
+    wait(day)
+    expect refusal_of(cast.lab.get("{round}/order")) == "409 void"
+    cast.expect_void(round)
+    expect cast.lab.get(round).json_at("sealed") == `["ann"]`
+    expect cast.lab.get("/rounds").json_at("rounds.0") == cast.lab.get(round).body
+    expect refusal_of(seal(cast.bo, round, "A2 P1 A1")) == "409 closed"
+  })
+}
+
+test "two lists are a contest, even if a third team seals nothing" {
+  with_server(() => {
+    cast = sign_up_cast()
+    round = cast.announce_example(teams: `["ann", "bo", "cy"]`)
+    cast.seal_example(round)
+    wait(day)
+    expect cast.cy.get(round).text_at("stage") == "testing"
+    order = cast.lab.get("{round}/order")
+    expect ordered_codes(order) == "A1 E1 K1 P1" and order.int_at("total_cents") == 41_000
+  })
+}
+
 // Every write of a round, each under a key of its own, so that sending them all again is safe.
 fn Cast.play(self, round: Str) -> List<Reply> {
   [
