@@ -115,10 +115,13 @@ pub State is saved_state.Stored {
     kept_affordable = tx.keeps_rule("a batch is within its round's places and budget", affordable)
     proved require kept_affordable
 
-    // The laboratory could answer an empty order, and so unseal the lists with nothing tested.
+    // An order from one list would tell the laboratory whose it is. And the laboratory could answer
+    // an empty one, and so unseal the lists with nothing tested.
     has_contest = batches.all_changes(before.batches, (id, _, stored) => {
-      batch = stored?.read(private_rows.read_as(id)) else return false
-      not batch.is_empty()
+      reader = private_rows.read_as(id)
+      terms = before.rounds.get(id)?.read(reader)?.terms else return false
+      batch = stored?.read(reader) else return false
+      terms.teams.count(team => before.lists.has((id, team.id))) >= 2 and not batch.is_empty()
     })
 
     kept_has_contest = tx.keeps_rule("only a round with a contest has a batch", has_contest)

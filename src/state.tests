@@ -13,7 +13,7 @@ fn usual_terms(title: Title = "Spring plate", seed: Text = "00", lab: Str = "lab
     title: title,
     organizer: person("olga"),
     lab: person(lab),
-    teams: [person("ann"), person("bo")],
+    teams: [person("ann"), person("bo"), person("cy")],
     closes_at: deadline,
     seed: seed,
     limits: Limits { places: 2, budget_cents: 100, max_per_family: 2, sample_mg: 1 },
@@ -31,12 +31,13 @@ fn State.seal(edit self, team: Str, code: Str) {
   @lists.put(("r", team), Private("r", list))
 }
 
-// An open round, "r", in which only Ann has sealed a list.
+// An open round, "r", in which everyone but Bo has sealed a list.
 fn open_round() -> State {
   var state = State {}
   state.set_stage(:open)
   state.catalogs.put("r", Private("r", Catalog()))
   state.seal("ann", "A1")
+  state.seal("cy", "A1")
   state
 }
 
@@ -130,8 +131,13 @@ test "a batch is within its round's places and budget" {
 }
 
 test "only a round with a contest has a batch" {
-  expect refusal(open_round(), "olga", deadline, state => state.close([]))
-    == "only a round with a contest has a batch"
+  rule = "only a round with a contest has a batch"
+  var round = open_round()
+  expect refusal(round, "olga", deadline, state => state.close([])) == rule
+  for team in ["cy", "ann"] {
+    round.lists.remove(("r", team))
+    expect refusal(round, "olga", deadline, state => state.close()) == rule
+  }
 }
 
 fn State.give_fate(edit self, team: Str) {
