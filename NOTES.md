@@ -27,9 +27,6 @@ The spec is a brief. These are the readings that the program takes, for the owne
 - **Has each team a share of the budget?** No. Teams get equal turns and draw on one budget, so a
   costly pick leaves less for all of them. One that takes the whole budget wins even if it's a miss,
   unless a rival named it too or `min_depth` is over 1.
-- **Is a round with one sealed list drafted?** Yes. Everyone can see who has sealed, so its
-  laboratory and organizer then know whose compounds the order has. The alternative is to order
-  nothing, since there's nobody to compare.
 
 ## Rules that must always hold
 1. The batch never exceeds its budget or its number of places, holds nothing that's out of stock,
@@ -41,6 +38,8 @@ The spec is a brief. These are the readings that the program takes, for the owne
 5. Teams take equal turns, in an order that the seed alone decides, and are compared at one depth.
 6. Nobody can change a round's terms, a sealed list, the draft or the results afterward.
 7. Rounds are kept on disk, so no number of them fills the server's memory.
+8. A round that closes with fewer than two lists orders nothing. It's void for good, as is one whose
+   draft orders nothing.
 
 ## Other rules
 - Nobody has two roles in one round, so an organizer can't also be its laboratory or a team.

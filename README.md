@@ -24,10 +24,10 @@ moved to disk at the first start, and that build can't open it again, so take a 
    are ranked, and the shortest of their lists sets the depth. At a depth of 10, a success earns 10
    points in first position, 9 in second, and so on down to 1.
 
-A round is **void** for good if its draft orders nothing. Its terms, its catalog and who sealed read
-as before, and each team can read its own list, without fates. Anyone else in the round gets 403
-`sealed` for that list, and the seed is never shown. The order, the report and the laboratory's
-results get 409 `void`.
+A round is **void** for good if it closes with fewer than two lists, or its draft orders nothing.
+Its terms, its catalog and who sealed read as before, and each team can read its own list, without
+fates. Anyone else in the round gets 403 `sealed` for that list, and the seed is never shown. The
+order, the report and the laboratory's results get 409 `void`.
 
 To check the order of turns, see that the SHA-256 of the report's `seed` is the round's
 `seed_sha256`, and sort the teams by the SHA-256 of `SEED:NAME`.

@@ -31,13 +31,13 @@ spec fn saves_the_draft(before: State, after: State, id: Str) -> Bool {
   }
 }
 
-// Whether the draft of this round's lists orders nothing.
+// Whether this round has fewer than two lists, or their draft orders nothing.
 spec fn has_no_contest(state: State, id: Str) -> Bool {
   round = state.saved_round(id) else return false
   catalog = state.saved_catalog(id) else return false
   sealed = round.terms.teams.filter(team => state.lists.row((id, team.id)) is not none)
   teams = seed.turn_order(round.terms.secret_seed(), sealed)
-  any lists: List<RankedList> {
+  sealed.size < 2 or any lists: List<RankedList> {
     state.are_lists_of(id, teams, lists)
       and draft.run(round.terms.limits, catalog, lists).batch.is_empty()
   }
@@ -45,7 +45,7 @@ spec fn has_no_contest(state: State, id: Str) -> Bool {
 
 // This is the one place that reads every team's list while it's sealed, so it returns nothing.
 pub fn close(edit state: State, id: Str, now: Moment) {
-  // The round either gets a batch that's within its own limits, or else it's void.
+  // A round with a contest gets a batch that's within its own limits, and any other is void.
   claim state.saved_round(id)?.stage is some(:testing | :void)
   claim if state.saved_round(id)?.stage == :testing {
     (old state).saved_round(id) is some(announced)
@@ -53,6 +53,7 @@ pub fn close(edit state: State, id: Str, now: Moment) {
       and state.saved_batch(id) is some(batch)
       and is_within(announced.terms.limits, batch)
       and not batch.is_empty()
+      and announced.terms.teams.filter(team => state.lists.row((id, team.id)) is not none).size >= 2
   }
 
   claim if state.saved_round(id)?.stage == :testing { saves_the_draft(old state, state, id) }
@@ -91,7 +92,7 @@ pub fn close(edit state: State, id: Str, now: Moment) {
   }
 
   drafted = draft.run(round.terms.limits, catalog, lists)
-  has_contest = not drafted.batch.is_empty()
+  has_contest = teams.size >= 2 and not drafted.batch.is_empty()
   if has_contest { state.save_draft(id, teams, drafted) }
   stage: Stage = if has_contest { :testing } else { :void }
   state.rounds.put(id, Private(id, Round { ..round, stage }))

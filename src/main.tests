@@ -332,11 +332,12 @@ test "a round closes by itself at its deadline, with the lists that it has" {
     round = cast.announce()
     wait(23h)
     expect seal(cast.ann, round, "K1 A1").status() == 201
+    expect seal(cast.cy, round, "A1 E1").status() == 201
     expect cast.lab.get(round).text_at("stage") == "open"
 
     wait(hour)
     expect seal(cast.bo, round, "P1 P2").text_at("error") == "closed"
-    expect ordered_codes(cast.lab.get("{round}/order")) == "A1 K1"
+    expect ordered_codes(cast.lab.get("{round}/order")) == "A1 E1 K1"
   })
 }
 
@@ -368,6 +369,11 @@ test "a list that races the deadline is drafted if it was accepted, and not othe
     })
 
     wait(1s)
+    if statuses == [409, 409] {
+      expect cast.lab.get(round).text_at("stage") == "void"
+      return
+    }
+
     order = ordered_codes(cast.lab.get("{round}/order"))
     for at, code in ["P1", "K1"] {
       expect statuses[at] == if order.contains(code) { 201 } else { 409 }

@@ -121,7 +121,7 @@ pub State is saved_state.Stored {
       reader = private_rows.read_as(id)
       terms = before.rounds.get(id)?.read(reader)?.terms else return false
       batch = stored?.read(reader) else return false
-      terms.teams.count(team => before.lists.has((id, team.id))) >= 2 and not batch.is_empty()
+      before.sealed_teams(id, terms).size >= 2 and not batch.is_empty()
     })
 
     kept_has_contest = tx.keeps_rule("only a round with a contest has a batch", has_contest)
