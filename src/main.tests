@@ -673,6 +673,84 @@ test "two lists are a contest, even if a third team seals nothing" {
   })
 }
 
+// The files that the last build with no void stage left in a scene, apart from its spare room. It
+// ran three of the example's rounds until 2027-03-02 at 09:00. They can't be made again, since the
+// store's rules now refuse two of them.
+const data_before_void = embed "../test/data_before_void/"
+
+const old_empty_round = "/rounds/0668a13e0a03b8069590359e87b3b789"
+const old_lone_round = "/rounds/0668a13e0a75008797d9559a593df0cd"
+const old_open_round = "/rounds/0668a13e0ab3805ee6f78e91489777de"  // It closes two days later.
+
+fn log_in(name: Str) -> TestClient {
+  as_user(name)
+    .with_login(anonymous().post("/login", "name={name}&password={name}+password", :form))
+}
+
+fn with_old_rounds(scenario: fn(Cast)) {
+  scenarios.run(main, autostart: false, () => {
+    for (name, bytes) in data_before_void { scenarios.write_file("data/{name}", bytes) }
+    scenarios.move_clock(day + hour)
+    start([])
+    scenario(Cast {
+      olga: log_in("olga"),
+      lab: log_in("lab"),
+      ann: log_in("ann"),
+      bo: log_in("bo"),
+      cy: log_in("cy"),
+    })
+  })
+}
+
+test "an old round that was reported with an empty batch reads as it did" {
+  with_old_rounds(cast => {
+    expect cast.bo.get(old_empty_round).text_at("stage") == "reported"
+    for (path, body) in [
+      ("order", `{"sample_mg":2,"total_cents":0,"lines":[]}`),
+      (
+        "report",
+        `{"seed":"d6199d74cd017905508be472af42e720","turn_order":["bo","ann"],"depth":0,"teams":[{"team":"ann","rank":null,"points":null,"successes_at_depth":null,"successes":0,"misses":0,"failed":0},{"team":"bo","rank":null,"points":null,"successes_at_depth":null,"successes":0,"misses":0,"failed":0}],"compounds":[]}`,
+      ),
+      (
+        "lists/ann",
+        `{"team":"ann","entries":[{"compound":"A1","fate":"over_budget"},{"compound":"E1","fate":"over_budget"},{"compound":"K1","fate":"over_budget"}]}`,
+      ),
+      (
+        "lists/bo",
+        `{"team":"bo","entries":[{"compound":"A2","fate":"out_of_stock"},{"compound":"P1","fate":"over_budget"},{"compound":"A1","fate":"over_budget"}]}`,
+      ),
+    ] {
+      expect cast.bo.get("{old_empty_round}/{path}").body == body
+    }
+  })
+}
+
+test "an old round that was drafted from a lone list keeps its order, and takes its results" {
+  with_old_rounds(cast => {
+    expect cast.lab.get(old_lone_round).text_at("stage") == "testing"
+    order = cast.lab.get("{old_lone_round}/order")
+    expect ordered_codes(order) == "A1 E1 K1" and order.int_at("total_cents") == 36_000
+
+    results = """
+      \{"results": [
+        \{"compound": "A1", "solubility_um": 250.5},
+        \{"compound": "E1", "failed": true},
+        \{"compound": "K1", "solubility_um": 140}
+      ]}
+      """
+    expect cast.lab.post("{old_lone_round}/results", results).status() == 204
+    expect cast.bo.get("{old_lone_round}/report").int_at("teams.0.points") == 3
+  })
+}
+
+test "an old round that's still open with a lone list becomes void at its deadline" {
+  with_old_rounds(cast => {
+    expect cast.lab.get(old_open_round).text_at("stage") == "open"
+    wait(2 * day)
+    cast.expect_void(old_open_round)
+  })
+}
+
 // Every write of a round, each under a key of its own, so that sending them all again is safe.
 fn Cast.play(self, round: Str) -> List<Reply> {
   [

@@ -1,0 +1,2 @@
+
+2924134412 8970 12 3 6958
