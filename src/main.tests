@@ -673,6 +673,38 @@ test "two lists are a contest, even if a third team seals nothing" {
   })
 }
 
+test "when organizers are listed, nobody else can announce a round" {
+  scenarios.run(main, settings: ["ORGANIZERS=OLGA,pat"], () => {
+    (cast, impostor) = (sign_up_cast(), sign_up("\u{43e}lga".percent_encode()))  // A Cyrillic o.
+    expect cast.olga.post("/rounds", example_round).status() == 201
+    for other in [impostor, cast.ann] {
+      expect refusal_of(other.post("/rounds", example_round)) == "403 not_organizer"
+    }
+
+    rounds = cast.bo.get("/rounds")
+    expect rounds.int_at("rounds.size") == 1 and rounds.text_at("rounds.0.organizer") == "olga"
+
+    // A listed name belongs to whoever joins under it, even after the start.
+    expect sign_up("Pat").post("/rounds", example_round).status() == 201
+  })
+}
+
+test "when the list of organizers is empty, nobody can announce, and existing rounds go on" {
+  with_server(() => {
+    cast = sign_up_cast()
+    round = cast.announce_example()
+    start(["ORGANIZERS={each("", " ", ",")}"])
+    for member in [cast.olga, sign_up("dee")] {
+      expect refusal_of(member.post("/rounds", example_round)) == "403 not_organizer"
+    }
+
+    cast.seal_example(round)
+    expect cast.olga.post("{round}/close", "").text_at("stage") == "testing"
+    results = usual_results.replace(`{"compound": "A2", "solubility_um": 99.999},`, "")
+    expect cast.lab.post("{round}/results", results).status() == 204
+  })
+}
+
 // The files that the last build with no void stage left in a scene, apart from its spare room. It
 // ran three of the example's rounds until 2027-03-02 at 09:00. They can't be made again, since the
 // store's rules now refuse two of them.
