@@ -13,6 +13,7 @@ import server/saved_state
 import server/saved_state_disk
 import ./access
 import ./closing
+import ./organizers
 import ./privacy
 import ./round
 import ./routes/accounts
@@ -46,11 +47,13 @@ fn sign_in(request: http.SignInRequest) -> auth.SignIn<Text> {
   members.identify_caller(request, database.members())
 }
 
-// HOSTS lists the names that the server answers to, and DATA is the folder for its data.
+// HOSTS lists the names that the server answers to, ORGANIZERS the members who may announce a
+// round, and DATA is the folder for its data.
 fn main() {
   system.private_file_modes()  // so that this machine's other users can't read what it saves
   host = settings.host("HOST") else "127.0.0.1"
   port = settings.port("PORT") else 8080
+  chosen = organizers.from_settings()
 
   http_config = http.Config {
     max_body: 65_536,
@@ -59,7 +62,7 @@ fn main() {
 
   // Check the settings first, since opening the data may upgrade it, and that can't be undone.
   http_config.validate(host)
-  with saved_state.Store = saved_state_disk.open(database) {
+  with settings.Given = settings.give(chosen), saved_state.Store = saved_state_disk.open(database) {
     cores.each(config.core_count(port), _ => {
       http.serve(
         host,

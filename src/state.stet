@@ -5,6 +5,7 @@ import server/store { OnDisk }
 import ./catalog { Catalog, RankedList }
 import ./draft { Draft, Fate }
 import ./measurement { Results }
+import ./organizers
 import ./plate { Batch, is_within }
 import ./round { Person, Round, Stage, Terms }
 
@@ -63,6 +64,17 @@ pub State is saved_state.Stored {
 
     kept_one_role_each = tx.keeps_rule("nobody has two roles in a round", one_role_each)
     proved require kept_one_role_each
+
+    announced_by_organizer = rounds.all_changes(before.rounds, (_, was, _) => {
+      was is not none or match organizers.chosen() {
+        :anyone => true
+        :only(names) => names.any(name => tx.members.any_by_name(name)?.id == tx.user_id)
+      }
+    })
+
+    kept_announced_by_organizer =
+      tx.keeps_rule("only a listed organizer announces a round", announced_by_organizer)
+    proved require kept_announced_by_organizer
 
     kept_lists =
       tx.keeps_rule("a sealed list never changes", lists.all_old_rows(before.lists, _ => false))

@@ -1,7 +1,11 @@
 // These tests break each rule in `State.rules` on purpose. The routes never do, so nothing else
 // would notice if a rule were weakened or removed.
+import settings
 import ./catalog { Compound }
+import ./organizers { Organizers }
 import ./round { Cents, Limits, Stage, Title }
+
+with settings.Given = settings.give(Organizers.anyone)
 
 const deadline = Moment.from_seconds(1_000)
 const in_time = Moment.from_seconds(999)
@@ -63,6 +67,17 @@ test "nobody has two roles in a round" {
   doubled = Private("r", Round { terms: usual_terms(lab: each("olga", "bo")) })
   expect refusal(State {}, "olga", in_time, state => state.rounds.put("r", doubled))
     == "nobody has two roles in a round"
+}
+
+test "only a listed organizer announces a round" {
+  names: List<Text> = each([], ["pat"])
+  with settings.Given = settings.give(Organizers.only(names)) {
+    expect refusal(State {}, each("olga", ""), in_time, state => state.set_stage(:open))
+      == "only a listed organizer announces a round"
+
+    // A round that exists goes on.
+    expect refusal(open_round(), "olga", deadline, state => state.close()) is none
+  }
 }
 
 test "a sealed list never changes" {
