@@ -3,10 +3,6 @@
 ## Open questions about the spec
 The spec is a brief. These are the readings that the program takes, for the owner to confirm.
 
-- **Who may sign up and organize?** Anyone who can reach the service. So a stranger can fill its
-  disk, at 700 MB an account, and nothing is ever deleted. A rival can also copy a round under a
-  name that looks like the organizer's, and read any list that's sealed there by mistake. The
-  alternative is that the operator approves organizers.
 - **Is shared credit split?** No. Every team that named a compound gets its whole result, since
   splitting it would mark a method down for agreeing with a rival.
 - **What is the depth to which lists were tested?** The fewest measured compounds that any ranked
@@ -40,8 +36,12 @@ The spec is a brief. These are the readings that the program takes, for the owne
 7. Rounds are kept on disk, so no number of them fills the server's memory.
 8. A round that closes with fewer than two lists orders nothing. It's void for good, as is one whose
    draft orders nothing.
+9. When `ORGANIZERS` is set, nobody else can announce a round.
 
 ## Other rules
+- Anyone who can reach the service may join, whatever `ORGANIZERS` is.
+- A member who isn't listed gets `not_organizer` even if their terms are invalid. But a repeat of an
+  announcement that was saved while they could announce gets its first reply, and saves nothing.
 - Nobody has two roles in one round, so an organizer can't also be its laboratory or a team.
 - Any member can be named in a round without being asked. Names aren't verified, even those that
   look like email addresses, so an organizer has to learn them from the people themselves.

@@ -10,6 +10,18 @@ It listens on 127.0.0.1:8080 and keeps its data in data/. `HOST`, `PORT` and `DA
 and `HOSTS` lists the names that it answers to. Data from a build that kept its tables in memory is
 moved to disk at the first start, and that build can't open it again, so take a backup first.
 
+## Who may organize
+`ORGANIZERS` lists the members who may announce a round, as in `ORGANIZERS=olga,pat`. It's read at
+the start, and its names match as they do in a login. Anyone else gets 403 `not_organizer`, and if
+it's set but empty, everyone does. It governs announcing alone, so existing rounds go on even if
+their organizer isn't listed. A name with a comma in it can't be listed.
+
+If it isn't set, anyone may announce. A rival can then collect a list by copying a round under a
+name that looks like its organizer's, and a stranger can fill the disk with rounds.
+
+**A listed name belongs to whoever joins under it first.** So start a public service with the
+setting empty (`ORGANIZERS= tmp/main`). List your organizers once they have joined, and restart it.
+
 ## A round
 1. **An organizer announces it,** with a catalog, a laboratory, the teams, the limits and a deadline.
 2. **Each team seals one ranked list.** Nobody else can read it, not even the organizer.
@@ -67,7 +79,7 @@ Ann comes first with 3 points at a depth of 2, and Bo has 1. Both are credited w
 |-|-|-|
 | `POST /join`, `/login` | Anyone | Takes a `name` and a `password`, and returns a `token` |
 | `POST /logout` | A member | Ends the session |
-| `POST /rounds` | A member | Announces a round, as its organizer |
+| `POST /rounds` | A member whom `ORGANIZERS` allows | Announces a round, as its organizer |
 | `GET /rounds` | A member | Their rounds, newest first. Takes `limit`, and the last page's `next` as `from` |
 | `GET /rounds/:id` | Anyone in the round | The terms, who has sealed, and the `stage`: `open`, `testing`, `reported` or `void` |
 | `GET /rounds/:id/catalog` | Anyone in the round | The compounds |

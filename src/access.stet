@@ -1,12 +1,26 @@
 // Who may see and do what. Handlers look inside rows only through these functions.
 import error
+import server/members { Members }
 import server/private_rows { Private, Reader }
 import ./catalog { Catalog, RankedList }
 import ./draft { Fate }
 import ./measurement { Results }
+import ./organizers
 import ./plate { Batch }
 import ./round { Role, Round }
 import ./state { State }
+
+// A listed name is looked up among the members, so it takes the spellings that a login does.
+pub fn may_announce(members: Members, member_id: Str) -> Bool {
+  match organizers.chosen() {
+    :anyone => true
+    :only(names) => names.any(name => members.any_by_name(name)?.id == member_id)
+  }
+}
+
+pub fn not_organizer() -> error.Error {
+  error.forbidden("only a listed organizer may announce a round", code: "not_organizer")
+}
 
 // Someone who takes part in a round, with the round as it stands. The reader is private, so that
 // a handler can't read a row for itself.

@@ -693,7 +693,9 @@ test "when the list of organizers is empty, nobody can announce, and existing ro
   with_server(() => {
     cast = sign_up_cast()
     round = cast.announce_example()
-    start(["ORGANIZERS={each("", " ", ",")}"])
+
+    // In a scene, "ORGANIZERS=" would unset it, so test/no_organizers.stet has that case.
+    start(["ORGANIZERS={each(" ", ",")}"])
     for member in [cast.olga, sign_up("dee")] {
       expect refusal_of(member.post("/rounds", example_round)) == "403 not_organizer"
     }
@@ -702,6 +704,65 @@ test "when the list of organizers is empty, nobody can announce, and existing ro
     expect cast.olga.post("{round}/close", "").text_at("stage") == "testing"
     results = usual_results.replace(`{"compound": "A2", "solubility_um": 99.999},`, "")
     expect cast.lab.post("{round}/results", results).status() == 204
+  })
+}
+
+test "someone who isn't listed is refused whatever they send" {
+  scenarios.run(main, settings: ["ORGANIZERS=pat"], () => {
+    olga = sign_up_cast().olga
+    for terms in [
+      "\{}",
+      example_round.replace(`"A2"`, `"A1"`),
+      example_round.replace(`"bo"`, `"nobody"`),
+    ] {
+      expect refusal_of(olga.post("/rounds", terms)) == "403 not_organizer"
+    }
+
+    expect anonymous().post("/rounds", example_round).status() == 401
+  })
+}
+
+test "a listed name admits just the member who can log in by it" {
+  with_server(() => {
+    _ = sign_up_cast()
+    names: List<Text> = ["Zoë", "straße", "İpek", "dee@example.com", "van Dam"]
+    clients = names.map(name => sign_up(name.percent_encode()))
+    for spelling in [
+      "ZOË",
+      " zoe\u{308} ",
+      "Zoe",
+      "STRAßE",
+      "STRASSE",
+      "İPEK",
+      "ipek",
+      "DEE@example.com",
+      "dee",
+      "VAN DAM",
+      "van",
+      "*",
+    ] {
+      start(["ORGANIZERS=pat,{spelling}"])
+      for at, name in names {
+        login = json.object().put("name", spelling).put("password", "{name} password").finish()
+        is_listed = anonymous().post("/login", login).status() == 200
+        expect clients[at].post("/rounds", example_round).status()
+          == if is_listed { 201 } else { 403 }
+      }
+    }
+  })
+}
+
+test "a repeated announcement gets its first reply, even once its organizer isn't listed" {
+  with_server(() => {
+    olga = sign_up_cast().olga
+    first = olga.with_header("idempotency-key", "k").post("/rounds", example_round)
+    start(["ORGANIZERS=pat"])
+    repeat = olga.with_header("idempotency-key", "k").post("/rounds", example_round)
+    expect repeat.status() == 201 and repeat.body == first.body
+
+    another = olga.with_header("idempotency-key", "other").post("/rounds", example_round)
+    expect refusal_of(another) == "403 not_organizer"
+    expect olga.get("/rounds").int_at("rounds.size") == 1
   })
 }
 

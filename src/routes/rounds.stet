@@ -78,9 +78,17 @@ pub data RoundReply is Json {
   min_depth: Int,
 }
 
-fn announce(caller: SignedIn<Text>, request: Request, new: NewRound) -> Response {
+fn announce(caller: SignedIn<Text>, request: Request, sent: http.Later<NewRound>) -> Response {
+  // Anyone else is refused whatever their terms are. That's done in a write, so that a repeat of an
+  // announcement from before they were unlisted still gets its first reply.
+  if not access.may_announce(database.members(), caller.id) {
+    return database.write(request, caller, (_, _) => fail access.not_organizer())
+  }
+
+  new = sent.read()
   catalog = catalog_of(new.catalog)
   database.write(request, caller, (state, tx) => {
+    if not access.may_announce(tx.members, tx.user_id) { fail access.not_organizer() }
     id = tx.new_id()
     save_round(edit state, tx, id, new, catalog)
     Created(round_for(state, tx.user_id, id)).respond()
