@@ -1,28 +1,9 @@
 # Notes
 
 ## Open questions about the spec
-The spec is a brief. These are the readings that the program takes, for the owner to confirm.
-
-- **Is shared credit split?** No. Every team that named a compound gets its whole result, since
-  splitting it would mark a method down for agreeing with a rival.
-- **What is the depth to which lists were tested?** The fewest measured compounds that any ranked
-  team has. Each team is compared on that many of its measured compounds, from the top of its list.
-  Untested entries above them are skipped. So if every team ranks the whole catalog, the depth is
-  the whole measured batch, `successes_at_depth` is the same for all, and the order of the lists'
-  tails can decide a rank. The alternative is to stop each list at the last turn that its team had.
-- **What is compared over that depth?** Successes, with the earlier ones worth more. A plain count
-  would tie all teams that rank the same compounds, whatever order they put them in.
-- **May one short list make the comparison shallow for everyone?** Only down to the round's
-  `min_depth`. A team with fewer measured compounds keeps its credit, and isn't ranked.
-- **May a failed measurement cost a team its rank?** Yes, if that leaves it under `min_depth`. With a
-  `min_depth` of 2, a success and a failure go unranked, while two misses come first. The
-  alternative is to count failures toward `min_depth`, which lets them make the comparison shallower.
-- **Which compounds are similar?** Those to which the catalog gives the same `family`. The service
-  does no chemistry.
-- **Who picks the seed?** The service, so that an organizer can't choose who goes first.
-- **Has each team a share of the budget?** No. Teams get equal turns and draw on one budget, so a
-  costly pick leaves less for all of them. One that takes the whole budget wins even if it's a miss,
-  unless a rival named it too or `min_depth` is over 1.
+- **Is it a contest if only one of two lists has anything that can be ordered?** Yes, as the rule
+  for void rounds is written. The order is then all from one list. The laboratory can't tell whose,
+  unless the other team says that its own had nothing. The alternative is to void that round too.
 
 ## Rules that must always hold
 1. The batch never exceeds its budget or its number of places, holds nothing that's out of stock,
@@ -38,7 +19,22 @@ The spec is a brief. These are the readings that the program takes, for the owne
    draft orders nothing.
 9. When `ORGANIZERS` is set, nobody else can announce a round.
 
+Rules 4 and 8 don't reach back. A round that closed before there was a `void` stage stays as it is,
+even if it was reported with an empty batch or drafted from one list, and can still get its results.
+
 ## Other rules
+- Shared credit isn't split. Every team that named a compound gets its whole result.
+- The depth is the fewest measured compounds that any ranked team has, counted over its whole list
+  and not just to its last turn. So if every team ranks the whole catalog, it's the whole measured
+  batch, and the order of the lists' tails can decide a rank.
+- Teams are ranked by weighted points, with earlier successes worth more, and not by a plain count.
+- A team with fewer than `min_depth` measured compounds keeps its credit, and isn't ranked. A failed
+  measurement doesn't count toward `min_depth`, so it can cost a team its rank.
+- Compounds are similar if the catalog gives them the same `family`. The service does no chemistry.
+- The service picks the seed, so that an organizer can't choose who goes first.
+- Teams get equal turns and draw on one common budget, so a costly pick leaves less for all of them.
+  One that takes the whole budget wins even if it's a miss, unless a rival named it too or
+  `min_depth` is over 1.
 - Anyone who can reach the service may join, whatever `ORGANIZERS` is.
 - A member who isn't listed gets `not_organizer` even if their terms are invalid. But a repeat of an
   announcement that was saved while they could announce gets its first reply, and saves nothing.
