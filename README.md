@@ -9,6 +9,7 @@ laboratory batch, and then credits each team for the results.
 It listens on 127.0.0.1:8080 and keeps its data in data/. `HOST`, `PORT` and `DATA` change those,
 and `HOSTS` lists the names that it answers to. Data from a build that kept its tables in memory is
 moved to disk at the first start, and that build can't open it again, so take a backup first.
+Nor can a build with no `void` stage open data that has a void round.
 
 ## Who may organize
 `ORGANIZERS` lists the members who may announce a round, as in `ORGANIZERS=olga,pat`. It's read at
@@ -107,6 +108,7 @@ round, 2 MiB for a list and 1 MiB for results.
 - Sealing saves a list as it was sent, and only if all its compounds are in the catalog.
 - Only closing saves a batch. It's the draft of all the lists that were sealed for that round, with
   the teams sorted by their keys from the seed, and each team is given the fates of its own list.
+- Closing makes a round void just when it has fewer than two lists, or their draft orders nothing.
 - The draft orders only compounds from those lists, at the catalog's prices, and marks each as
   ordered on just one list.
 - Turns are equal, whichever limit runs out first. A compound is left out only if it's short of
@@ -132,8 +134,8 @@ round, 2 MiB for a list and 1 MiB for results.
 - A member's id opens only the rounds that they take part in.
 - Until a round's results are in, no reply or refusal to a GET of that round, or of its catalog,
   lists, order or report, depends on another team's list or on any fate. A team's don't depend on
-  the batch either. This takes as public who has sealed, and the round's stage, which tells whether
-  the batch is empty (NOTES.md).
+  the batch either. For a void round, that's for good. This takes as public who has sealed, and the
+  round's stage, which tells whether anything was ordered.
 - A handler can get a saved seed only of a round that's reported. Before that, only closing and the
   function that hashes it can read it. The route that announces a round draws the seed, and that it
   tells nobody is only tested.
@@ -142,8 +144,16 @@ round, 2 MiB for a list and 1 MiB for results.
 - Terms, catalogs, sealed lists, batches, fates and results never change once they're saved.
 - Nobody has two roles in a round. A list comes from its own team before closing, and a result
   from the laboratory, with one for each compound of the batch.
-- A round counts as closed just when it has a batch, and as reported just when it has results. This
-  proof is for data that only this service has written.
+- A batch is saved only if it isn't empty, and its round has at least two lists.
+- A round becomes void only at its deadline or with every list, and then stays void.
+- A round is reported, which unseals its lists, just when it has results. One that's testing has a
+  batch, and one that's open or void has none. This proof is for data that only this service has
+  written.
+- If the server has a list of organizers, a round is added only by a member whom one of those names
+  leads to. Reading that list from `ORGANIZERS` is only tested.
+
+These are about changes from now on. A round that closed before there was a `void` stage may have
+been drafted from one list, or reported with an empty batch and no word from its laboratory.
 
 **Checked at run time**
 - The draft waits for the deadline or for every list. Closing tests that on every call, and so does
@@ -162,6 +172,8 @@ round, 2 MiB for a list and 1 MiB for results.
   JSON, with the names of fates.
 - That valid requests are accepted, that names lead to the right members, that only the organizer
   closes early, and which rounds `GET /rounds` lists.
+- That an empty `ORGANIZERS` means nobody, and that its names match as they do in a login.
+- Which refusal each request to a void round gets, and that older rounds go on as they were.
 - That the terms and the catalog read back as they were saved.
 - That the seed is random, that `seed_sha256` and the teams' keys are the hashes given above, and
   that the seed is in no earlier reply and no log.
