@@ -94,6 +94,7 @@ fn tested_lists(
   spec var sealed = List<RankedList>()
   var lists = List<RankedList>()
   for at, team in teams {
+    // This says where the whole lists come from. Without it, the proof takes a long search.
     invariant state.are_lists_of(viewer.round_id(), teams[..at], sealed)
 
     // This is all that ties what's kept to what was sealed.
