@@ -1,23 +1,24 @@
 # Notes
 
 ## Open questions about the spec
-- **Is it a contest if only one of two lists has anything that can be ordered?** Yes, as the rule
-  for void rounds is written. The order is then all from one list. The laboratory can't tell whose,
-  unless the other team says that its own had nothing. The alternative is to void that round too.
+None.
 
 ## Rules that must always hold
 1. The batch never exceeds its budget or its number of places, holds nothing that's out of stock,
    and has no more similar compounds than the round allows.
 2. A compound is ordered once, however many teams named it, and all of them share the credit.
-3. A failed measurement counts as neither a success nor a miss.
+3. A failed measurement counts as neither a success nor a miss, and takes no part in any comparison.
 4. Nobody else sees my list unless the laboratory has sent results, and its order doesn't say who
    wanted what. Until then the seed is secret too, and teams learn nothing of what's in the batch.
 5. Teams take equal turns, in an order that the seed alone decides, and are compared at one depth.
 6. Nobody can change a round's terms, a sealed list, the draft or the results afterward.
 7. Rounds are kept on disk, so no number of them fills the server's memory.
-8. A round that closes with fewer than two lists orders nothing. It's void for good, as is one whose
-   draft orders nothing.
+8. A round that closes with fewer than two lists orders nothing. It's void for good, as is one in
+   which no list has a compound in the batch.
 9. When `ORGANIZERS` is set, nobody else can announce a round.
+10. The seed, the terms and the catalog alone decide the controls. No list can change them.
+11. Until the results are in, no reply marks a control or says how many were drawn.
+12. Two teams are never each clearly ahead of the other.
 
 Rules 4 and 8 don't reach back. A round that closed before there was a `void` stage stays as it is,
 even if it was reported with an empty batch or drafted from one list, and can still get its results.
@@ -55,6 +56,11 @@ even if it was reported with an empty batch or drafted from one list, and can st
 - Results come in one request, and are refused whole if a compound is missing, repeated or wasn't
   ordered. A solubility with more than six places is refused, and not rounded.
 - A round that's `testing` waits for its laboratory for good.
-- Teams may tell `void` from `testing`, and so learn whether anything was ordered.
+- Of two or more lists, one with a compound in the batch is a contest, even if that's a control and
+  the batch has nothing else.
+- Teams may tell `void` from `testing`, and so learn whether any list has a compound in the batch.
+- The terms' `controls` is the number that was asked for. Fewer may be drawn, or none.
+- A compound that weighs 0 in a comparison still counts toward its n and s.
+- A control that a team names below its top is only a control when the two are compared.
 - Teams with equal points share a rank, and the next rank is skipped.
 - To someone who has no part in a round, it answers 404.
