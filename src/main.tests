@@ -780,9 +780,9 @@ fn log_in(name: Str) -> TestClient {
     .with_login(anonymous().post("/login", "name={name}&password={name}+password", :form))
 }
 
-fn with_old_rounds(scenario: fn(Cast)) {
+fn with_old_data(files: [(Str, [u8])], scenario: fn(Cast)) {
   scenarios.run(main, autostart: false, () => {
-    for (name, bytes) in data_before_void { scenarios.write_file("data/{name}", bytes) }
+    for (name, bytes) in files { scenarios.write_file("data/{name}", bytes) }
     scenarios.move_clock(day + hour)
     start([])
     scenario(Cast {
@@ -796,7 +796,7 @@ fn with_old_rounds(scenario: fn(Cast)) {
 }
 
 test "an old round that was reported with an empty batch reads as it did" {
-  with_old_rounds(cast => {
+  with_old_data(data_before_void, cast => {
     expect cast.bo.get(old_empty_round).text_at("stage") == "reported"
     for (path, body) in [
       ("order", `{"sample_mg":2,"total_cents":0,"lines":[]}`),
@@ -819,7 +819,7 @@ test "an old round that was reported with an empty batch reads as it did" {
 }
 
 test "an old round that was drafted from a lone list keeps its order, and takes its results" {
-  with_old_rounds(cast => {
+  with_old_data(data_before_void, cast => {
     expect cast.lab.get(old_lone_round).text_at("stage") == "testing"
     order = cast.lab.get("{old_lone_round}/order")
     expect ordered_codes(order) == "A1 E1 K1" and order.int_at("total_cents") == 36_000
@@ -837,10 +837,50 @@ test "an old round that was drafted from a lone list keeps its order, and takes 
 }
 
 test "an old round that's still open with a lone list becomes void at its deadline" {
-  with_old_rounds(cast => {
+  with_old_data(data_before_void, cast => {
     expect cast.lab.get(old_open_round).text_at("stage") == "open"
     wait(2 * day)
     cast.expect_void(old_open_round)
+  })
+}
+
+// The files that the last build with no controls left in a scene, apart from its spare room. In
+// both of its rounds Ann sealed A1 to A6, and Bo sealed B1 to B6. Only A1 to A4 were successes.
+const data_before_controls = embed "../test/data_before_controls/"
+
+const reported_without_controls = "/rounds/0668a13e0a03b8069590359e87b3b789"
+const open_without_controls = "/rounds/0668a13e0a55c0f5a68c92451acad62d"
+
+test "a report from before there were controls keeps every value" {
+  with_old_data(data_before_controls, cast => {
+    report = cast.bo.get("{reported_without_controls}/report")
+    expect report.body.starts_with(
+      `{"seed":"d6199d74cd017905508be472af42e720","turn_order":["bo","ann"],"depth":6,`
+    )
+
+    for at, team in [
+      `{"team":"ann","rank":1,"points":18,"successes_at_depth":4,"successes":4,"misses":2,"failed":0}`,
+      `{"team":"bo","rank":2,"points":0,"successes_at_depth":0,"successes":0,"misses":6,"failed":0}`,
+    ] {
+      expect report.json_at("teams.{at}") == team
+    }
+
+    expect report.int_at("compounds.size") == 12
+    for at, code in "A1 A2 A3 A4 A5 A6 B1 B2 B3 B4 B5 B6".words().list() {
+      (outcome, solubility) = if at < 4 { ("success", "200") } else { ("miss", "1") }
+      team = if at < 6 { "ann" } else { "bo" }
+      expect report.json_at("compounds.{at}")
+        == "\{\"compound\":\"{code}\",\"outcome\":\"{outcome}\","
+          + "\"solubility_um\":{solubility}.000000,\"named_by\":[\"{team}\"]}"
+    }
+  })
+}
+
+test "a round that was open before there were controls closes with none" {
+  with_old_data(data_before_controls, cast => {
+    expect cast.olga.post("{open_without_controls}/close", "").text_at("stage") == "testing"
+    expect ordered_codes(cast.lab.get("{open_without_controls}/order"))
+      == "A1 A2 A3 A4 A5 A6 B1 B2 B3 B4 B5 B6"
   })
 }
 
