@@ -7,6 +7,7 @@ pub const max_teams = 50
 
 pub type Title = Text where not it.is_blank() and it.size <= 200, "must be 1 to 200 bytes of text"
 pub type Places = Int where 1 <= it <= max_places
+pub type ControlCount = Int where 0 <= it < max_places
 pub type Cents = Int where 0 <= it <= 1_000_000_000_000
 pub type Milligrams = Int where 0 <= it <= 1_000_000_000
 pub type SampleSize = Milligrams where it >= 1

@@ -1,5 +1,6 @@
-// The seed that decides the order of turns. Its hash is published as the round is announced, and
-// the seed itself with the results, so anyone can check that the order wasn't chosen afterward.
+// The seed that decides the controls and the order of turns. Its hash is published as the round is
+// announced, and the seed itself with the results, so anyone can check that neither was chosen
+// afterward.
 import codec
 import sha256
 import ./round { Person }
@@ -18,3 +19,13 @@ pub fn turn_order(seed: Str, teams: [Person]) -> List<Person> {
 }
 
 fn key(seed: Str, team: Person) -> Text { hash("{seed}:{team.name}") }
+
+// The order in which compounds are tried as controls. Where the catalog lists one doesn't matter.
+pub fn draw_order(seed: Str, codes: [Text]) -> List<Text> {
+  claim is_permutation(result, codes)
+  claim every at in 1..result.size { lot(seed, result[at - 1]) <= lot(seed, result[at]) }
+
+  codes.sorted_by(code => lot(seed, code))
+}
+
+fn lot(seed: Str, code: Str) -> Text { hash("{seed}/{code}") }

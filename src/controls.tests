@@ -1,0 +1,74 @@
+import codec
+import sha256
+import ./catalog { Code }
+
+// The seed "00" puts these compounds in the order c, a2, a3, a1, b, and `costs` are in that order.
+// A compound's family is its first letter. There are 10 places, and room for 2 of each family.
+fn drawn(wanted: ControlCount, budget_cents: Int, costs: [Int], stock_of_c: Int = 1) -> Text {
+  var catalog = Catalog()
+  for (code, at) in [("a1", 3), ("a2", 1), ("a3", 2), ("b", 4), ("c", 0)] {
+    stock_mg = if code == "c" { stock_of_c } else { 1 }
+    catalog[code] = Compound { family: Code(code[..1]), cost_cents: costs[at], stock_mg }
+  }
+
+  limits = Limits { places: 10, budget_cents, max_per_family: 2, sample_mg: 1 }
+  draw("00", limits, wanted, catalog).compounds.keys().join(" ")
+}
+
+test "the draw ends when it has enough controls, or the catalog ends" {
+  expect drawn(0, 1_000, [0; 5]) == ""
+  expect drawn(2, 1_000, [1; 5]) == "c a2"
+  expect drawn(9, 1_000, [1; 5]) == "c a2 a3 b"  // The family of a1 is full.
+}
+
+test "a compound that's out of stock is passed over, and costs nothing" {
+  expect drawn(2, 100, [10; 5], stock_of_c: 0) == "a2 a3"
+}
+
+test "the controls can spend their share of the budget to the last cent, and no further" {
+  expect drawn(2, 100, [10, 10, 9, 9, 9]) == "c a2"
+  expect drawn(2, 99, [10, 10, 9, 9, 9]) == "c a3"
+  expect drawn(3, 100, [31, 20, 11, 10, 0]) == "a2 a1 b"
+}
+
+// Small ranges, so that every limit is often reached.
+type Few = Int where 0 <= it <= 3
+type Number = Int where 0 <= it <= 7
+data Sample { family: Few, cost: Few, stock: Few }
+
+// The model tries each compound with those that it has, and keeps no totals.
+test "the draw agrees with a plain model" (
+  round_seed: u8,
+  samples: [Sample; 8],
+  wanted: Number,
+  spare_places: Few,
+  budget: Number,
+  similar: Few,
+) {
+  limits = Limits {
+    places: wanted + spare_places + 1,
+    budget_cents: budget * 2,
+    max_per_family: similar + 1,
+    sample_mg: 1,
+  }
+
+  var catalog = Catalog(), expected = List<Text>()
+  for number, sample in samples {
+    catalog["{number}"] = Compound {
+      family: Code("{sample.family}"),
+      cost_cents: sample.cost,
+      stock_mg: sample.stock,
+    }
+  }
+
+  for code in catalog.keys().sorted_by(code => codec.hex(sha256.sha256("{round_seed}/{code}"))) {
+    chosen = (expected + [code]).map(each_code => catalog[each_code])
+    is_allowed = chosen.size <= wanted
+      and chosen.sum(one => one.cost_cents) * limits.places <= limits.budget_cents * wanted
+      and chosen.all(one => one.stock_mg >= 1)
+      and chosen.all(a => chosen.count(b => a.family == b.family) <= limits.max_per_family)
+    if is_allowed { expected.push(code) }
+  }
+
+  expect draw("{round_seed}", limits, wanted, catalog).compounds.keys() == expected
+}
