@@ -3,7 +3,7 @@ import server/jobs
 import server/private_rows { Private }
 import ./catalog { RankedList }
 import ./draft
-import ./plate { is_within }
+import ./plate { is_within, Plate }
 import ./round { Round, Stage }
 import ./seed
 import ./state { database, State }
@@ -27,7 +27,7 @@ spec fn saves_the_draft(before: State, after: State, id: Str) -> Bool {
   teams = seed.turn_order(round.terms.secret_seed(), sealed)
   any lists: List<RankedList> {
     before.are_lists_of(id, teams, lists)
-      and after.holds_draft(id, teams, draft.run(round.terms.limits, catalog, lists))
+      and after.holds_draft(id, teams, draft.run(Plate(round.terms.limits), catalog, lists))
   }
 }
 
@@ -39,7 +39,7 @@ spec fn has_no_contest(state: State, id: Str) -> Bool {
   teams = seed.turn_order(round.terms.secret_seed(), sealed)
   sealed.size < 2 or any lists: List<RankedList> {
     state.are_lists_of(id, teams, lists)
-      and draft.run(round.terms.limits, catalog, lists).batch.is_empty()
+      and draft.run(Plate(round.terms.limits), catalog, lists).batch.is_empty()
   }
 }
 
@@ -91,7 +91,7 @@ pub fn close(edit state: State, id: Str, now: Moment) {
     lists.push(list)
   }
 
-  drafted = draft.run(round.terms.limits, catalog, lists)
+  drafted = draft.run(Plate(round.terms.limits), catalog, lists)
   has_contest = teams.size >= 2 and not drafted.batch.is_empty()
   if has_contest { state.save_draft(id, teams, drafted) }
   stage: Stage = if has_contest { :testing } else { :void }

@@ -3,6 +3,7 @@
 // Teams take turns in laps, and every other lap runs backward, so that going first is no lasting
 // advantage. A turn gets a team the next compound on its list that the batch can hold. If a rival
 // has ordered that one already, sharing it is the turn. So all lists are tested about equally deep.
+// The controls are in the batch before the first turn, and are shared in the same way.
 part turns, proofs/turns
 
 import ./catalog { Catalog, Compound, RankedList }
@@ -12,8 +13,8 @@ import ./round { Limits }
 // What the draft did with one entry of a list.
 pub type Fate = ordered | shared | left_out(Obstacle)
 
-// `fates` has a fate for each entry of each list.
-pub data Draft { batch: Batch, fates: List<List<Fate>> }
+// `controls` are the ids of those in the batch, and `fates` has a fate for each entry of each list.
+pub data Draft { batch: Batch, controls: List<Text>, fates: List<List<Fate>> }
 
 // Whether a compound isn't in the batch, and adding it would break a limit.
 spec fn is_barred(limits: Limits, catalog: Catalog, batch: Batch, code: Text) -> Bool {
@@ -76,8 +77,16 @@ spec fn was_ordered(lists: [RankedList], fates: [List<Fate>], code: Text) -> Boo
   any team in 0..min(lists.size, fates.size) { has_ordered(lists[team], fates[team], code) }
 }
 
+// Whether a list has shared each control that it has reached.
+spec fn shares_controls(controls: Batch, list: [Text], fates: [Fate]) -> Bool {
+  every at in 0..min(list.size, fates.size) {
+    if controls.has(list[at]) { fates[at] is :shared }
+  }
+}
+
 spec fn holds_between_turns(
   plate: Plate,
+  controls: Batch,
   catalog: Catalog,
   lists: [RankedList],
   fates: [List<Fate>],
@@ -86,19 +95,29 @@ spec fn holds_between_turns(
     and (every team in 0..lists.size {
       tells_truth(plate.limits, catalog, plate.compounds, lists[team], fates[team])
     })
-    and (every code, _ in plate.compounds { was_ordered(lists, fates, code) })
+    and (every code, _ in plate.compounds { controls.has(code) or was_ordered(lists, fates, code) })
     and is_even(fates)
-    and fates.sum(own => places_taken(own)) == plate.compounds.size
+    and fates.sum(own => places_taken(own)) == plate.compounds.size - controls.size
     and (plate.is_full() or every team in 0..lists.size { not lacked_a_place(fates[team]) })
 }
 
-// `lists` are in the order of the first lap, and name only compounds that are in the catalog.
-pub fn run(limits: Limits, catalog: Catalog, lists: [RankedList]) -> Draft {
+// `start` holds the controls. `lists` are in the order of the first lap, and name only compounds
+// that are in the catalog.
+pub fn run(start: Plate, catalog: Catalog, lists: [RankedList]) -> Draft {
+  spec limits = start.limits
+  spec controls = start.compounds
   claim is_within(limits, result.batch)
 
-  // Nothing is ordered that no team asked for, and prices and stocks are the catalog's.
+  // No list changes the controls, and a team that names one shares it.
+  claim result.controls == controls.keys()
+  claim every code, compound in controls { result.batch.get(code) == compound }
+  claim every team in 0..min(lists.size, result.fates.size) {
+    shares_controls(controls, lists[team], result.fates[team])
+  }
+
+  // Nothing else is ordered that no team asked for, and prices and stocks are the catalog's.
   claim every code, compound in result.batch {
-    catalog.get(code) == compound and any list in lists { list.has(code) }
+    controls.has(code) or (catalog.get(code) == compound and any list in lists { list.has(code) })
   }
 
   // Each entry of each list is in the batch, or else it wouldn't fit, and its fate says which.
@@ -107,46 +126,66 @@ pub fn run(limits: Limits, catalog: Catalog, lists: [RankedList]) -> Draft {
       and tells_truth(limits, catalog, result.batch, lists[team], result.fates[team])
   }
 
-  // Each compound of the batch is marked as ordered on just one list.
-  claim every code, _ in result.batch { was_ordered(lists, result.fates, code) }
-  claim result.fates.sum(fates => places_taken(fates)) == result.batch.size
+  // Each compound of the batch but the controls is marked as ordered on just one list.
+  claim every code, _ in result.batch {
+    controls.has(code) or was_ordered(lists, result.fates, code)
+  }
+
+  claim result.fates.sum(fates => places_taken(fates)) == result.batch.size - controls.size
 
   // No rival crowds a team off the plate.
   claim is_even(result.fates)
 
-  // Nor out of the budget or a family. A compound gives way only to those of earlier turns, and by
-  // then no rival has had over one turn more than its team.
-  claim loses_only_to_earlier_turns(limits, catalog, lists, result.fates)
+  // Nor out of the budget or a family. A compound gives way only to the controls and to those of
+  // earlier turns, and by then no rival has had over one turn more than its team.
+  claim loses_only_to_earlier_turns(limits, controls, catalog, lists, result.fates)
 
   spec var laps = 0
-  var plate = Plate(limits), fates = List.filled(lists.size, List<Fate>()), is_backward = false
+  var plate = copy start, fates = List.filled(lists.size, List<Fate>()), is_backward = false
   while (any team in 0..lists.size { fates[team].size < lists[team].size }) {
-    invariant plate.limits == limits and holds_between_turns(plate, catalog, lists, fates)
+    invariant plate.limits == limits and holds_between_turns(plate, controls, catalog, lists, fates)
     invariant every team in 0..lists.size { has_had_turns(lists[team], fates[team], laps) }
     invariant laps >= 0 and is_backward == (laps % 2 == 1)
-    invariant is_fair_so_far(plate, catalog, lists, fates, team_at(0, laps, lists.size), laps)
+    invariant is_fair_so_far(
+      plate,
+      controls,
+      catalog,
+      lists,
+      fates,
+      team_at(0, laps, lists.size),
+      laps,
+    )
 
     for turn in 0..lists.size {
-      invariant plate.limits == limits and holds_between_turns(plate, catalog, lists, fates)
+      invariant plate.limits == limits
+        and holds_between_turns(plate, controls, catalog, lists, fates)
       invariant every team in 0..lists.size {
         has_gone = if is_backward { team >= lists.size - turn } else { team < turn }
         has_had_turns(lists[team], fates[team], if has_gone { laps + 1 } else { laps })
       }
 
-      invariant is_fair_so_far(plate, catalog, lists, fates, team_at(turn, laps, lists.size), laps)
+      invariant is_fair_so_far(
+        plate,
+        controls,
+        catalog,
+        lists,
+        fates,
+        team_at(turn, laps, lists.size),
+        laps,
+      )
 
       team = if is_backward { lists.size - 1 - turn } else { turn }
       spec had = fates
       spec before = plate
       take_turn(edit plate, catalog, lists[team], edit fates[team])
-      proof a_turn_keeps_it_fair(catalog, lists, had, fates, before, plate, team, laps)
+      proof a_turn_keeps_it_fair(controls, catalog, lists, had, fates, before, plate, team, laps)
     }
 
     is_backward = not is_backward
     spec laps += 1
   }
 
-  Draft { batch: plate.compounds, fates }
+  Draft { batch: plate.compounds, controls: start.compounds.keys(), fates }
 }
 
 // Goes on down the list until the team gains a compound, or the list ends. What's left out stays

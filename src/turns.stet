@@ -67,11 +67,12 @@ spec fn taken_before(
   })
 }
 
-// Whether `obstacle` was in the way of a compound at a team's turn in `lap`, counting only what
-// was ordered in the turns before that one.
+// Whether `obstacle` was in the way of a compound at a team's turn in `lap`, counting only the
+// controls and what was ordered in the turns before that one.
 spec fn was_in_the_way(
   obstacle: Obstacle,
   limits: Limits,
+  controls: Batch,
   catalog: Catalog,
   lists: [RankedList],
   fates: [List<Fate>],
@@ -81,10 +82,14 @@ spec fn was_in_the_way(
 ) -> Bool {
   match obstacle {
     :out_of_stock => compound.stock_mg < limits.sample_mg
-    :no_place => taken_before(:places, catalog, lists, fates, team, lap) >= limits.places
-    :family_full => taken_before(:places_for(compound.family), catalog, lists, fates, team, lap)
+    :no_place =>
+      controls.size + taken_before(:places, catalog, lists, fates, team, lap) >= limits.places
+    :family_full => family_size(controls, compound.family)
+        + taken_before(:places_for(compound.family), catalog, lists, fates, team, lap)
       >= limits.max_per_family
-    :over_budget => taken_before(:money, catalog, lists, fates, team, lap) + compound.cost_cents
+    :over_budget => total_cost(controls)
+        + taken_before(:money, catalog, lists, fates, team, lap)
+        + compound.cost_cents
       > limits.budget_cents
   }
 }
@@ -93,6 +98,7 @@ spec fn was_in_the_way(
 // came. That's in the lap after its team gained the compound above it.
 spec fn loses_only_to_earlier_turns(
   limits: Limits,
+  controls: Batch,
   catalog: Catalog,
   lists: [RankedList],
   fates: [List<Fate>],
@@ -102,7 +108,7 @@ spec fn loses_only_to_earlier_turns(
       if fates[team][at] is :left_out(obstacle) {
         lap = gained(fates[team][..at])
         catalog.get(lists[team][at]) is some(compound)
-          and was_in_the_way(obstacle, limits, catalog, lists, fates, team, lap, compound)
+          and was_in_the_way(obstacle, limits, controls, catalog, lists, fates, team, lap, compound)
       }
     }
   }

@@ -10,27 +10,30 @@ spec fn next_team(team: Int, lap: Int) -> Int {
   if lap % 2 == 0 { team + 1 } else { team - 1 }
 }
 
-spec fn used(resource: Resource, plate: Plate) -> Int {
+spec fn used(resource: Resource, batch: Batch) -> Int {
   match resource {
-    :places => plate.compounds.size
-    :money => total_cost(plate.compounds)
-    :places_for(family) => family_size(plate.compounds, family)
+    :places => batch.size
+    :money => total_cost(batch)
+    :places_for(family) => family_size(batch, family)
   }
 }
 
-// What holds as a team's turn in `lap` begins. All that's used up went to earlier turns, so
-// whatever stops a compound now is their doing.
+// What holds as a team's turn in `lap` begins. All that's used up went to the controls or to
+// earlier turns, so whatever stops a compound now is their doing.
 spec fn is_fair_so_far(
   plate: Plate,
+  controls: Batch,
   catalog: Catalog,
   lists: [RankedList],
   fates: [List<Fate>],
   team: Int,
   lap: Int,
 ) -> Bool {
-  loses_only_to_earlier_turns(plate.limits, catalog, lists, fates) and every resource: Resource {
-    used(resource, plate) <= taken_before(resource, catalog, lists, fates, team, lap)
-  }
+  loses_only_to_earlier_turns(plate.limits, controls, catalog, lists, fates)
+    and every resource: Resource {
+      used(resource, plate.compounds)
+        <= used(resource, controls) + taken_before(resource, catalog, lists, fates, team, lap)
+    }
 }
 
 // Whether one turn takes a list's fates from `had` to `fates`, and the plate from `before` to
@@ -55,13 +58,14 @@ spec fn is_one_turn(
     })
     and every resource: Resource {
       is_new_order = fates.size > had.size and fates[fates.size - 1] is :ordered
-      used(resource, after)
-        == used(resource, before)
+      used(resource, after.compounds)
+        == used(resource, before.compounds)
           + if is_new_order { entry_needs(resource, catalog, list, fates.size - 1) } else { 0 }
     }
 }
 
 proof fn a_turn_keeps_it_fair(
+  controls: Batch,
   catalog: Catalog,
   lists: [RankedList],
   had: [List<Fate>],
@@ -75,19 +79,20 @@ proof fn a_turn_keeps_it_fair(
   require every rival in 0..lists.size { rival == team or fates[rival] == had[rival] }
   require is_one_turn(catalog, lists[team], had[team], fates[team], before, after)
   require if had[team].size < lists[team].size { gained(had[team]) == lap }
-  require is_fair_so_far(before, catalog, lists, had, team, lap)
-  claim is_fair_so_far(after, catalog, lists, fates, next_team(team, lap), lap)
+  require is_fair_so_far(before, controls, catalog, lists, had, team, lap)
+  claim is_fair_so_far(after, controls, catalog, lists, fates, next_team(team, lap), lap)
 
   // What this turn used is charged to its team from the next turn on.
   prove every resource: Resource {
-    used(resource, after)
-      <= taken_before(resource, catalog, lists, fates, next_team(team, lap), lap)
+    used(resource, after.compounds)
+      <= used(resource, controls)
+        + taken_before(resource, catalog, lists, fates, next_team(team, lap), lap)
   } by {
     list = lists[team]
     own = fates[team]
     prove taken(resource, catalog, list, had[team], lap)
-          + used(resource, after)
-          - used(resource, before)
+          + used(resource, after.compounds)
+          - used(resource, before.compounds)
         <= taken(resource, catalog, list, own, lap + 1) by {
       if own.size > had[team].size {
         taken_only_grows(resource, catalog, list, had[team], own[..own.size - 1], lap, lap + 1)
@@ -104,7 +109,7 @@ proof fn a_turn_keeps_it_fair(
         own_lap = gained(fates[other][..at])
         catalog.get(lists[other][at]) is some(compound)
           and was_in_the_way(
-            obstacle, before.limits, catalog, lists, fates, other, own_lap, compound,
+            obstacle, before.limits, controls, catalog, lists, fates, other, own_lap, compound,
           )
       }
     }
@@ -112,7 +117,7 @@ proof fn a_turn_keeps_it_fair(
     if fates[other][at] is :left_out(obstacle) and catalog.get(lists[other][at]) is some(compound) {
       own_lap = gained(fates[other][..at])
       prove was_in_the_way(
-        obstacle, before.limits, catalog, lists, had, other, own_lap, compound,
+        obstacle, before.limits, controls, catalog, lists, had, other, own_lap, compound,
       ) by {
         if at < had[other].size { prove fates[other][..at] == had[other][..at] }
       }
