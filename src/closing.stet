@@ -1,9 +1,11 @@
-// Closing a round: in one change, its lists are drafted, and it gets its batch or becomes void.
+// Closing a round: in one change, its controls are drawn and its lists are drafted, and it gets its
+// batch or becomes void.
 import server/jobs
 import server/private_rows { Private }
 import ./catalog { RankedList }
+import ./controls
 import ./draft
-import ./plate { is_within, Plate }
+import ./plate { Batch, is_within }
 import ./round { Round, Stage }
 import ./seed
 import ./state { database, State }
@@ -19,28 +21,37 @@ pub fn close_when_due() {
 }
 
 // Whether the batch that's saved is the draft of all the lists that were sealed for this round, in
-// its seed's order, and each of those teams has the fates of its own list.
+// its seed's order, and each of those teams has the fates of its own list. The draft starts from
+// the controls, which come from the terms and the catalog alone.
 spec fn saves_the_draft(before: State, after: State, id: Str) -> Bool {
   round = before.saved_round(id) else return false
   catalog = before.saved_catalog(id) else return false
   sealed = round.terms.teams.filter(team => before.lists.row((id, team.id)) is not none)
   teams = seed.turn_order(round.terms.secret_seed(), sealed)
+  start =
+    controls.draw(round.terms.secret_seed(), round.terms.limits, round.terms.controls, catalog)
   any lists: List<RankedList> {
     before.are_lists_of(id, teams, lists)
-      and after.holds_draft(id, teams, draft.run(Plate(round.terms.limits), catalog, lists))
+      and after.holds_draft(id, teams, draft.run(start, catalog, lists))
   }
 }
 
-// Whether this round has fewer than two lists, or their draft orders nothing.
+// Whether this round has fewer than two lists, or none of them has a compound in their draft.
 spec fn has_no_contest(state: State, id: Str) -> Bool {
   round = state.saved_round(id) else return false
   catalog = state.saved_catalog(id) else return false
   sealed = round.terms.teams.filter(team => state.lists.row((id, team.id)) is not none)
   teams = seed.turn_order(round.terms.secret_seed(), sealed)
+  start =
+    controls.draw(round.terms.secret_seed(), round.terms.limits, round.terms.controls, catalog)
   sealed.size < 2 or any lists: List<RankedList> {
     state.are_lists_of(id, teams, lists)
-      and draft.run(Plate(round.terms.limits), catalog, lists).batch.is_empty()
+      and every list in lists { not names_any(list, draft.run(start, catalog, lists).batch) }
   }
+}
+
+spec fn names_any(list: [Text], batch: Batch) -> Bool {
+  any code in list { batch.has(code) }
 }
 
 // This is the one place that reads every team's list while it's sealed, so it returns nothing.
@@ -60,6 +71,7 @@ pub fn close(edit state: State, id: Str, now: Moment) {
   claim if state.saved_round(id)?.stage == :void {
     has_no_contest(old state, id)
       and identical(state.batches, (old state).batches)
+      and identical(state.controls, (old state).controls)
       and identical(state.fates, (old state).fates)
   }
 
@@ -70,6 +82,7 @@ pub fn close(edit state: State, id: Str, now: Moment) {
     and closed.terms == announced.terms
 
   claim state.batches.differs_only_at((old state).batches, id)
+  claim state.controls.differs_only_at((old state).controls, id)
   claim every key: (Text, Text) {
     identical(state.fates.row(key), (old state).fates.row(key))
       or (key.0 == id and (old state).fates.row(key) is none)
@@ -91,8 +104,10 @@ pub fn close(edit state: State, id: Str, now: Moment) {
     lists.push(list)
   }
 
-  drafted = draft.run(Plate(round.terms.limits), catalog, lists)
-  has_contest = teams.size >= 2 and not drafted.batch.is_empty()
+  start =
+    controls.draw(round.terms.secret_seed(), round.terms.limits, round.terms.controls, catalog)
+  drafted = draft.run(start, catalog, lists)
+  has_contest = teams.size >= 2 and lists.any(list => list.any(code => drafted.batch.has(code)))
   if has_contest { state.save_draft(id, teams, drafted) }
   stage: Stage = if has_contest { :testing } else { :void }
   state.rounds.put(id, Private(id, Round { ..round, stage }))

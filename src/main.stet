@@ -30,7 +30,7 @@ claim never uses private_rows.read_as except [access.viewer_for, closing.close, 
 // Only the draft reads a round's seed before the results are in.
 claim never uses round.Terms.secret_seed except [access.seed, closing.close]
 
-// Every batch and every fate comes from the draft.
+// Every batch, control and fate comes from the draft.
 claim never uses state.State.save_draft except [closing.close]
 
 fn add_routes(edit router: http.Router<Text>) {

@@ -8,6 +8,8 @@ import server/access_test { Customer }
 import server/request_search
 import server/scenarios { Reply, TestClient, anonymous, as_user, day, hour, kill, start, wait }
 import server/two_worlds
+import ./catalog { Code }
+import ./routes/rounds { CatalogEntry }
 
 with scenarios
 
@@ -72,12 +74,12 @@ test "a round's terms read back as they were announced" {
     cast = sign_up_cast()
     terms = new_round
       .replace(`"sample_mg": 2`, `"sample_mg": 3`)
-      .replace(`"min_depth": 2`, `"min_depth": 4`)
+      .replace(`"min_depth": 2`, `"min_depth": 4, "controls": 1`)
     round = cast.bo.get("/rounds/{cast.olga.post("/rounds", terms).text_at("id")}")
     expect round.text_at("title") == "Spring plate" and round.text_at("lab") == "lab"
     expect time.parse(round.text_at("closes_at")) == time.parse("2027-03-02T09:00:00Z")
     expect round.body.ends_with(
-      `"places":5,"budget_cents":1000,"max_per_family":2,"sample_mg":3,"success_um":100.000000,"min_depth":4}`
+      `"places":5,"budget_cents":1000,"max_per_family":2,"sample_mg":3,"success_um":100.000000,"min_depth":4,"controls":1}`
     )
   })
 }
@@ -673,6 +675,127 @@ test "two lists are a contest, even if a third team seals nothing" {
   })
 }
 
+// The example's terms, with this JSON for `controls`.
+fn example_with(controls: Str) -> Text {
+  example_round.replace(`"min_depth": 2`, `"min_depth": 2, "controls": ` + controls)
+}
+
+test "controls are a whole number that's less than places, and 0 unless they're given" {
+  with_server(() => {
+    olga = sign_up_cast().olga
+    for controls in ["4", "-1", "1.5", "1536", "null", `"1"`, "true"] {
+      refusal = olga.post("/rounds", example_with(controls))
+      expect refusal.status() == 400 and refusal.text_at("field") == "controls"
+    }
+
+    for controls in 0..4 {
+      expect olga.post("/rounds", example_with("{controls}")).int_at("controls") == controls
+    }
+
+    expect olga.post("/rounds", example_round).int_at("controls") == 0
+  })
+}
+
+// A round with five controls. They may cost 6,500 cents, so they're C1 to C5 whatever the seed.
+data Trial {
+  places: Int = 100,
+  budget_cents: Int = 130_000,
+  has_one_cheap_family: Bool = false,  // Otherwise each compound has a family of its own.
+  ann: Text = "A1 A2 A3 A4 A5 A6",
+  bo: Text = "B1 B2 B3 B4 B5 B6",
+}
+
+fn Trial.terms(self) -> Text {
+  catalog = "A1 A2 A3 A4 A5 A6 B1 B2 B3 B4 B5 B6 C1 C2 C3 C4 C5 Z".words().map(code => {
+    is_cheap = code.starts_with("C")
+    CatalogEntry {
+      id: Code(code),
+      family: Code(if is_cheap and @has_one_cheap_family { "C" } else { code }),
+      cost_cents: if is_cheap { 100 } else if code == "Z" { 200_000 } else { 10_000 },
+      stock_mg: 10,
+    }
+  })
+
+  teams: List<Text> = ["ann", "bo"]
+  json.object()
+    .put("title", "Controlled plate")
+    .put("lab", "lab")
+    .put("teams", teams)
+    .put("closes_at", "2027-03-02T09:00:00Z")
+    .put("places", @places)
+    .put("budget_cents", @budget_cents)
+    .put("controls", 5)
+    .put("max_per_family", 2)
+    .put("sample_mg", 2)
+    .put("success_um", 100)
+    .put("min_depth", 2)
+    .put("catalog", catalog)
+    .finish()
+}
+
+// Announces, seals and closes it, and returns its path.
+fn Cast.close_trial(self, trial: Trial) -> Text {
+  round = "/rounds/{@olga.post("/rounds", trial.terms()).text_at("id")}"
+  expect seal(@ann, round, trial.ann).status() == 201
+  expect seal(@bo, round, trial.bo).status() == 201
+  expect @olga.post("{round}/close", "").status() == 200
+  round
+}
+
+test "the order lists the controls like any other line" {
+  with_server(() => {
+    cast = sign_up_cast()
+    lines = "A1 A2 A3 A4 A5 A6 B1 B2 B3 B4 B5 B6 C1 C2 C3 C4 C5".words().map(code => {
+      cost_cents = if code.starts_with("C") { 100 } else { 10_000 }
+      json.object()
+        .put("compound", code)
+        .put("structure", "")
+        .put("cost_cents", cost_cents)
+        .finish()
+    })
+
+    expect cast.lab.get("{cast.close_trial(Trial {})}/order").body
+      == `{"sample_mg":2,"total_cents":120500,"lines":[` + lines.join(",") + "]}"
+  })
+}
+
+test "the controls' share of the budget is rounded down" {
+  with_server(() => {
+    cast = sign_up_cast()
+    for (places, lines, total_cents) in [(1_300, 17, 120_500), (1_301, 16, 120_400)] {
+      order = cast.lab.get("{cast.close_trial(Trial { places })}/order")
+      expect order.int_at("lines.size") == lines and order.int_at("total_cents") == total_cents
+    }
+  })
+}
+
+test "controls alone are no contest, and one list with a compound in the batch is enough" {
+  with_server(() => {
+    cast = sign_up_cast()
+    void = cast.close_trial(Trial { budget_cents: 10_499 })
+    expect cast.ann.get(void).text_at("stage") == "void"
+    expect refusal_of(cast.lab.get("{void}/order")) == "409 void"
+
+    round = cast.close_trial(Trial { budget_cents: 10_500 })
+    expect cast.ann.get(round).text_at("stage") == "testing"
+    expect ordered_codes(cast.lab.get("{round}/order")) is "A1 C1 C2 C3 C4 C5" | "B1 C1 C2 C3 C4 C5"
+
+    // A control that a list names is that list's compound too.
+    named = cast.close_trial(Trial { budget_cents: 10_499, bo: "B1 C3" })
+    expect ordered_codes(cast.lab.get("{named}/order")) == "C1 C2 C3 C4 C5"
+  })
+}
+
+test "controls don't make a contest of a lone list" {
+  with_server(() => {
+    cast = sign_up_cast()
+    round = "/rounds/{cast.olga.post("/rounds", example_with("1")).text_at("id")}"
+    expect seal(cast.ann, round, "A1 E1 K1").status() == 201
+    wait(day)
+    cast.expect_void(round)
+  })
+}
+
 test "when organizers are listed, nobody else can announce a round" {
   scenarios.run(main, settings: ["ORGANIZERS=OLGA,pat"], () => {
     (cast, impostor) = (sign_up_cast(), sign_up("\u{43e}lga".percent_encode()))  // A Cyrillic o.
@@ -853,6 +976,7 @@ const open_without_controls = "/rounds/0668a13e0a55c0f5a68c92451acad62d"
 
 test "a report from before there were controls keeps every value" {
   with_old_data(data_before_controls, cast => {
+    expect cast.bo.get(reported_without_controls).int_at("controls") == 0
     report = cast.bo.get("{reported_without_controls}/report")
     expect report.body.starts_with(
       `{"seed":"d6199d74cd017905508be472af42e720","turn_order":["bo","ann"],"depth":6,`

@@ -1,5 +1,6 @@
-// Proves that no GET about a round tells its caller anything about a sealed list, or about what the
-// draft made of it. Nothing calls this code. A new GET route needs a claim here.
+// Proves that no GET about a round tells its caller anything about a sealed list, about what the
+// draft made of it, or about which compounds are controls. Nothing calls this code. A new GET route
+// needs a claim here.
 import error
 import ./routes/laboratory
 import ./routes/lists
@@ -8,8 +9,8 @@ import ./routes/rounds
 import ./state { State }
 
 // Whether two states differ only in what's sealed from a member. Until a round's results are in,
-// that's the other teams' lists, all the fates, and the batch unless they're its laboratory or its
-// organizer. Who has sealed a list is no secret.
+// that's the other teams' lists, all the fates, the controls, and the batch unless they're its
+// laboratory or its organizer. Who has sealed a list is no secret.
 spec fn look_alike(one: State, other: State, member_id: Str) -> Bool {
   identical(one.rounds, other.rounds)
     and identical(one.catalogs, other.catalogs)
@@ -24,6 +25,9 @@ spec fn look_alike(one: State, other: State, member_id: Str) -> Bool {
     })
     and (every key: (Text, Text) {
       if is_reported(one, key.0) { identical(one.fates.row(key), other.fates.row(key)) }
+    })
+    and (every id: Text {
+      if is_reported(one, id) { identical(one.controls.row(id), other.controls.row(id)) }
     })
     and every id: Text {
       if is_reported(one, id) or runs_round(one, id, member_id) {

@@ -35,7 +35,8 @@ pub type Terms {
   seed: Text,  // It's private, so that a handler that has the terms can't send it or log it.
   pub readonly limits: Limits,
   pub readonly success_um: Solubility,  // A compound that's at least this soluble is a success.
-  pub readonly min_depth: Places,       // A team needs this many measured compounds to be ranked.
+  pub readonly min_depth: Places,  // A team needs this many measured compounds to be ranked.
+  pub readonly controls: ControlCount = 0,  // At most this many are drawn.
 }
 
 pub Terms is Equal
@@ -51,8 +52,9 @@ pub fn Terms.new(
   limits: Limits,
   success_um: Solubility,
   min_depth: Places,
+  controls: ControlCount,
 ) -> Terms {
-  Terms { title, organizer, lab, teams, closes_at, seed, limits, success_um, min_depth }
+  Terms { title, organizer, lab, teams, closes_at, seed, limits, success_um, min_depth, controls }
 }
 
 pub fn Terms.seed_sha256(self) -> Text { seeds.hash(@seed) }

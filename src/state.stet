@@ -31,6 +31,9 @@ pub type State {
   pub readonly batches: store.Table<Text, Private<Batch>, OnDisk> = store.Table(),
   pub readonly fates: store.Table<(Text, Text), Private<List<Fate>>, OnDisk> = store.Table(),
   pub results: store.Table<Text, Private<Results>, OnDisk> = store.Table(),
+
+  // The ids of the controls in each batch. A batch from before there were controls has no row.
+  pub readonly controls: store.Table<Text, Private<List<Text>>, OnDisk> = store.Table(),
 }
 
 pub State is store.Tables
@@ -45,7 +48,7 @@ pub State is saved_state.Stored {
     // would change the rule along with the route.
 
     // A new table won't compile until it's listed here.
-    State { rounds, catalogs, lists, batches, fates, results } = after
+    State { rounds, catalogs, lists, batches, fates, results, controls } = after
 
     // This reader stays inside the rules, where no route can borrow it.
     same_terms = rounds.all_changes(before.rounds, (id, was, now) => {
@@ -92,12 +95,18 @@ pub State is saved_state.Stored {
       tx.keeps_rule("a list is sealed by its own team, before closing", sealed_fairly)
     proved require kept_sealed_fairly
 
-    // Fates are saved with their batch, so one that's added later would change the draft too.
+    // Fates and controls are saved with their batch, so adding any later would change the draft
+    // too.
     same_draft = batches.all_old_rows(before.batches, _ => false)
       and fates.all_old_rows(before.fates, _ => false)
       and fates.all_changes(
         before.fates,
         ((id, _), _, _) => batches.has(id) and not before.batches.has(id),
+      )
+      and controls.all_old_rows(before.controls, _ => false)
+      and controls.all_changes(
+        before.controls,
+        (id, _, _) => batches.has(id) and not before.batches.has(id),
       )
     kept_draft = tx.keeps_rule("a draft never changes", same_draft)
     proved require kept_draft
@@ -128,12 +137,16 @@ pub State is saved_state.Stored {
     proved require kept_affordable
 
     // An order from one list would tell the laboratory whose it is. And the laboratory could answer
-    // an empty one, and so unseal the lists with nothing tested.
+    // one that's empty or has only controls, and so unseal the lists with none of them tested.
     has_contest = batches.all_changes(before.batches, (id, _, stored) => {
       reader = private_rows.read_as(id)
       terms = before.rounds.get(id)?.read(reader)?.terms else return false
       batch = stored?.read(reader) else return false
-      before.sealed_teams(id, terms).size >= 2 and not batch.is_empty()
+      teams = before.sealed_teams(id, terms)
+      teams.size >= 2 and not batch.is_empty() and teams.any(team => {
+        list = before.lists.get((id, team.id))?.read(reader) else return false
+        list.any(code => batch.has(code))
+      })
     })
 
     kept_has_contest = tx.keeps_rule("only a round with a contest has a batch", has_contest)
@@ -233,6 +246,10 @@ pub spec fn State.saved_batch(self, id: Str) -> Batch? {
   @batches.row(id)?.read(private_rows.read_as(id))
 }
 
+pub spec fn State.saved_controls(self, id: Str) -> List<Text>? {
+  @controls.row(id)?.read(private_rows.read_as(id))
+}
+
 pub spec fn State.saved_fates(self, id: Str, team: Person) -> List<Fate>? {
   @fates.row((id, team.id))?.read(private_rows.read_as(id))
 }
@@ -248,9 +265,10 @@ pub spec fn State.is_within_limits(self, id: Str) -> Bool {
     and is_within(round.terms.limits, batch)
 }
 
-// Whether these are a round's batch, and the fates of these teams.
+// Whether these are a round's batch and controls, and the fates of these teams.
 pub spec fn State.holds_draft(self, id: Str, teams: [Person], drafted: Draft) -> Bool {
   @saved_batch(id) == drafted.batch
+    and @saved_controls(id) == drafted.controls
     and drafted.fates.size == teams.size
     and every at, team in teams { @saved_fates(id, team) == drafted.fates[at] }
 }
@@ -260,6 +278,7 @@ pub fn State.save_draft(edit self, id: Str, teams: [Person], drafted: Draft) {
   require drafted.fates.size == teams.size
   claim @holds_draft(id, teams, drafted)
   claim @batches.differs_only_at(old @batches, id) and (old @batches).row(id) is none
+  claim @controls.differs_only_at(old @controls, id) and (old @controls).row(id) is none
   claim identical(@saved_batch(id), some(drafted.batch))
   claim every key: (Text, Text) {
     identical(@fates.row(key), (old @fates).row(key))
@@ -273,6 +292,7 @@ pub fn State.save_draft(edit self, id: Str, teams: [Person], drafted: Draft) {
   }
 
   @batches.insert(id, Private(id, drafted.batch))
+  @controls.insert(id, Private(id, drafted.controls))
 }
 
 // The teams that have sealed a list. That's no secret, though the lists are.

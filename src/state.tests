@@ -23,6 +23,7 @@ fn usual_terms(title: Title = "Spring plate", seed: Text = "00", lab: Str = "lab
     limits: Limits { places: 2, budget_cents: 100, max_per_family: 2, sample_mg: 1 },
     success_um: 100,
     min_depth: 1,
+    controls: 1,
   )
 }
 
@@ -155,6 +156,15 @@ test "only a round with a contest has a batch" {
   }
 }
 
+test "a batch that has no list's compound is no contest, and one list's is enough" {
+  var round = open_round()
+  round.seal("ann", "Z1")
+  expect refusal(round, "olga", deadline, state => state.close()) is none
+  round.seal("cy", "Z1")
+  expect refusal(round, "olga", deadline, state => state.close())
+    == "only a round with a contest has a batch"
+}
+
 fn State.give_fate(edit self, team: Str) {
   @fates.put(("r", team), Private("r", List.filled(1, Fate.ordered)))
 }
@@ -167,6 +177,25 @@ test "a draft never changes" {
   expect refusal(round, "olga", deadline, state => state.fates.remove(("r", "ann"))) == rule
   expect refusal(round, "olga", deadline, state => state.give_fate("bo")) == rule
   expect refusal(open_round(), "olga", deadline, state => state.give_fate("ann")) == rule
+}
+
+fn State.set_control(edit self, code: Text) {
+  @controls.put("r", Private("r", List.filled(1, code)))
+}
+
+test "controls are saved with their batch, and never change" {
+  rule = "a draft never changes"
+  expect refusal(
+    each(open_round(), closed_round()),
+    "olga",
+    deadline,
+    state => state.set_control("A1"),
+  ) == rule
+
+  var round = closed_round()
+  round.set_control("A1")
+  expect refusal(round, "olga", deadline, state => state.set_control("A2")) == rule
+  expect refusal(round, "olga", deadline, state => state.controls.remove("r")) == rule
 }
 
 test "a round's stage follows from its rows" {
@@ -230,7 +259,7 @@ fn is_on_disk<K: store.SavedKey, V: Copy + Owned + store.DiskRow, By: store.Inde
 
 test "no table is kept in memory, where rows that are never deleted would fill it" {
   // A new table won't compile until it's listed here.
-  State { rounds, catalogs, lists, batches, fates, results } = State {}
+  State { rounds, catalogs, lists, batches, fates, results, controls } = State {}
   expect is_on_disk(rounds) and is_on_disk(catalogs) and is_on_disk(lists)
-  expect is_on_disk(batches) and is_on_disk(fates) and is_on_disk(results)
+  expect is_on_disk(batches) and is_on_disk(fates) and is_on_disk(results) and is_on_disk(controls)
 }

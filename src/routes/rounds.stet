@@ -9,8 +9,8 @@ import /src/access
 import /src/catalog { Catalog, Code, Compound, max_compounds, Structure }
 import /src/closing
 import /src/round {
-  Cents, Limits, Milligrams, max_teams, Person, Places, Role, Round, SampleSize, Solubility, Stage,
-  Terms, Title,
+  Cents, ControlCount, Limits, Milligrams, max_teams, Person, Places, Role, Round, SampleSize,
+  Solubility, Stage, Terms, Title,
 }
 import /src/seed
 import /src/state { database, State }
@@ -56,6 +56,7 @@ data NewRound is Json {
   sample_mg: SampleSize,
   success_um: Solubility,
   min_depth: Places,
+  controls: ControlCount = 0,
   catalog: CatalogEntries,
 }
 
@@ -76,6 +77,7 @@ pub data RoundReply is Json {
   sample_mg: Int,
   success_um: Solubility,
   min_depth: Int,
+  controls: Int,
 }
 
 fn announce(caller: SignedIn<Text>, request: Request, sent: http.Later<NewRound>) -> Response {
@@ -118,6 +120,8 @@ spec fn NewRound.has_numbers_of(self, terms: Terms) -> Bool {
     and terms.limits.sample_mg == @sample_mg
     and terms.success_um == @success_um
     and terms.min_depth == @min_depth
+    and terms.controls == @controls
+    and terms.controls < terms.limits.places
     and terms.closes_at == @closes_at
 }
 
@@ -144,6 +148,10 @@ fn NewRound.terms(self, tx: Tx) -> Terms {
     fail bad_field("min_depth", "min_depth can't be more than places")
   }
 
+  if @controls >= @places {
+    fail bad_field("controls", "controls must be fewer than places")
+  }
+
   organizer = tx.members.get(tx.user_id) else panic("a signed-in caller is a member")
   var teams = List<Person>()
   for at, name in @teams { teams.push(person_named(tx, name, "teams[{at}]")) }
@@ -163,6 +171,7 @@ fn NewRound.terms(self, tx: Tx) -> Terms {
     },
     success_um: @success_um,
     min_depth: @min_depth,
+    controls: @controls,
   )
 
   error.check(terms.has_one_role_each(), "nobody may have two roles in a round", code: "two_roles")
@@ -276,6 +285,7 @@ fn round_reply(id: Str, round: Round, role: Role, sealed: [Person]) -> RoundRepl
     sample_mg: terms.limits.sample_mg,
     success_um: terms.success_um,
     min_depth: terms.min_depth,
+    controls: terms.controls,
   }
 }
 
