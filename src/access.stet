@@ -100,6 +100,14 @@ pub fn results(state: State, viewer: Viewer) -> Results {
   viewer.open(state.results.get(viewer.round_id()) else panic("a reported round has results"))
 }
 
+// The laboratory has to be blind to which compounds are controls, so nobody sees them early.
+pub fn controls(state: State, viewer: Viewer) -> List<Text> {
+  claim if succeeds { viewer.round.stage is :reported }
+
+  viewer.require_results()
+  viewer.open(state.controls.get(viewer.round_id()) else return [])  // An old batch has no row.
+}
+
 // A team that knew the seed would know its turn, and could fit its list to that.
 pub fn seed(viewer: Viewer) -> Text {
   claim succeeds == (viewer.round.stage is :reported)

@@ -468,9 +468,9 @@ test "the report compares the teams, and credits all who named a compound" {
     }
 
     expect report.json_at("compounds.0")
-      == `{"compound":"A1","outcome":"success","solubility_um":250.500000,"named_by":["ann","bo"]}`
+      == `{"compound":"A1","outcome":"success","solubility_um":250.500000,"named_by":["ann","bo"],"control":false}`
     expect report.json_at("compounds.2")
-      == `{"compound":"E1","outcome":"failed","solubility_um":null,"named_by":["ann"]}`
+      == `{"compound":"E1","outcome":"failed","solubility_um":null,"named_by":["ann"],"control":false}`
   })
 }
 
@@ -796,6 +796,141 @@ test "controls don't make a contest of a lone list" {
   })
 }
 
+// Sends a result for each line of the order, and returns the report. Compounds that are in neither
+// `successes` nor `failed` are misses.
+fn Cast.report(self, round: Str, successes: Str = "A1 A2 A3 A4", failed: Str = "") -> Reply {
+  lines = ordered_codes(@lab.get("{round}/order")).words().map(code => {
+    line = json.object().put("compound", code)
+    if failed.words().has(code) { return line.put("failed", true).finish() }
+    line.put("solubility_um", if successes.words().has(code) { 200 } else { 1 }).finish()
+  })
+
+  expect @lab.post("{round}/results", `{"results": [` + lines.join(",") + "]}").status() == 204
+  @bo.get("{round}/report")
+}
+
+// The compounds that a report marks as controls, by id.
+fn controls_in(report: Reply) -> Text {
+  var codes = List<Text>()
+  for at in 0..report.int_at("compounds.size") {
+    if report.json_at("compounds.{at}.control") == "true" {
+      codes.push(report.text_at("compounds.{at}.compound"))
+    }
+  }
+
+  codes.join(" ")
+}
+
+// These compounds in the order that README.md says they're tried as controls.
+fn by_hash(report: Reply, codes: Str) -> List<Text> {
+  seed = report.text_at("seed")
+  codes.words().map(code => Text(code)).sorted_by(code => codec.hex(sha256.sha256("{seed}/{code}")))
+}
+
+test "the report marks the controls, and counts their outcomes" {
+  with_server(() => {
+    cast = sign_up_cast()
+    round = cast.close_trial(Trial {})
+    report = cast.report(round)
+    expect report.json_at("controls") == `{"successes":0,"misses":5,"failed":0}`
+    expect controls_in(report) == "C1 C2 C3 C4 C5"
+    for at in 0..12 { expect report.json_at("compounds.{at}.control") == "false" }
+    for at in 12..17 { expect report.json_at("compounds.{at}.named_by") == "[]" }
+    expect report.int_at("depth") == 6
+    expect report.int_at("teams.0.points") == 18 and report.int_at("teams.1.points") == 0
+
+    kill()
+    start([])
+    expect cast.bo.get("{round}/report").body == report.body
+
+    expect cast.report(cast.close_trial(Trial {}), failed: "C5").json_at("controls")
+      == `{"successes":0,"misses":4,"failed":1}`
+    expect cast.report(cast.close_trial(Trial {}), successes: "C1 C2").json_at("controls")
+      == `{"successes":2,"misses":3,"failed":0}`
+  })
+}
+
+test "a team that names a control shares it and has the whole credit, and it's still a control" {
+  with_server(() => {
+    cast = sign_up_cast()
+    round = cast.close_trial(Trial { ann: "A1 A2 A3 A4 A5 A6 C1" })
+    expect ordered_codes(cast.lab.get("{round}/order")).count("C1") == 1
+    report = cast.report(round)
+    expect cast.bo.get("{round}/lists/ann").text_at("entries.6.fate") == "shared"
+    expect report.text_at("teams.0.team") == "ann" and report.int_at("teams.0.misses") == 3
+    expect report.json_at("compounds.12")
+      == `{"compound":"C1","outcome":"miss","solubility_um":1.000000,"named_by":["ann"],"control":true}`
+  })
+}
+
+test "controls follow the seed, and fill their family before the teams can" {
+  with_server(() => {
+    cast = sign_up_cast()
+    for _ in 0..8 {
+      round = cast.close_trial(Trial { has_one_cheap_family: true, ann: "C1 C2 C3 C4 C5 A1" })
+      report = cast.report(round)
+      lowest = by_hash(report, "C1 C2 C3 C4 C5")[..2].sorted()
+      expect controls_in(report) == lowest.join(" ")
+
+      list = cast.bo.get("{round}/lists/ann")
+      for at in 0..5 {
+        expect list.text_at("entries.{at}.fate")
+          == if lowest.has("C{at + 1}") { "shared" } else { "family_full" }
+      }
+
+      expect list.text_at("entries.5.fate") == "ordered"
+    }
+  })
+}
+
+fn Cast.close_example_with_a_control(self) -> Text {
+  round = "/rounds/{@olga.post("/rounds", example_with("1")).text_at("id")}"
+  @seal_example(round)
+  expect @olga.post("{round}/close", "").status() == 200
+  round
+}
+
+test "a control that the teams wanted anyway changes neither the order nor the points" {
+  with_server(() => {
+    cast = sign_up_cast()
+    for _ in 0..8 {
+      round = cast.close_example_with_a_control()
+      order = cast.lab.get("{round}/order")
+      expect ordered_codes(order) == "A1 E1 K1 P1" and order.int_at("total_cents") == 41_000
+
+      report = cast.report(round, successes: "A1 K1", failed: "E1")
+      expect controls_in(report) == by_hash(report, "A1 E1 P1")[0]
+      expect report.text_at("teams.0.team") == "ann" and report.int_at("teams.0.points") == 3
+      expect report.int_at("teams.1.points") == 1
+    }
+  })
+}
+
+test "until the results are in, no reply tells which controls were drawn, or how many" {
+  with_server(() => {
+    cast = sign_up_cast()
+
+    // Each of these rounds orders A1, E1, K1 and P1. The controls may cost 30,750 cents, which
+    // pays for two or three of those, as the seed has it.
+    terms = example_with("3").replace("50000", "41000")
+    var seen = Set<Text>(), counts = Set<Int>()
+    for _ in 0..100 {
+      round = "/rounds/{cast.olga.post("/rounds", terms).text_at("id")}"
+      cast.seal_example(round)
+      closed = cast.olga.post("{round}/close", "")
+      replies = cast.try_every_route(round).filter(reply => not reply.contains(`"rounds":`))
+      text = (replies + [closed]).map(reply => "{reply.status()} {reply.body}").join("\n")
+      _ = seen.add(
+        text.replace(closed.text_at("id"), "").replace(closed.text_at("seed_sha256"), "")
+      )
+      _ = counts.add(controls_in(cast.report(round)).words().count())
+      if counts.size == 2 { break }
+    }
+
+    expect seen.size == 1 and counts == Set.of([2, 3])
+  })
+}
+
 test "when organizers are listed, nobody else can announce a round" {
   scenarios.run(main, settings: ["ORGANIZERS=OLGA,pat"], () => {
     (cast, impostor) = (sign_up_cast(), sign_up("\u{43e}lga".percent_encode()))  // A Cyrillic o.
@@ -925,7 +1060,7 @@ test "an old round that was reported with an empty batch reads as it did" {
       ("order", `{"sample_mg":2,"total_cents":0,"lines":[]}`),
       (
         "report",
-        `{"seed":"d6199d74cd017905508be472af42e720","turn_order":["bo","ann"],"depth":0,"teams":[{"team":"ann","rank":null,"points":null,"successes_at_depth":null,"successes":0,"misses":0,"failed":0},{"team":"bo","rank":null,"points":null,"successes_at_depth":null,"successes":0,"misses":0,"failed":0}],"compounds":[]}`,
+        `{"seed":"d6199d74cd017905508be472af42e720","turn_order":["bo","ann"],"depth":0,"teams":[{"team":"ann","rank":null,"points":null,"successes_at_depth":null,"successes":0,"misses":0,"failed":0},{"team":"bo","rank":null,"points":null,"successes_at_depth":null,"successes":0,"misses":0,"failed":0}],"compounds":[],"controls":{"successes":0,"misses":0,"failed":0}}`,
       ),
       (
         "lists/ann",
@@ -989,13 +1124,14 @@ test "a report from before there were controls keeps every value" {
       expect report.json_at("teams.{at}") == team
     }
 
+    expect report.json_at("controls") == `{"successes":0,"misses":0,"failed":0}`
     expect report.int_at("compounds.size") == 12
     for at, code in "A1 A2 A3 A4 A5 A6 B1 B2 B3 B4 B5 B6".words().list() {
       (outcome, solubility) = if at < 4 { ("success", "200") } else { ("miss", "1") }
       team = if at < 6 { "ann" } else { "bo" }
       expect report.json_at("compounds.{at}")
         == "\{\"compound\":\"{code}\",\"outcome\":\"{outcome}\","
-          + "\"solubility_um\":{solubility}.000000,\"named_by\":[\"{team}\"]}"
+          + "\"solubility_um\":{solubility}.000000,\"named_by\":[\"{team}\"],\"control\":false}"
     }
   })
 }

@@ -1,5 +1,6 @@
 // Crediting and comparing the teams. Nothing here is told whose turn ordered a compound, so it
 // counts alike for every team that named it.
+import json { Json }
 import ./catalog { RankedList }
 import ./measurement { Measurement, Results }
 import ./round { Places, Solubility }
@@ -32,7 +33,7 @@ pub fn outcomes_of(results: Results, success_um: Solubility) -> Outcomes {
 }
 
 // What came of all the tested compounds on a list, however far down.
-pub data Credit { successes: Int, misses: Int, failed: Int }
+pub data Credit is Json { successes: Int, misses: Int, failed: Int }
 
 pub fn credit(list: [Text], outcomes: Outcomes) -> Credit {
   Credit {

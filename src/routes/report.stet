@@ -34,6 +34,7 @@ pub data CompoundReport {
   outcome: Outcome,
   solubility_um: Solubility?,
   named_by: List<Text>,
+  control: Bool,
 }
 
 pub data Report {
@@ -42,6 +43,7 @@ pub data Report {
   depth: Int,
   teams: List<TeamReport>,
   compounds: List<CompoundReport>,
+  controls: Credit,
 }
 
 TeamReport is Json { writes_null = true }
@@ -55,10 +57,12 @@ fn show(caller: SignedIn<Text>, request: Request, id: Str) -> Report {
 pub fn report_for(state: State, member_id: Str, id: Str) -> Report {
   // It's made from this round's own results, and from every list that was sealed for it.
   claim if succeeds { is_report_of(result, state, id) }
+  claim if succeeds { tells_controls(result, state, id) }
 
   viewer = access.viewer_for(state, member_id, id)
   results = access.results(state, viewer)
   revealed_seed = access.seed(viewer)
+  controls = access.controls(state, viewer)
   terms = viewer.round.terms
   teams = state.sealed_teams(id, terms)
   outcomes = scoring.outcomes_of(results, terms.success_um)
@@ -69,7 +73,8 @@ pub fn report_for(state: State, member_id: Str, id: Str) -> Report {
     turn_order: seed.turn_order(revealed_seed, teams).map(team => team.name),
     depth: comparison.depth,
     teams: team_reports(teams, lists, outcomes, comparison),
-    compounds: compound_reports(results, terms.success_um, teams, lists),
+    compounds: compound_reports(results, terms.success_um, teams, lists, Set.of(controls)),
+    controls: scoring.credit(controls, outcomes),
   }
 
   proof is_true_of_whole_lists(report, state, id, terms, results, outcomes, teams, lists)
@@ -141,9 +146,11 @@ fn compound_reports(
   success_um: Solubility,
   teams: [Person],
   lists: [RankedList],
+  controls: Set<Text>,
 ) -> List<CompoundReport> {
   require lists.size == teams.size
   claim are_findings(result, results, success_um, teams, lists)
+  claim every row in result { row.control == controls.has(row.compound) }
 
   var reports = Map<Text, CompoundReport>()
   for compound, measurement in results {
@@ -160,6 +167,7 @@ fn compound_reports(
       outcome: scoring.outcome(measurement, success_um),
       solubility_um: if measurement is :measured(solubility) { solubility } else { none },
       named_by: [],
+      control: controls.has(compound),
     }
   }
 

@@ -101,3 +101,15 @@ spec fn who_named(code: Text, teams: [Person], lists: [RankedList]) -> [Text] {
     others
   }
 }
+
+// Whether just the round's own controls are marked, and are counted by their own results.
+spec fn tells_controls(report: Report, state: State, id: Str) -> Bool {
+  terms = state.saved_round(id)?.terms else return false
+  results = state.saved_results(id) else return false
+  outcomes = scoring.outcomes_of(results, terms.success_um)
+  controls = state.saved_controls(id) else []
+  (every row in report.compounds { row.control == controls.has(row.compound) })
+    and report.controls.successes == controls.count(code => outcomes.get(code) == :success)
+    and report.controls.misses == controls.count(code => outcomes.get(code) == :miss)
+    and report.controls.failed == controls.count(code => outcomes.get(code) == :failed)
+}
