@@ -50,6 +50,11 @@ pub data Placing { rank: Int, points: Int, successes: Int }
 // `depth` is 0 if none was.
 pub data Comparison { depth: Size, placings: List<Placing?> }
 
+// A list without its untested compounds and its failed measurements.
+pub spec fn measured(list: [Text], outcomes: Outcomes) -> List<Text> {
+  list.filter(code => outcomes.get(code) is some(:success | :miss))
+}
+
 // Whether each measured compound of a list was a success, in the list's order.
 spec fn verdicts(list: [Text], outcomes: Outcomes) -> [Bool] {
   last = list.last() else return []

@@ -1,0 +1,49 @@
+// What it means for a lead to be clear.
+part of leads
+
+// Whether these measured compounds, with these weights, make a clear lead.
+spec fn is_clear(codes: [Text], outcomes: Outcomes, weight: fn(Text) -> Int) -> Bool {
+  n = codes.size
+  s = codes.count(code => outcomes.get(code) == :success)
+  lead = codes.sum(code => if outcomes.get(code) == :success { weight(code) } else { 0 })
+  squares = codes.sum(code => weight(code) * weight(code))
+  n >= 10 and lead > 0 and lead * lead * n * (n - 1) >= 4 * s * (n - s) * squares
+}
+
+// The points that a compound's success earns a list that has only measured compounds.
+spec fn earns(code: Text, list: [Text], depth: Int) -> Int {
+  at = list.find(code) else return 0
+  if at < depth { depth - at } else { 0 }
+}
+
+// This takes the compounds that are within the depth on either list.
+spec fn is_clearly_ahead(list: [Text], rival: [Text], outcomes: Outcomes, depth: Int) -> Bool {
+  codes = measured(outcomes.keys(), outcomes)
+    .filter(code => earns(code, list, depth) > 0 or earns(code, rival, depth) > 0)
+  is_clear(codes, outcomes, code => earns(code, list, depth) - earns(code, rival, depth))
+}
+
+// Whether `is_ahead` says just which ranked teams each ranked team is clearly ahead of. `lists`
+// have only measured compounds.
+pub spec fn are_leads_of(
+  is_ahead: [List<Bool>],
+  lists: [List<Text>],
+  outcomes: Outcomes,
+  comparison: Comparison,
+) -> Bool {
+  is_ahead.size == lists.size
+    and comparison.placings.size == lists.size
+    and every team in 0..lists.size {
+      is_ahead[team].size == lists.size and every rival in 0..lists.size {
+        is_ahead[team][rival]
+          == (comparison.placings[team] is not none
+            and comparison.placings[rival] is not none
+            and is_clearly_ahead(lists[team], lists[rival], outcomes, comparison.depth))
+      }
+    }
+}
+
+pub proof fn never_each_ahead(list: [Text], rival: [Text], outcomes: Outcomes, depth: Int) {
+  claim not (is_clearly_ahead(list, rival, outcomes, depth)
+    and is_clearly_ahead(rival, list, outcomes, depth))
+}
