@@ -43,7 +43,51 @@ pub spec fn are_leads_of(
     }
 }
 
+// The measured compounds above a list's first entry that lacked a place or money.
+spec fn top_of(list: [Text], fates: [Fate], outcomes: Outcomes) -> List<Text> {
+  end = fates.find_where(fate => fate is :left_out(:no_place | :over_budget)) else list.size
+  measured(list[..min(end, list.size)], outcomes)
+}
+
+pub spec fn beats_controls(
+  list: [Text],
+  fates: [Fate],
+  controls: [Text],
+  outcomes: Outcomes,
+) -> Bool? {
+  top = top_of(list, fates, outcomes)
+  drawn = measured(controls, outcomes)
+  (t, c) = (top.size, drawn.size)
+  if t < 5 or c < 5 { return none }
+  codes = measured(outcomes.keys(), outcomes).filter(code => top.has(code) or drawn.has(code))
+  is_clear(codes, outcomes, code => {
+    if not drawn.has(code) { c } else if not top.has(code) { -t } else { c - t }
+  })
+}
+
 pub proof fn never_each_ahead(list: [Text], rival: [Text], outcomes: Outcomes, depth: Int) {
   claim not (is_clearly_ahead(list, rival, outcomes, depth)
     and is_clearly_ahead(rival, list, outcomes, depth))
+}
+
+// Every lead is as it would be had the compound not been tested. scoring.stet shows the same of the
+// depth and the ranks.
+pub proof fn a_failure_takes_no_part(
+  list: [Text],
+  fates: [Fate],
+  rival: [Text],
+  controls: [Text],
+  depth: Int,
+  before: Outcomes,
+  after: Outcomes,
+  code: Text,
+) {
+  require after.get(code) == :failed
+    and before.keys() == after.keys().filter(other => other != code)
+  require every other: Text { other == code or after.get(other) == before.get(other) }
+
+  claim is_clearly_ahead(measured(list, after), measured(rival, after), after, depth)
+    == is_clearly_ahead(measured(list, before), measured(rival, before), before, depth)
+  claim beats_controls(list, fates, controls, after)
+    == beats_controls(list, fates, controls, before)
 }

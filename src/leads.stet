@@ -3,9 +3,11 @@
 part clear_leads
 
 import ./catalog { RankedList }
+import ./draft { Fate }
 import ./scoring { Comparison, measured, Outcomes }
 
 const min_compounds = 10
+const min_group = 5  // A top and the controls are compared only if each has this many compounds.
 
 // The n, s, L and Q of README.md.
 data Lead { compounds: Int = 0, successes: Int = 0, size: Int = 0, squares: Int = 0 }
@@ -42,6 +44,32 @@ pub fn between_teams(
       and comparison.placings[rival] is not none
       and lead_in_points(hits, points[team], points[rival]).is_clear()
   }))
+}
+
+// Whether a team's top is clearly ahead of the controls, or none if either has too few compounds.
+pub fn over_controls(
+  list: RankedList,
+  fates: [Fate],
+  controls: [Text],
+  outcomes: Outcomes,
+) -> Bool? {
+  require fates.size == list.size
+  claim result == beats_controls(list, fates, controls, outcomes)
+
+  end = fates.find_where(fate => fate is :left_out(:no_place | :over_budget)) else list.size
+  top = measured_of(list[..end], outcomes)
+  drawn = measured_of(controls, outcomes)
+  if top.size < min_group or drawn.size < min_group { return none }
+
+  (in_top, is_control) = (Set.of(top), Set.of(drawn))
+  var lead = Lead {}
+  for code in measured_of(outcomes.keys(), outcomes) {
+    ours = if in_top.has(code) { drawn.size } else { 0 }
+    theirs = if is_control.has(code) { top.size } else { 0 }
+    if ours > 0 or theirs > 0 { lead.add(ours - theirs, outcomes.get(code) == :success) }
+  }
+
+  lead.is_clear()
 }
 
 fn measured_of(codes: [Text], outcomes: Outcomes) -> List<Text> {

@@ -1,4 +1,5 @@
 import random
+import ./plate { Obstacle }
 import ./scoring { Outcome }
 
 fn is_clear_with(n: Int, s: Int, lead: Int, squares: Int) -> Bool {
@@ -87,6 +88,46 @@ test "leads between teams agree with a plain model, and never go both ways" {
   }
 
   expect clear_leads > 500
+}
+
+// The model gives c for each compound of the top, and takes t for each control.
+fn Sample.model_beats(self, list: [Text], fates: [Fate], controls: [Text]) -> Bool? {
+  var above = List<Text>(), weights = Map<Text, Int>()
+  for at, fate in fates {
+    if fate == :left_out(:no_place) or fate == :left_out(:over_budget) { break }
+    above.push(list[at])
+  }
+
+  (top, drawn) = (@measured_in(above), @measured_in(controls))
+  if min(top.size, drawn.size) < 5 { return none }
+  for code in top { weights.get_or_insert(code, 0) += drawn.size }
+  for code in drawn { weights.get_or_insert(code, 0) -= top.size }
+  @model_is_clear(weights)
+}
+
+test "leads over the controls agree with a plain model" {
+  var rng = random.new(1), answers = List<Bool?>()
+  for _ in 0..500 {
+    round = sample(edit rng)
+    controls = round.outcomes.keys().filter(_ => rng.below(2) == 0)
+    for list in round.lists {
+      fates = list.map(code => {
+        if round.outcomes.has(code) {
+          Fate.shared
+        } else {
+          Fate.left_out(Obstacle.all[rng.below(4)])
+        }
+      })
+
+      answer = over_controls(list, fates, controls, round.outcomes)
+      expect answer == round.model_beats(list, fates, controls)
+      answers.push(answer)
+    }
+  }
+
+  for kind in [none, some(true), some(false)] {
+    expect answers.count(answer => answer == kind) > 50
+  }
 }
 
 test "of two teams that guess, one is clearly ahead in about one round of twenty" {
