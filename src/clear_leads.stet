@@ -23,24 +23,23 @@ spec fn is_clearly_ahead(list: [Text], rival: [Text], outcomes: Outcomes, depth:
   is_clear(codes, outcomes, code => earns(code, list, depth) - earns(code, rival, depth))
 }
 
-// Whether `is_ahead` says just which ranked teams each ranked team is clearly ahead of. `lists`
-// have only measured compounds.
-pub spec fn are_leads_of(
-  is_ahead: [List<Bool>],
+// Whether both teams are ranked, and the first is clearly ahead. `lists` have only measured
+// compounds.
+pub spec fn is_ahead_of(
+  team: Int,
+  rival: Int,
   lists: [List<Text>],
   outcomes: Outcomes,
   comparison: Comparison,
 ) -> Bool {
-  is_ahead.size == lists.size
-    and comparison.placings.size == lists.size
-    and every team in 0..lists.size {
-      is_ahead[team].size == lists.size and every rival in 0..lists.size {
-        is_ahead[team][rival]
-          == (comparison.placings[team] is not none
-            and comparison.placings[rival] is not none
-            and is_clearly_ahead(lists[team], lists[rival], outcomes, comparison.depth))
-      }
-    }
+  comparison.placings.get(team) is some(some(_))
+    and comparison.placings.get(rival) is some(some(_))
+    and is_clearly_ahead(
+      lists.get(team) else [],
+      lists.get(rival) else [],
+      outcomes,
+      comparison.depth,
+    )
 }
 
 // The measured compounds above a list's first entry that lacked a place or money.

@@ -4,7 +4,7 @@ part clear_leads
 
 import ./catalog { RankedList }
 import ./draft { Fate }
-import ./scoring { Comparison, measured, Outcomes }
+import ./scoring { Comparison, measured, measured_parts, Outcomes }
 
 const min_compounds = 10
 const min_group = 5  // A top and the controls are compared only if each has this many compounds.
@@ -33,7 +33,12 @@ pub fn between_teams(
   comparison: Comparison,
 ) -> List<List<Bool>> {
   require comparison.placings.size == lists.size
-  claim are_leads_of(result, lists.map(list => measured(list, outcomes)), outcomes, comparison)
+  claim result.size == lists.size and every team in 0..lists.size {
+    result[team].size == lists.size and every rival in 0..lists.size {
+      result[team][rival]
+        == is_ahead_of(team, rival, measured_parts(lists, outcomes), outcomes, comparison)
+    }
+  }
 
   // 50 teams make 2,450 comparisons, so compounds are looked up beforehand and not in each.
   codes = measured_of(outcomes.keys(), outcomes)

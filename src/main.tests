@@ -460,9 +460,9 @@ test "the report compares the teams, and credits all who named a compound" {
     report = cast.cy.get("{cast.reported_round()}/report")
     expect report.int_at("depth") == 2
     for at, team in [
-      `{"team":"ann","rank":1,"points":3,"successes_at_depth":2,"successes":2,"misses":0,"failed":1}`,
-      `{"team":"bo","rank":2,"points":2,"successes_at_depth":1,"successes":1,"misses":1,"failed":0}`,
-      `{"team":"cy","rank":3,"points":1,"successes_at_depth":1,"successes":1,"misses":2,"failed":0}`,
+      `{"team":"ann","rank":1,"points":3,"successes_at_depth":2,"successes":2,"misses":0,"failed":1,"beats_controls":null,"clearly_ahead_of":[]}`,
+      `{"team":"bo","rank":2,"points":2,"successes_at_depth":1,"successes":1,"misses":1,"failed":0,"beats_controls":null,"clearly_ahead_of":[]}`,
+      `{"team":"cy","rank":3,"points":1,"successes_at_depth":1,"successes":1,"misses":2,"failed":0,"beats_controls":null,"clearly_ahead_of":[]}`,
     ] {
       expect report.json_at("teams.{at}") == team
     }
@@ -481,7 +481,7 @@ test "a team with too few measurements comes last, with its credit and no rank" 
     results = usual_results.replace(`"solubility_um": 100`, `"failed": true`)
     expect cast.lab.post("{round}/results", results).status() == 204
     expect cast.ann.get("{round}/report").json_at("teams.2")
-      == `{"team":"ann","rank":null,"points":null,"successes_at_depth":null,"successes":1,"misses":0,"failed":2}`
+      == `{"team":"ann","rank":null,"points":null,"successes_at_depth":null,"successes":1,"misses":0,"failed":2,"beats_controls":null,"clearly_ahead_of":[]}`
   })
 }
 
@@ -700,6 +700,7 @@ test "controls are a whole number that's less than places, and 0 unless they're 
 data Trial {
   places: Int = 100,
   budget_cents: Int = 130_000,
+  min_depth: Int = 2,
   has_one_cheap_family: Bool = false,  // Otherwise each compound has a family of its own.
   ann: Text = "A1 A2 A3 A4 A5 A6",
   bo: Text = "B1 B2 B3 B4 B5 B6",
@@ -728,7 +729,7 @@ fn Trial.terms(self) -> Text {
     .put("max_per_family", 2)
     .put("sample_mg", 2)
     .put("success_um", 100)
-    .put("min_depth", 2)
+    .put("min_depth", @min_depth)
     .put("catalog", catalog)
     .finish()
 }
@@ -821,6 +822,17 @@ fn controls_in(report: Reply) -> Text {
   codes.join(" ")
 }
 
+// Each team's name, `clearly_ahead_of` and `beats_controls`, and then the `clear_winner`.
+fn leads_in(report: Reply) -> Text {
+  teams = List.filled_by(report.int_at("teams.size"), at => {
+    ["team", "clearly_ahead_of", "beats_controls"]
+      .map(name => report.json_at("teams.{at}.{name}"))
+      .join(" ")
+  })
+
+  "{teams.join(", ")}, winner {report.json_at("clear_winner")}".replace(`"`, "")
+}
+
 // These compounds in the order that README.md says they're tried as controls.
 fn by_hash(report: Reply, codes: Str) -> List<Text> {
   seed = report.text_at("seed")
@@ -858,8 +870,72 @@ test "a team that names a control shares it and has the whole credit, and it's s
     report = cast.report(round)
     expect cast.bo.get("{round}/lists/ann").text_at("entries.6.fate") == "shared"
     expect report.text_at("teams.0.team") == "ann" and report.int_at("teams.0.misses") == 3
+    expect report.json_at("teams.0.beats_controls") == "true"
     expect report.json_at("compounds.12")
       == `{"compound":"C1","outcome":"miss","solubility_um":1.000000,"named_by":["ann"],"control":true}`
+  })
+}
+
+test "the report says which leads are clear" {
+  with_server(() => {
+    cast = sign_up_cast()
+    for (successes, failed, points, leads) in [
+      ("A1 A2 A3 A4", "", [18, 0], "ann [bo] true, bo [] false, winner ann"),
+      ("A1 A2 A3 A4 B1", "", [18, 6], "ann [] true, bo [] false, winner null"),
+      ("A1 A2 A3", "", [15, 0], "ann [bo] false, bo [] false, winner ann"),
+      ("A1 A2 A3 A4", "C5", [18, 0], "ann [bo] null, bo [] null, winner ann"),
+      ("A1 A2 A3 A4", "B5 B6", [10, 0], "ann [] true, bo [] null, winner null"),
+      ("B1 B2 B3 B4", "", [18, 0], "bo [ann] true, ann [] false, winner bo"),
+    ] {
+      report = cast.report(cast.close_trial(Trial {}), successes, failed)
+      expect [report.int_at("teams.0.points"), report.int_at("teams.1.points")] == points
+      expect leads_in(report) == leads
+    }
+  })
+}
+
+test "an unranked team is compared with the controls, and with no team" {
+  with_server(() => {
+    cast = sign_up_cast()
+
+    // Ann has five measured compounds and Bo has six, so he alone is ranked, and beats nobody.
+    round = cast.close_trial(Trial { min_depth: 6 })
+    report = cast.report(round, successes: "A1 A2 A3 A4 A5 B1 B2 B3 B4", failed: "A6")
+    expect report.json_at("teams.1.rank") == "null"
+    expect leads_in(report) == "bo [] true, ann [] true, winner null"
+  })
+}
+
+test "a top ends at the first entry that lacked money" {
+  with_server(() => {
+    cast = sign_up_cast()
+    round = cast.close_trial(Trial { ann: "A1 A2 A3 A4 Z A5 A6" })
+    expect leads_in(cast.report(round)) == "ann [bo] null, bo [] false, winner ann"
+    expect cast.bo.get("{round}/lists/ann").text_at("entries.4.fate") == "over_budget"
+  })
+}
+
+test "a clear winner is ahead of every ranked team, and those are named in the report's order" {
+  with_server(() => {
+    cast = sign_up_cast()
+    terms = Trial {}.terms().replace(`["ann","bo"]`, `["bo","cy","ann"]`)
+    for (codes, leads) in [
+      ("B1 B2 B3 B4 B5 A4", "ann [cy,bo] true, cy [] false, bo [] false, winner ann"),
+      ("A1 A2 A3 B1 B2 B3", "ann [bo] true, cy [] false, bo [] false, winner null"),
+      ("B1 Z", "ann [bo] true, bo [] false, cy [] null, winner ann"),
+    ] {
+      round = "/rounds/{cast.olga.post("/rounds", terms).text_at("id")}"
+      for (team, list) in [
+        (cast.ann, Trial {}.ann),
+        (cast.bo, Trial {}.bo),
+        (cast.cy, Text(codes)),
+      ] {
+        expect seal(team, round, list).status() == 201
+      }
+
+      expect cast.olga.post("{round}/close", "").status() == 200
+      expect leads_in(cast.report(round)) == leads
+    }
   })
 }
 
@@ -902,6 +978,7 @@ test "a control that the teams wanted anyway changes neither the order nor the p
       expect controls_in(report) == by_hash(report, "A1 E1 P1")[0]
       expect report.text_at("teams.0.team") == "ann" and report.int_at("teams.0.points") == 3
       expect report.int_at("teams.1.points") == 1
+      expect leads_in(report) == "ann [] null, bo [] null, winner null"
     }
   })
 }
@@ -1060,7 +1137,7 @@ test "an old round that was reported with an empty batch reads as it did" {
       ("order", `{"sample_mg":2,"total_cents":0,"lines":[]}`),
       (
         "report",
-        `{"seed":"d6199d74cd017905508be472af42e720","turn_order":["bo","ann"],"depth":0,"teams":[{"team":"ann","rank":null,"points":null,"successes_at_depth":null,"successes":0,"misses":0,"failed":0},{"team":"bo","rank":null,"points":null,"successes_at_depth":null,"successes":0,"misses":0,"failed":0}],"compounds":[],"controls":{"successes":0,"misses":0,"failed":0}}`,
+        `{"seed":"d6199d74cd017905508be472af42e720","turn_order":["bo","ann"],"depth":0,"teams":[{"team":"ann","rank":null,"points":null,"successes_at_depth":null,"successes":0,"misses":0,"failed":0,"beats_controls":null,"clearly_ahead_of":[]},{"team":"bo","rank":null,"points":null,"successes_at_depth":null,"successes":0,"misses":0,"failed":0,"beats_controls":null,"clearly_ahead_of":[]}],"compounds":[],"controls":{"successes":0,"misses":0,"failed":0},"clear_winner":null}`,
       ),
       (
         "lists/ann",
@@ -1118,13 +1195,14 @@ test "a report from before there were controls keeps every value" {
     )
 
     for at, team in [
-      `{"team":"ann","rank":1,"points":18,"successes_at_depth":4,"successes":4,"misses":2,"failed":0}`,
-      `{"team":"bo","rank":2,"points":0,"successes_at_depth":0,"successes":0,"misses":6,"failed":0}`,
+      `{"team":"ann","rank":1,"points":18,"successes_at_depth":4,"successes":4,"misses":2,"failed":0,"beats_controls":null,"clearly_ahead_of":["bo"]}`,
+      `{"team":"bo","rank":2,"points":0,"successes_at_depth":0,"successes":0,"misses":6,"failed":0,"beats_controls":null,"clearly_ahead_of":[]}`,
     ] {
       expect report.json_at("teams.{at}") == team
     }
 
     expect report.json_at("controls") == `{"successes":0,"misses":0,"failed":0}`
+    expect report.text_at("clear_winner") == "ann"
     expect report.int_at("compounds.size") == 12
     for at, code in "A1 A2 A3 A4 A5 A6 B1 B2 B3 B4 B5 B6".words().list() {
       (outcome, solubility) = if at < 4 { ("success", "200") } else { ("miss", "1") }

@@ -55,6 +55,10 @@ pub spec fn measured(list: [Text], outcomes: Outcomes) -> List<Text> {
   list.filter(code => outcomes.get(code) is some(:success | :miss))
 }
 
+pub spec fn measured_parts(lists: [RankedList], outcomes: Outcomes) -> List<List<Text>> {
+  lists.map(list => measured(list, outcomes))
+}
+
 // Whether each measured compound of a list was a success, in the list's order.
 spec fn verdicts(list: [Text], outcomes: Outcomes) -> [Bool] {
   last = list.last() else return []
@@ -161,6 +165,7 @@ pub fn tested_part(list: RankedList, outcomes: Outcomes) -> RankedList {
 
 spec fn scores_like(list: [Text], other: [Text], outcomes: Outcomes) -> Bool {
   verdicts(list, outcomes) == verdicts(other, outcomes)
+    and measured(list, outcomes) == measured(other, outcomes)
     and credit(list, outcomes) == credit(other, outcomes)
     and every code: Text {
       if outcomes.has(code) { list.has(code) == other.has(code) }

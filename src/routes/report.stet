@@ -6,6 +6,7 @@ import server/http { Request, SignedIn }
 import server/verbs { Verbs }
 import /src/access
 import /src/catalog { RankedList }
+import /src/leads
 import /src/measurement { Results }
 import /src/round { Person, Solubility, Terms }
 import /src/scoring { Comparison, Credit, Outcome, Outcomes, Placing }
@@ -27,6 +28,8 @@ pub data TeamReport {
   successes: Int,
   misses: Int,
   failed: Int,
+  beats_controls: Bool?,
+  clearly_ahead_of: List<Text>,
 }
 
 pub data CompoundReport {
@@ -44,11 +47,12 @@ pub data Report {
   teams: List<TeamReport>,
   compounds: List<CompoundReport>,
   controls: Credit,
+  clear_winner: Text?,
 }
 
 TeamReport is Json { writes_null = true }
 CompoundReport is Json { writes_null = true }
-Report is Json
+Report is Json { writes_null = true }
 
 fn show(caller: SignedIn<Text>, request: Request, id: Str) -> Report {
   database.read(request, state => report_for(state, caller.id, id))
@@ -58,6 +62,7 @@ pub fn report_for(state: State, member_id: Str, id: Str) -> Report {
   // It's made from this round's own results, and from every list that was sealed for it.
   claim if succeeds { is_report_of(result, state, id) }
   claim if succeeds { tells_controls(result, state, id) }
+  claim if succeeds { is_clear_winner(result.clear_winner, result.teams) }
 
   viewer = access.viewer_for(state, member_id, id)
   results = access.results(state, viewer)
@@ -66,15 +71,17 @@ pub fn report_for(state: State, member_id: Str, id: Str) -> Report {
   terms = viewer.round.terms
   teams = state.sealed_teams(id, terms)
   outcomes = scoring.outcomes_of(results, terms.success_um)
-  lists = tested_lists(state, viewer, teams, outcomes)
+  (lists, beat_controls) = read_lists(state, viewer, teams, controls, outcomes)
   comparison = scoring.compare(lists, outcomes, terms.min_depth)
+  standings = team_reports(teams, lists, outcomes, comparison, beat_controls)
   report = Report {
     seed: revealed_seed,
     turn_order: seed.turn_order(revealed_seed, teams).map(team => team.name),
     depth: comparison.depth,
-    teams: team_reports(teams, lists, outcomes, comparison),
+    teams: standings,
     compounds: compound_reports(results, terms.success_um, teams, lists, Set.of(controls)),
     controls: scoring.credit(controls, outcomes),
+    clear_winner: clear_winner(standings),
   }
 
   proof is_true_of_whole_lists(report, state, id, terms, results, outcomes, teams, lists)
@@ -82,22 +89,29 @@ pub fn report_for(state: State, member_id: Str, id: Str) -> Report {
 }
 
 // Whole lists can take 50 MB, and everyone in a round may ask for its report at once. So this keeps
-// only what was tested of each.
-fn tested_lists(
+// only what was tested of each, and whether it beats the controls, which takes the whole list.
+fn read_lists(
   state: State,
   viewer: access.Viewer,
   teams: [Person],
+  controls: [Text],
   outcomes: Outcomes,
-) -> List<RankedList> {
+) -> (List<RankedList>, List<Bool?>) {
   claim if succeeds {
     any whole: List<RankedList> {
       state.are_lists_of(viewer.round_id(), teams, whole)
-        and scoring.score_alike(result, whole, outcomes)
+        and scoring.score_alike(result.0, whole, outcomes)
+    }
+  }
+
+  claim if succeeds {
+    result.1.size == teams.size and every at, team in teams {
+      is_verdict_on(result.1[at], state, viewer.round_id(), team, controls, outcomes)
     }
   }
 
   spec var sealed = List<RankedList>()
-  var lists = List<RankedList>()
+  var lists = List<RankedList>(), beat_controls = List<Bool?>()
   for at, team in teams {
     // This says where the whole lists come from. Without it, the proof takes a long search.
     invariant state.are_lists_of(viewer.round_id(), teams[..at], sealed)
@@ -106,11 +120,13 @@ fn tested_lists(
     invariant scoring.score_alike(lists, sealed, outcomes)
 
     list = access.list(state, viewer, team.id)
+    fates = access.fates(state, viewer, team.id) else panic("a drafted list has fates")
     lists.push(scoring.tested_part(list, outcomes))
+    beat_controls.push(leads.over_controls(list, fates, controls, outcomes))
     spec sealed.push(list)
   }
 
-  lists
+  (lists, beat_controls)
 }
 
 fn team_reports(
@@ -118,18 +134,42 @@ fn team_reports(
   lists: [RankedList],
   outcomes: Outcomes,
   comparison: Comparison,
+  beat_controls: [Bool?],
 ) -> List<TeamReport> {
   require lists.size == teams.size, comparison.placings.size == teams.size
+  require beat_controls.size == teams.size
   claim are_standings(result, teams, lists, outcomes, comparison)
+  claim are_leads(result, teams, scoring.measured_parts(lists, outcomes), outcomes, comparison)
+  claim every at, team in teams {
+    any row in result {
+      row.team == team.name and row.beats_controls == beat_controls[at]
+    }
+  }
 
-  reports = List.filled_by(teams.size, at => {
-    team_report(teams[at], comparison.placings[at], scoring.credit(lists[at], outcomes))
+  placings = comparison.placings
+  is_ahead = leads.between_teams(lists, outcomes, comparison)
+  order = List
+    .filled_by(teams.size, at => at)
+    .sorted_by(at => (placings[at] is none, placings[at]?.rank else 0))
+  order.map(at => {
+    outdone = order.filter(rival => is_ahead[at][rival]).map(rival => teams[rival].name)
+    team_report(
+      teams[at],
+      placings[at],
+      scoring.credit(lists[at], outcomes),
+      beat_controls[at],
+      outdone,
+    )
   })
-
-  reports.sorted_by(report => (report.rank is none, report.rank else 0))
 }
 
-fn team_report(team: Person, placing: Placing?, credit: Credit) -> TeamReport {
+fn team_report(
+  team: Person,
+  placing: Placing?,
+  credit: Credit,
+  beats_controls: Bool?,
+  clearly_ahead_of: List<Text>,
+) -> TeamReport {
   TeamReport {
     team: team.name,
     rank: placing?.rank,
@@ -138,7 +178,21 @@ fn team_report(team: Person, placing: Placing?, credit: Credit) -> TeamReport {
     successes: credit.successes,
     misses: credit.misses,
     failed: credit.failed,
+    beats_controls,
+    clearly_ahead_of,
   }
+}
+
+fn clear_winner(standings: [TeamReport]) -> Text? {
+  claim is_clear_winner(result, standings)
+
+  ranked = standings.filter(row => row.rank is not none)
+  if ranked.size < 2 { return none }
+  winner = try ranked.first_where(row => {
+    ranked.all(rival => rival.team == row.team or row.clearly_ahead_of.has(rival.team))
+  })
+
+  winner.team
 }
 
 fn compound_reports(

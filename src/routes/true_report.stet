@@ -1,4 +1,5 @@
-// What a report has to say, given a round's saved rows. scoring.stet has the claims on `compare`.
+// What a report has to say, given a round's saved rows. scoring.stet has the claims on `compare`,
+// and clear_leads.stet says which leads are clear.
 part of report
 
 spec fn is_report_of(report: Report, state: State, id: Str) -> Bool {
@@ -25,6 +26,13 @@ spec fn follows_from(
   comparison = scoring.compare(lists, outcomes, terms.min_depth)
   report.depth == comparison.depth
     and are_standings(report.teams, teams, lists, outcomes, comparison)
+    and are_leads(
+      report.teams,
+      teams,
+      scoring.measured_parts(lists, outcomes),
+      outcomes,
+      comparison,
+    )
     and are_findings(report.compounds, results, terms.success_um, teams, lists)
 }
 
@@ -66,6 +74,43 @@ spec fn is_own_row(
     and row.failed == list.count(code => outcomes.get(code) == :failed)
 }
 
+// Whether each row names just the teams that its own is clearly ahead of, in the rows' order.
+// `order` has the team of each row.
+spec fn are_leads(
+  rows: [TeamReport],
+  teams: [Person],
+  lists: [List<Text>],
+  outcomes: Outcomes,
+  comparison: Comparison,
+) -> Bool {
+  any order: List<Int> {
+    is_permutation(order, range_list(0, teams.size))
+      and rows.size == order.size
+      and every at, team in order {
+        outdone = order.filter(rival => leads.is_ahead_of(team, rival, lists, outcomes, comparison))
+        rows[at].team == name_at(teams, team)
+          and rows[at].clearly_ahead_of == outdone.map(rival => name_at(teams, rival))
+      }
+  }
+}
+
+spec fn name_at(teams: [Person], at: Int) -> Text { teams.get(at)?.name else "" }
+
+spec fn is_clear_winner(winner: Text?, rows: [TeamReport]) -> Bool {
+  match winner {
+    some(name) => any row in rows { row.team == name and outdoes_all(row, rows) }
+    none => every row in rows { not outdoes_all(row, rows) }
+  }
+}
+
+spec fn outdoes_all(row: TeamReport, rows: [TeamReport]) -> Bool {
+  row.rank is not none
+    and rows.count(other => other.rank is not none) >= 2
+    and every rival in rows {
+      if rival.rank is not none and rival.team != row.team { row.clearly_ahead_of.has(rival.team) }
+    }
+}
+
 // Whether each tested compound has one row, with its own result and all who named it, and the rows
 // go by id.
 spec fn are_findings(
@@ -102,7 +147,8 @@ spec fn who_named(code: Text, teams: [Person], lists: [RankedList]) -> [Text] {
   }
 }
 
-// Whether just the round's own controls are marked, and are counted by their own results.
+// Whether just the round's own controls are marked, are counted by their own results, and are
+// what each team's own list is compared with.
 spec fn tells_controls(report: Report, state: State, id: Str) -> Bool {
   terms = state.saved_round(id)?.terms else return false
   results = state.saved_results(id) else return false
@@ -112,4 +158,23 @@ spec fn tells_controls(report: Report, state: State, id: Str) -> Bool {
     and report.controls.successes == controls.count(code => outcomes.get(code) == :success)
     and report.controls.misses == controls.count(code => outcomes.get(code) == :miss)
     and report.controls.failed == controls.count(code => outcomes.get(code) == :failed)
+    and every team in terms.teams.filter(team => state.lists.row((id, team.id)) is not none) {
+      any row in report.teams {
+        row.team == team.name
+          and is_verdict_on(row.beats_controls, state, id, team, controls, outcomes)
+      }
+    }
+}
+
+spec fn is_verdict_on(
+  beats_controls: Bool?,
+  state: State,
+  id: Str,
+  team: Person,
+  controls: [Text],
+  outcomes: Outcomes,
+) -> Bool {
+  list = state.saved_list(id, team) else return false
+  fates = state.saved_fates(id, team) else return false
+  beats_controls == leads.beats_controls(list, fates, controls, outcomes)
 }
