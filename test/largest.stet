@@ -1,5 +1,6 @@
 // Runs the largest round that the limits allow through the built server, on real sockets and
-// files: 50 teams that each rank all of 10,000 compounds, for 1,536 places.
+// files: 50 teams that each rank all of 10,000 compounds, for 1,536 places, with and without
+// controls.
 import exec
 import json { Json }
 import random
@@ -40,7 +41,7 @@ fn join(name: Str) -> web.Client {
 
 fn code(number: Int) -> Text { number.zero_pad(64) }
 
-fn announce(organizer: web.Client, teams: [Text], closes_at: Moment) -> Text {
+fn announce(organizer: web.Client, teams: [Text], closes_at: Moment, controls: Int) -> Text {
   catalog = List.filled_by(compound_count, number => Compound {
     id: code(number),
     family: code(number / 4),
@@ -60,6 +61,7 @@ fn announce(organizer: web.Client, teams: [Text], closes_at: Moment) -> Text {
     .put("sample_mg", 1)
     .put("success_um", 100)
     .put("min_depth", 10)
+    .put("controls", controls)
     .put("catalog", catalog)
 
   json.parse(organizer.post("/rounds", :json(terms.finish())).body).at("id").text()
@@ -92,6 +94,11 @@ fn send_results(lab: web.Client, id: Str) {
   _ = lab.post("/rounds/{id}/results", :json(json.object().put("results", lines).finish()))
 }
 
+fn controls_in(report: [u8]) -> Int {
+  parsed = json.parse(report)
+  ["successes", "misses", "failed"].sum(outcome => parsed.at("controls").at(outcome).int())
+}
+
 fn main() {
   var server = start()
   names = List.filled_by(team_count, number => "team{number}")
@@ -99,16 +106,17 @@ fn main() {
 
   // One round closes by itself, and the organizer closes the other meanwhile.
   deadline = Clock.now() + 30s
-  timed = announce(organizer, names, deadline)
+  timed = announce(organizer, names, deadline, controls: 0)
   seal_all(teams, timed)
 
-  id = announce(organizer, names, deadline + 24h)
+  id = announce(organizer, names, deadline + 24h, controls: places / 2)
   seal_all(teams, id)
   _ = organizer.post("/rounds/{id}/close", :empty)
   send_results(lab, id)
 
   report = teams[0].get("/rounds/{id}/report").body
   if json.parse(report).at("depth").int() != places - places / 12 { panic("the depth is wrong") }
+  if controls_in(report) != places / 2 { panic("the number of controls is wrong") }
 
   // Every team asks for it at once.
   copies = tasks.map(teams, team => team.get("/rounds/{id}/report").body == report)
