@@ -1,13 +1,22 @@
 // What it means for a lead to be clear.
 part of leads
 
+spec fn is_two_standard_errors(n: Int, s: Int, lead: Int, squares: Int) -> Bool {
+  opaque
+
+  claim if result { lead > 0 }
+
+  n >= 10 and lead > 0 and lead * lead * n * (n - 1) >= 4 * s * (n - s) * squares
+}
+
 // Whether these measured compounds, with these weights, make a clear lead.
 spec fn is_clear(codes: [Text], outcomes: Outcomes, weight: fn(Text) -> Int) -> Bool {
-  n = codes.size
-  s = codes.count(code => outcomes.get(code) == :success)
-  lead = codes.sum(code => if outcomes.get(code) == :success { weight(code) } else { 0 })
-  squares = codes.sum(code => weight(code) * weight(code))
-  n >= 10 and lead > 0 and lead * lead * n * (n - 1) >= 4 * s * (n - s) * squares
+  is_two_standard_errors(
+    n: codes.size,
+    s: codes.count(code => outcomes.get(code) == :success),
+    lead: codes.sum(code => if outcomes.get(code) == :success { weight(code) } else { 0 }),
+    squares: codes.sum(code => weight(code) * weight(code)),
+  )
 }
 
 // The points that a compound's success earns a list that has only measured compounds.
@@ -42,10 +51,10 @@ pub spec fn is_ahead_of(
     )
 }
 
-// The measured compounds above a list's first entry that lacked a place or money.
-spec fn top_of(list: [Text], fates: [Fate], outcomes: Outcomes) -> List<Text> {
+// A list's top ends at its first entry that lacked a place or money.
+spec fn top_end(list: [Text], fates: [Fate]) -> Int {
   end = fates.find_where(fate => fate is :left_out(:no_place | :over_budget)) else list.size
-  measured(list[..min(end, list.size)], outcomes)
+  min(end, list.size)
 }
 
 pub spec fn beats_controls(
@@ -54,19 +63,23 @@ pub spec fn beats_controls(
   controls: [Text],
   outcomes: Outcomes,
 ) -> Bool? {
-  top = top_of(list, fates, outcomes)
+  top = measured(list[..top_end(list, fates)], outcomes)
   drawn = measured(controls, outcomes)
-  (t, c) = (top.size, drawn.size)
-  if t < 5 or c < 5 { return none }
+  if top.size < 5 or drawn.size < 5 { return none }
   codes = measured(outcomes.keys(), outcomes).filter(code => top.has(code) or drawn.has(code))
-  is_clear(codes, outcomes, code => {
-    if not drawn.has(code) { c } else if not top.has(code) { -t } else { c - t }
-  })
+  is_clear(codes, outcomes, code => weight_in(code, top, drawn))
+}
+
+spec fn weight_in(code: Text, top: [Text], controls: [Text]) -> Int {
+  (t, c) = (top.size, controls.size)
+  if not controls.has(code) { c } else if not top.has(code) { -t } else { c - t }
 }
 
 pub proof fn never_each_ahead(list: [Text], rival: [Text], outcomes: Outcomes, depth: Int) {
   claim not (is_clearly_ahead(list, rival, outcomes, depth)
     and is_clearly_ahead(rival, list, outcomes, depth))
+
+  leads_cancel(measured(outcomes.keys(), outcomes), list, rival, outcomes, depth)
 }
 
 // Every lead is as it would be had the compound not been tested. scoring.stet shows the same of the
@@ -89,4 +102,14 @@ pub proof fn a_failure_takes_no_part(
     == is_clearly_ahead(measured(list, before), measured(rival, before), before, depth)
   claim beats_controls(list, fates, controls, after)
     == beats_controls(list, fates, controls, before)
+
+  same_measured(list, before, after, code)
+  same_measured(rival, before, after, code)
+  same_measured(controls, before, after, code)
+  same_measured(list[..top_end(list, fates)], before, after, code)
+  measured_without(after.keys(), before, after, code)
+  prove measured(after.keys(), after) == measured(before.keys(), before)
+  prove every other: Text {
+    (after.get(other) == :success) == (before.get(other) == :success)
+  }
 }

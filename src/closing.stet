@@ -75,6 +75,16 @@ pub fn close(edit state: State, id: Str, now: Moment) {
       and identical(state.fates, (old state).fates)
   }
 
+  claim if state.saved_round(id)?.stage == :testing {
+    (old state).saved_round(id) is some(announced)
+      and state.saved_batch(id) is some(batch)
+      and (old state).has_named(
+        id,
+        announced.terms.teams.filter(team => state.lists.row((id, team.id)) is not none),
+        batch,
+      )
+  }
+
   // No other round changes, and this one's terms stay as they were.
   claim state.rounds.differs_only_at((old state).rounds, id)
   claim (old state).saved_round(id) is some(announced)
@@ -108,6 +118,11 @@ pub fn close(edit state: State, id: Str, now: Moment) {
     controls.draw(round.terms.secret_seed(), round.terms.limits, round.terms.controls, catalog)
   drafted = draft.run(start, catalog, lists)
   has_contest = teams.size >= 2 and lists.any(list => list.any(code => drafted.batch.has(code)))
+  prove if not has_contest and teams.size >= 2 {
+    every list in lists { not names_any(list, drafted.batch) }
+  }
+
+  prove if not has_contest { has_no_contest(state, id) }
   if has_contest { state.save_draft(id, teams, drafted) }
   stage: Stage = if has_contest { :testing } else { :void }
   state.rounds.put(id, Private(id, Round { ..round, stage }))

@@ -5,17 +5,24 @@ import ./plate { Plate }
 import ./round { ControlCount, Limits }
 import ./seed
 
+spec fn cost_of(codes: [Text], catalog: Catalog) -> Int {
+  codes.sum(code => catalog.get(code)?.cost_cents else 0)
+}
+
+spec fn count_in(family: Text, codes: [Text], catalog: Catalog) -> Int {
+  codes.count(code => catalog.get(code) is some(compound) and compound.family == family)
+}
+
 // The compounds that a walk down `codes` takes. Each is weighed against those taken above it.
 spec fn taken_from(codes: [Text], limits: Limits, wanted: Int, catalog: Catalog) -> [Text] {
   last = codes.last() else return []
   above = taken_from(codes[..codes.size - 1], limits, wanted, catalog)
   compound = catalog.get(last) else return above
-  cost = above.sum(code => catalog.get(code)?.cost_cents else 0) + compound.cost_cents
-  similar = above.count(code => catalog.get(code)?.family == compound.family)
   is_taken = above.size < wanted
-    and cost <= limits.budget_cents * wanted / limits.places
+    and cost_of(above, catalog) + compound.cost_cents
+      <= limits.budget_cents * wanted / limits.places
     and compound.stock_mg >= limits.sample_mg
-    and similar < limits.max_per_family
+    and count_in(compound.family, above, catalog) < limits.max_per_family
   if is_taken { above + [last] } else { above }
 }
 
@@ -33,8 +40,29 @@ pub fn draw(round_seed: Str, limits: Limits, wanted: ControlCount, catalog: Cata
   claim plate.total_cost(result.compounds) * limits.places <= limits.budget_cents * wanted
 
   var drawn = Plate(limits), cents_left = limits.budget_cents * wanted / limits.places
-  for code in seed.draw_order(round_seed, catalog.keys()) {
+  prove cents_left <= limits.budget_cents
+  order = seed.draw_order(round_seed, catalog.keys())
+  for at, code in order {
+    spec taken = taken_from(order[..at], limits, wanted, catalog)
+
+    invariant drawn.limits == limits and drawn.compounds.keys() == taken and taken.size <= wanted
+    invariant every done, compound in drawn.compounds { catalog.get(done) == compound }
+    invariant cents_left >= 0
+      and cents_left
+        == limits.budget_cents * wanted / limits.places - plate.total_cost(drawn.compounds)
+    invariant plate.total_cost(drawn.compounds) == cost_of(taken, catalog)
+    invariant every family: Text {
+      plate.family_size(drawn.compounds, family) == count_in(family, taken, catalog)
+    }
+
     compound = catalog[code]
+    prove order[..at + 1][..at] == order[..at]
+    prove if drawn.compounds.size < wanted and compound.cost_cents <= cents_left {
+      plate.has_room(limits, drawn.compounds, compound)
+        == (compound.stock_mg >= limits.sample_mg
+          and count_in(compound.family, taken, catalog) < limits.max_per_family)
+    }
+
     is_wanted = drawn.compounds.size < wanted and compound.cost_cents <= cents_left
     if is_wanted and drawn.add(code, compound) is none { cents_left -= compound.cost_cents }
   }

@@ -97,6 +97,8 @@ spec fn holds_between_turns(
     })
     and (every code, _ in plate.compounds { controls.has(code) or was_ordered(lists, fates, code) })
     and is_even(fates)
+    and (every code, compound in controls { plate.compounds.get(code) == compound })
+    and (every team in 0..lists.size { shares_controls(controls, lists[team], fates[team]) })
     and fates.sum(own => places_taken(own)) == plate.compounds.size - controls.size
     and (plate.is_full() or every team in 0..lists.size { not lacked_a_place(fates[team]) })
 }
@@ -201,6 +203,10 @@ fn take_turn(edit plate: Plate, catalog: Catalog, list: [Text], edit fates: List
   }
 
   claim is_one_turn(catalog, list, old fates, fates, old plate, plate)
+  claim every at in (old fates).size..fates.size {
+    if (old plate.compounds).has(list[at]) { fates[at] is :shared }
+  }
+
   claim gained(fates) >= gained(old fates)
   claim if fates.size < list.size { gained(fates) == gained(old fates) + 1 }
   claim fates.size >= (old fates).size
@@ -223,6 +229,7 @@ fn take_turn(edit plate: Plate, catalog: Catalog, list: [Text], edit fates: List
     }
 
     invariant identical(plate, old plate)
+    invariant every at in (old fates).size..fates.size { not plate.compounds.has(list[at]) }
     invariant is_one_turn(catalog, list, old fates, fates, plate, plate)
     invariant tells_truth(plate.limits, catalog, plate.compounds, list, fates)
 

@@ -1,6 +1,6 @@
 // Whether a lead is more than chance. A comparison gives whole weights to some measured compounds,
 // and asks whether the successes' weights are two standard errors above what luck would give.
-part clear_leads
+part clear_leads, proofs/leads
 
 import ./catalog { RankedList }
 import ./draft { Fate }
@@ -12,16 +12,9 @@ const min_group = 5  // A top and the controls are compared only if each has thi
 // The n, s, L and Q of README.md.
 data Lead { compounds: Int = 0, successes: Int = 0, size: Int = 0, squares: Int = 0 }
 
-fn Lead.add(edit self, weight: Int, is_success: Bool) {
-  @compounds += 1
-  @squares += weight * weight
-  if is_success {
-    @successes += 1
-    @size += weight
-  }
-}
-
 fn Lead.is_clear(self) -> Bool {
+  claim result == is_two_standard_errors(@compounds, @successes, @size, @squares)
+
   (n, s, lead) = (i128(@compounds), i128(@successes), i128(@size))
   n >= min_compounds and lead > 0 and lead * lead * n * (n - 1) >= 4 * s * (n - s) * i128(@squares)
 }
@@ -44,11 +37,41 @@ pub fn between_teams(
   codes = measured_of(outcomes.keys(), outcomes)
   hits = codes.map(code => outcomes.get(code) == :success)
   points = lists.map(list => points_for(codes, measured_of(list, outcomes), comparison.depth))
-  List.filled_by(lists.size, team => List.filled_by(lists.size, rival => {
-    comparison.placings[team] is not none
-      and comparison.placings[rival] is not none
-      and lead_in_points(hits, points[team], points[rival]).is_clear()
-  }))
+  var rows = List<List<Bool>>()
+  for team in 0..lists.size {
+    invariant rows.size == team and every done in 0..team {
+      rows[done].size == lists.size and every rival in 0..lists.size {
+        rows[done][rival]
+          == is_ahead_of(done, rival, measured_parts(lists, outcomes), outcomes, comparison)
+      }
+    }
+
+    var row = List<Bool>()
+    for rival in 0..lists.size {
+      invariant row.size == rival and every done in 0..rival {
+        row[done] == is_ahead_of(team, done, measured_parts(lists, outcomes), outcomes, comparison)
+      }
+
+      lead = lead_of(hits, points[team], points[rival])
+      proof tally_by_points(
+        lead,
+        codes,
+        hits,
+        points[team],
+        points[rival],
+        measured(lists[team], outcomes),
+        measured(lists[rival], outcomes),
+        outcomes,
+        comparison.depth,
+      )
+      are_ranked = comparison.placings[team] is not none and comparison.placings[rival] is not none
+      row.push(are_ranked and lead.is_clear())
+    }
+
+    rows.push(row)
+  }
+
+  rows
 }
 
 // Whether a team's top is clearly ahead of the controls, or none if either has too few compounds.
@@ -66,14 +89,21 @@ pub fn over_controls(
   drawn = measured_of(controls, outcomes)
   if top.size < min_group or drawn.size < min_group { return none }
 
+  codes = measured_of(outcomes.keys(), outcomes)
+  hits = codes.map(code => outcomes.get(code) == :success)
   (in_top, is_control) = (Set.of(top), Set.of(drawn))
-  var lead = Lead {}
-  for code in measured_of(outcomes.keys(), outcomes) {
-    ours = if in_top.has(code) { drawn.size } else { 0 }
-    theirs = if is_control.has(code) { top.size } else { 0 }
-    if ours > 0 or theirs > 0 { lead.add(ours - theirs, outcomes.get(code) == :success) }
-  }
-
+  ours = codes.map(code => if in_top.has(code) { drawn.size } else { 0 })
+  theirs = codes.map(code => if is_control.has(code) { top.size } else { 0 })
+  lead = lead_of(hits, ours, theirs)
+  proof totals_are_sums(
+    codes,
+    hits,
+    ours,
+    theirs,
+    outcomes,
+    code => top.has(code) or drawn.has(code),
+    code => weight_in(code, top, drawn),
+  )
   lead.is_clear()
 }
 
@@ -89,17 +119,34 @@ fn points_for(codes: [Text], list: [Text], depth: Size) -> List<Int> {
   claim every at, code in codes { result[at] == earns(code, list, depth) }
 
   var points = Map<Text, Int>()
-  for at, code in list { _ = points.get_or_insert(code, max(depth - at, 0)) }
+  for at, code in list {
+    invariant every other: Text { points.has(other) == list[..at].has(other) }
+    invariant every other, earned in points { earned == earns(other, list, depth) }
+
+    if not points.has(code) { points[code] = max(depth - at, 0) }
+  }
+
   codes.map(code => points.get(code) else 0)
 }
 
-// A compound that would earn neither team anything isn't within the depth on either list.
-fn lead_in_points(hits: [Bool], ours: [Int], theirs: [Int]) -> Lead {
+// Each measured compound weighs what it's worth to our side, less what it's worth to theirs. One
+// that's worth nothing to either takes no part.
+fn lead_of(hits: [Bool], ours: [Int], theirs: [Int]) -> Lead {
   require ours.size == hits.size, theirs.size == hits.size
+  claim result.is_tally_of(hits, ours, theirs)
 
   var lead = Lead {}
   for at, is_hit in hits {
-    if ours[at] > 0 or theirs[at] > 0 { lead.add(ours[at] - theirs[at], is_hit) }
+    invariant lead.is_tally_of(hits[..at], ours, theirs)
+
+    if ours[at] <= 0 and theirs[at] <= 0 { continue }
+    weight = ours[at] - theirs[at]
+    lead.compounds += 1
+    lead.squares += weight * weight
+    if is_hit {
+      lead.successes += 1
+      lead.size += weight
+    }
   }
 
   lead

@@ -75,6 +75,15 @@ pub fn Plate.add(edit self, code: Str, compound: Compound) -> Obstacle? {
   claim (result is none) == has_room(@limits, old @compounds, compound)
   claim if result is some(obstacle) { is_stopped(@limits, old @compounds, compound, obstacle) }
   claim if result is none { @compounds.get(code) == compound } else { identical(self, old self) }
+  claim if result is none {
+    @compounds.keys() == (old @compounds).keys() + [code]
+      and total_cost(@compounds) == total_cost(old @compounds) + compound.cost_cents
+      and every family: Text {
+        family_size(@compounds, family)
+          == family_size(old @compounds, family) + if family == compound.family { 1 } else { 0 }
+      }
+  }
+
   claim every other: Text {
     other == code or @compounds.get(other) == (old @compounds).get(other)
   }

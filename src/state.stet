@@ -143,10 +143,7 @@ pub State is saved_state.Stored {
       terms = before.rounds.get(id)?.read(reader)?.terms else return false
       batch = stored?.read(reader) else return false
       teams = before.sealed_teams(id, terms)
-      teams.size >= 2 and not batch.is_empty() and teams.any(team => {
-        list = before.lists.get((id, team.id))?.read(reader) else return false
-        list.any(code => batch.has(code))
-      })
+      teams.size >= 2 and not batch.is_empty() and before.has_list_in(id, teams, batch)
     })
 
     kept_has_contest = tx.keeps_rule("only a round with a contest has a batch", has_contest)
@@ -213,6 +210,22 @@ fn State.is_due(self, id: Str, now: Moment) -> Bool {
   round = @rounds.get(id)?.read(private_rows.read_as(id)) else return false
   round.stage is :open
     and (now >= round.terms.closes_at or round.terms.teams.all(team => @lists.has((id, team.id))))
+}
+
+fn State.has_list_in(self, id: Str, teams: [Person], batch: Batch) -> Bool {
+  claim result == @has_named(id, teams, batch)
+
+  teams.any(team => {
+    list = @lists.get((id, team.id))?.read(private_rows.read_as(id)) else return false
+    list.any(code => batch.has(code))
+  })
+}
+
+// Whether one of these teams has a compound of the batch on its list.
+pub spec fn State.has_named(self, id: Str, teams: [Person], batch: Batch) -> Bool {
+  any team in teams {
+    @saved_list(id, team) is some(list) and any code in list { batch.has(code) }
+  }
 }
 
 // Whether each round got its rows in the order of its stages.

@@ -1,5 +1,5 @@
 // The report on a round whose results are in.
-part true_report, proofs/tested_parts
+part true_report, proofs/rows_in_order, proofs/tested_parts
 
 import json { Json }
 import server/http { Request, SignedIn }
@@ -84,6 +84,15 @@ pub fn report_for(state: State, member_id: Str, id: Str) -> Report {
     clear_winner: clear_winner(standings),
   }
 
+  prove controls == (state.saved_controls(id) else [])
+  prove every row in report.compounds { row.control == controls.has(row.compound) }
+  prove every team in teams {
+    any row in report.teams {
+      row.team == team.name
+        and is_verdict_on(row.beats_controls, state, id, team, controls, outcomes)
+    }
+  }
+
   proof is_true_of_whole_lists(report, state, id, terms, results, outcomes, teams, lists)
   report
 }
@@ -151,16 +160,49 @@ fn team_reports(
   order = List
     .filled_by(teams.size, at => at)
     .sorted_by(at => (placings[at] is none, placings[at]?.rank else 0))
-  order.map(at => {
-    outdone = order.filter(rival => is_ahead[at][rival]).map(rival => teams[rival].name)
+  prove is_permutation(order, range_list(0, teams.size))
+  prove every team in order { 0 <= team < teams.size }
+  prove every team in 0..teams.size { order.has(team) }
+  rows = order.map(at => {
+    credit = scoring.credit(lists[at], outcomes)
     team_report(
       teams[at],
       placings[at],
-      scoring.credit(lists[at], outcomes),
+      credit,
       beat_controls[at],
-      outdone,
+      names_of(teams, order, is_ahead[at]),
     )
   })
+
+  prove every at, team in order {
+    is_own_row(rows[at], teams[team], lists[team], outcomes, placings[team])
+      and rows[at].beats_controls == beat_controls[team]
+  }
+
+  prove every at, team in order {
+    rows[at].clearly_ahead_of == order
+      .filter(rival => is_ahead[team].get(rival) == true)
+      .map(rival => name_at(teams, rival))
+  }
+
+  proof rows_in_order(
+    rows,
+    order,
+    is_ahead,
+    teams,
+    scoring.measured_parts(lists, outcomes),
+    outcomes,
+    comparison,
+  )
+  rows
+}
+
+// The names of the teams that are marked, in this order.
+fn names_of(teams: [Person], order: [Int], is_marked: [Bool]) -> List<Text> {
+  claim result
+    == order.filter(rival => is_marked.get(rival) == true).map(rival => name_at(teams, rival))
+
+  order.filter(at => is_marked[at]).map(at => teams[at].name)
 }
 
 fn team_report(
@@ -213,6 +255,7 @@ fn compound_reports(
       not _rest.has(code)
         and report.compound == code
         and tells_result(report, results, success_um)
+        and report.control == controls.has(code)
         and report.named_by.is_empty()
     }
 
@@ -230,6 +273,7 @@ fn compound_reports(
     invariant every code, report in reports {
       report.compound == code
         and tells_result(report, results, success_um)
+        and report.control == controls.has(code)
         and report.named_by == who_named(code, teams, lists[..at])
     }
 
@@ -238,6 +282,7 @@ fn compound_reports(
       invariant every code, report in reports {
         report.compound == code
           and tells_result(report, results, success_um)
+          and report.control == controls.has(code)
           and report.named_by
             == who_named(code, teams, lists[..at])
               + if list[..done].has(code) { [teams[at].name] } else { [] }
