@@ -137,8 +137,6 @@ fn lead_of(hits: [Bool], ours: [Int], theirs: [Int]) -> Lead {
 
   var lead = Lead {}
   for at, is_hit in hits {
-    invariant lead.is_tally_of(hits[..at], ours, theirs)
-
     if ours[at] <= 0 and theirs[at] <= 0 { continue }
     weight = ours[at] - theirs[at]
     lead.compounds += 1

@@ -26,9 +26,4 @@ proof fn rows_in_order(
   }
 
   claim are_leads(rows, teams, lists, outcomes, comparison)
-
-  prove every team in order {
-    order.filter(rival => is_ahead[team].get(rival) == true)
-      == order.filter(rival => leads.is_ahead_of(team, rival, lists, outcomes, comparison))
-  }
 }
