@@ -9,7 +9,8 @@ laboratory batch, and then credits each team for the results.
 It listens on 127.0.0.1:8080 and keeps its data in data/. `HOST`, `PORT` and `DATA` change those,
 and `HOSTS` lists the names that it answers to. Data from a build that kept its tables in memory is
 moved to disk at the first start, and that build can't open it again, so take a backup first.
-Nor can a build with no `void` stage open data that has a void round.
+Nor can a build with no `void` stage open data that has a void round, or a build with no controls
+open data that this one has written.
 
 ## Who may organize
 `ORGANIZERS` lists the members who may announce a round, as in `ORGANIZERS=olga,pat`. It's read at
@@ -26,24 +27,66 @@ setting empty (`ORGANIZERS= tmp/main`). List your organizers once they have join
 ## A round
 1. **An organizer announces it,** with a catalog, a laboratory, the teams, the limits and a deadline.
 2. **Each team seals one ranked list.** Nobody else can read it, not even the organizer.
-3. **It closes** at the deadline, or when the organizer asks and every team has sealed. Teams then
-   take turns in a seeded order, which reverses after each lap. On its turn a team gets the next
-   compound on its list that the batch can hold, given the stock, the places, the budget and the
-   limit for each family. If a rival has already ordered that one, sharing it is the turn.
-4. **The laboratory reads the order,** which is sorted by compound and names no team, and sends one
-   result for each line. That unseals the lists and the seed for everyone in the round.
+3. **It closes** at the deadline, or when the organizer asks and every team has sealed. Any
+   controls are drawn first. Teams then take turns in a seeded order, which reverses after each lap.
+   On its turn a team gets the next compound on its list that the batch can hold, given the stock,
+   the places, the budget and the limit for each family. If that one is a control, or a rival has
+   already ordered it, sharing it is the turn.
+4. **The laboratory reads the order,** which is sorted by compound, names no team and marks no
+   control, and sends one result for each line. That unseals the lists, the controls and the seed
+   for everyone in the round.
 5. **The report credits every team that named a tested compound.** To compare them, it strikes
    untested compounds and failed measurements from each list. Teams with at least `min_depth` left
    are ranked, and the shortest of their lists sets the depth. At a depth of 10, a success earns 10
    points in first position, 9 in second, and so on down to 1.
 
-A round is **void** for good if it closes with fewer than two lists, or its draft orders nothing.
-Its terms, its catalog and who sealed read as before, and each team can read its own list, without
-fates. Anyone else in the round gets 403 `sealed` for that list, and the seed is never shown. The
-order, the report and the laboratory's results get 409 `void`.
+A round is **void** for good if it closes with fewer than two lists, or no list has a compound in the
+batch. Its terms, its catalog and who sealed read as before, and each team can read its own list,
+without fates. Anyone else in the round gets 403 `sealed` for that list, and the seed is never
+shown. The order, the report and the laboratory's results get 409 `void`.
 
 To check the order of turns, see that the SHA-256 of the report's `seed` is the round's
 `seed_sha256`, and sort the teams by the SHA-256 of `SEED:NAME`.
+
+## Controls
+Controls are compounds picked at random, which show how well guessing does. An announcement may give
+`controls`, from 0, the default, to one less than `places`. They use places, money and room in their
+families like any compound, and what they leave goes to the teams. A team that names one gets the
+fate `shared` and the whole credit, and it's still a control.
+
+To check the draw, check the report's `seed` as above, and sort the catalog by the SHA-256 of
+`SEED/ID`, lowest first:
+```sh
+for id in A1 A2 E1 K1 P1; do echo "$(printf %s "$seed/$id" | sha256sum | cut -c1-64) $id"; done | sort
+```
+Go down that list, and take compounds until you have `controls` of them or it ends. Pass over one
+that's short of stock, whose family is full, or that would bring their cost above `budget_cents` ×
+`controls` ÷ `places`, rounded down. Those that you took have `control` true in the report.
+
+## Which leads are clear
+Even among equally good teams, one usually comes first. So the report also says which leads are more
+than chance. **A lead that isn't clear may still be real,** since a small batch often can't tell. And
+about one comparison in forty shows a clear lead by luck alone.
+
+A comparison gives whole weights to n measured compounds, of which s are successes. L is the sum of
+the successes' weights, and Q is the sum of the squares of all the weights. The lead is clear if
+n ≥ 10, L > 0 and L² × n × (n − 1) ≥ 4 × s × (n − s) × Q. That's two standard errors.
+- **One ranked team against another.** Take the compounds within the depth on either list. Each
+  weighs the points that a success there earns the first team, less those that it earns the second.
+- **A team against the controls.** Its top is the measured compounds on its list above the first
+  entry whose fate is `no_place` or `over_budget`, or on the whole list if there's none. Take the t
+  compounds of the top and the c measured controls. One weighs c if it's in the top, −t if it's a
+  control, and c − t if it's both.
+
+| In the report | What |
+|-|-|
+| `controls` | Their `successes`, `misses` and `failed` |
+| A compound's `control` | Whether it's one. Its `named_by` may then be empty |
+| A team's `beats_controls` | Whether its lead over them is clear, even if it's unranked. Null if t or c is under 5 |
+| A team's `clearly_ahead_of` | The ranked teams over which its lead is clear, in the report's order. Empty if it's unranked |
+| `clear_winner` | The team that's clearly ahead of every other ranked team, if at least two are ranked. Otherwise null |
+
+A round from before there were controls has `controls` 0, and its report has these fields too.
 
 ## Try it
 ```sh
@@ -89,7 +132,7 @@ Ann comes first with 3 points at a depth of 2, and Bo has 1. Both are credited w
 | `POST /rounds/:id/close` | The organizer | Closes early |
 | `GET /rounds/:id/order` | The laboratory and the organizer, and after the results the teams | What to test |
 | `POST /rounds/:id/results` | The laboratory | A `solubility_um` or `"failed": true` for each compound |
-| `GET /rounds/:id/report` | Anyone in the round, after the results | The standings, and each compound's outcome and who named it |
+| `GET /rounds/:id/report` | Anyone in the round, after the results | The standings, which leads are clear, the controls, and each compound's outcome and who named it |
 | `GET /healthz` | Anyone | Whether the server is up |
 
 Amounts are in whole cents, whole milligrams, and µM to six places. A compound is a success if it
@@ -106,15 +149,20 @@ round, 2 MiB for a list and 1 MiB for results.
   that's saved is within that budget and those places, has nothing that's out of stock, and keeps to
   the limit for each family.
 - Sealing saves a list as it was sent, and only if all its compounds are in the catalog.
-- Only closing saves a batch. It's the draft of all the lists that were sealed for that round, with
-  the teams sorted by their keys from the seed, and each team is given the fates of its own list.
-- Closing makes a round void just when it has fewer than two lists, or their draft orders nothing.
-- The draft orders only compounds from those lists, at the catalog's prices, and marks each as
-  ordered on just one list.
+- Only closing saves a batch. It's the controls and the draft of all the lists that were sealed for
+  that round, with the teams sorted by their keys from the seed, and each team is given the fates of
+  its own list.
+- The controls are the ones that the walk above takes, with the catalog sorted by its keys from the
+  seed, so no list changes them. They're no more than were asked for, keep to their share of the
+  budget, and are all in the batch. A team that names one has it marked as shared.
+- Closing makes a round void just when it has fewer than two lists, or none of them has a compound
+  in the batch.
+- Apart from the controls, the draft orders only compounds from those lists, and marks each as
+  ordered on just one list. All are at the catalog's prices.
 - Turns are equal, whichever limit runs out first. A compound is left out only if it's short of
-  stock, or the turns before its own left too few places, too little money or no room in its family.
-  Its fate names a limit that did stop it. By that turn, no rival has had more than one turn beyond
-  its team's. Equal turns aren't equal spending.
+  stock, or the controls and the turns before its own left too few places, too little money or no
+  room in its family. Its fate names a limit that did stop it. By that turn, no rival has had more
+  than one turn beyond its team's. Equal turns aren't equal spending.
 - The order has each compound of the saved batch once, sorted by id, with its price and their total.
 
 **Proved of the results and the report**
@@ -124,27 +172,33 @@ round, 2 MiB for a list and 1 MiB for results.
   go by rank. Each tested compound has a row with its own result, and `named_by` has just the teams
   that named it.
 - A success adds one to the credit of each list that names the compound, and of no other.
-- A failed measurement leaves all successes, misses, points and ranks, and the depth, as they would
-  be had the compound not been tested.
+- A failed measurement leaves all successes, misses, points and ranks, the depth and each
+  comparison of a lead as they would be had the compound not been tested.
 - Ranked teams get their points and `successes_at_depth` at one depth, which is the greatest that
   they all reach. A team's rank is one more than the number of teams with more points, and more or
   earlier successes never earn fewer points.
+- The report marks just the saved controls, and counts them by their own results.
+- `beats_controls` and `clearly_ahead_of` follow the rules above, from the saved lists, fates and
+  results. Two teams are never each clearly ahead of the other. `clear_winner` names a team that's
+  clearly ahead of all the other ranked ones, and is null only if there's none or it has no rival.
 
 **Proved of secrets**
 - A member's id opens only the rounds that they take part in.
 - Until a round's results are in, no reply or refusal to a GET of that round, or of its catalog,
-  lists, order or report, depends on another team's list or on any fate. A team's don't depend on
-  the batch either. For a void round, that's for good. This takes as public who has sealed, and the
-  round's stage, which tells whether anything was ordered.
+  lists, order or report, depends on another team's list, on any fate, or on which compounds are
+  saved as controls. A team's don't depend on the batch either. For a void round, that's for good.
+  This takes as public who has sealed, and the round's stage, which tells whether any list has a
+  compound in the batch. The terms and prices can still give controls away, as when only a few
+  compounds are cheap enough.
 - A handler can get a saved seed only of a round that's reported. Before that, only closing and the
   function that hashes it can read it. The route that announces a round draws the seed, and that it
   tells nobody is only tested.
 
 **Proved of every route and job, and checked again on every change to the data**
-- Terms, catalogs, sealed lists, batches, fates and results never change once they're saved.
+- Terms, catalogs, sealed lists, batches, controls, fates and results never change once they're saved.
 - Nobody has two roles in a round. A list comes from its own team before closing, and a result
   from the laboratory, with one for each compound of the batch.
-- A batch is saved only if it isn't empty, and its round has at least two lists.
+- A batch is saved only if its round has at least two lists, and one of them has a compound in it.
 - A round becomes void only at its deadline or with every list, and then stays void.
 - A round is reported, which unseals its lists, just when it has results. One that's testing has a
   batch, and one that's open or void has none. This proof is for data that only this service has
@@ -175,11 +229,12 @@ been drafted from one list, or reported with an empty batch and no word from its
 - That an empty `ORGANIZERS` means nobody, and that its names match as they do in a login.
 - Which refusal each request to a void round gets, and that older rounds go on as they were.
 - That the terms and the catalog read back as they were saved.
-- That the seed is random, that `seed_sha256` and the teams' keys are the hashes given above, and
-  that the seed is in no earlier reply and no log.
-- That no other request gives away a sealed list, or what it did to the batch.
+- That the seed is random, that `seed_sha256` and the teams' and compounds' keys are the hashes
+  given above, and that the seed is in no earlier reply and no log.
+- That no other request gives away a sealed list, what it did to the batch, or the controls.
+- That L between two teams is the difference of their points, and how often luck gives a clear lead.
 - Which of the teams that named a compound has it marked as ordered.
 - Closing at the deadline, callers who race, crashes and disk faults, the largest round, and more
   data than fits in memory.
 
-The draft and the comparison are also tested against plain models.
+The draw, the draft, the standings and the leads are also tested against plain models.

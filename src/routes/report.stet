@@ -19,7 +19,8 @@ pub fn add_routes(edit router: http.Router<Text>) {
   router.with(http.Options { time_limit: 60s }, group => group.read("GET /rounds/:id/report", show))
 }
 
-// The rank and the next two fields are null for a team that isn't ranked.
+// The rank and the next two fields are null for a team that isn't ranked. `beats_controls` is null
+// if there's too little to compare.
 pub data TeamReport {
   team: Text,
   rank: Int?,
