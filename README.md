@@ -195,7 +195,8 @@ round, 2 MiB for a list and 1 MiB for results.
   tells nobody is only tested.
 
 **Proved of every route and job, and checked again on every change to the data**
-- Terms, catalogs, sealed lists, batches, controls, fates and results never change once they're saved.
+- Terms, catalogs, sealed lists, batches, controls, fates and results never change once they're
+  saved.
 - Nobody has two roles in a round. A list comes from its own team before closing, and a result
   from the laboratory, with one for each compound of the batch.
 - A batch is saved only if its round has at least two lists, and one of them has a compound in it.
