@@ -47,6 +47,15 @@ pub fn viewer_for(state: State, member_id: Str, round_id: Str) -> Viewer {
   Viewer { reader, member_id, role, round }
 }
 
+// None unless the member organized this round, whether or not it exists.
+pub fn organizer_viewer_for(state: State, member_id: Str, round_id: Str) -> Viewer? {
+  viewer = viewer_for(state, member_id, round_id) catch error.Error { status: 404, .. } {
+    return none
+  }
+
+  if viewer.role is :organizer { viewer } else { none }
+}
+
 pub fn Viewer.round_id(self) -> Str { @reader.owner }
 
 pub fn Viewer.require_role(self, role: Role) {

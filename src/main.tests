@@ -1008,6 +1008,57 @@ test "until the results are in, no reply tells which controls were drawn, or how
   })
 }
 
+// The example's terms, with this JSON for `earlier_rounds`.
+fn example_after(earlier: Str) -> Text {
+  example_round.replace(`"min_depth": 2`, `"min_depth": 2, "earlier_rounds": ` + earlier)
+}
+
+// The JSON list of the ids in these rounds' paths.
+fn ids_of(rounds: [Str]) -> Text {
+  json.encode(rounds.map(round => Text(round.trim_prefix("/rounds/"))))
+}
+
+// A refusal's status and field, as in "400 catalog".
+fn fault_of(reply: Reply) -> Text {
+  if reply.status() < 400 { "not refused" } else { "{reply.status()} {reply.text_at("field")}" }
+}
+
+test "an announcement can list only rounds that its caller organized, once each" {
+  with_server(() => {
+    (cast, pat) = (sign_up_cast(), sign_up("pat"))
+    own = cast.announce_example()
+
+    // Olga has no part in Pat's first round, is a team in the second, and tests the third.
+    pats = [
+      Text(example_round),
+      example_round.replace(`"bo"`, `"olga"`),
+      example_round.replace(`"lab": "lab"`, `"lab": "olga"`),
+    ].map(terms => "/rounds/{pat.post("/rounds", terms).text_at("id")}")
+
+    before = cast.olga.get("/rounds")
+    expect before.int_at("rounds.size") == 3
+    unknown = cast.olga.post("/rounds", example_after(`["0668a13e0a03b8069590359e87b30000"]`))
+    expect fault_of(unknown) == "400 earlier_rounds[0]"
+    for other in pats + ["", "x".repeat(10_000)] {
+      refusal = cast.olga.post("/rounds", example_after(ids_of([other])))
+      expect refusal.status() == 400 and refusal.body == unknown.body
+    }
+
+    for (earlier, field) in [
+      (ids_of([own, own]), "earlier_rounds[1]"),
+      (ids_of([own, pats[1], own]), "earlier_rounds[1]"),
+      (json.quote(own.trim_prefix("/rounds/")), "earlier_rounds"),
+      (Text("null"), "earlier_rounds"),
+      (Text("[1]"), "earlier_rounds[0]"),
+    ] {
+      expect fault_of(cast.olga.post("/rounds", example_after(earlier))) == "400 {field}"
+    }
+
+    expect cast.olga.get("/rounds").body == before.body
+    expect cast.olga.post("/rounds", example_after(ids_of([own]))).status() == 201
+  })
+}
+
 test "when organizers are listed, nobody else can announce a round" {
   scenarios.run(main, settings: ["ORGANIZERS=OLGA,pat"], () => {
     (cast, impostor) = (sign_up_cast(), sign_up("\u{43e}lga".percent_encode()))  // A Cyrillic o.
@@ -1373,6 +1424,7 @@ fn set_up_customer(name: Str) -> Customer {
   cast.seal_all(void)
   expect cast.olga.post("{void}/close", "").text_at("stage") == "void"
 
+  terms = terms.replace(`"catalog"`, `"earlier_rounds": ` + ids_of([void]) + `, "catalog"`)
   for steps in reverse 0..4 {
     round = "/rounds/{cast.olga.post("/rounds", terms).text_at("id")}"
     if steps >= 1 { cast.seal_all(round) }
@@ -1390,7 +1442,7 @@ test "no route lets the people of one round see or change another" {
   set_time_limit(5m)
 
   // An organizer may name any member, since one laboratory or team can serve many organizers.
-  // Those names are all that this route looks up.
+  // This also lets off the ids in `earlier_rounds`, which have a scene of their own.
   access_test.run(with_server, set_up_customer, [:shared("POST /rounds")])
 }
 

@@ -14,6 +14,7 @@ import /src/round {
 }
 import /src/seed
 import /src/state { database, State }
+import ./earlier_rounds
 import ./refusals { bad_field }
 
 pub fn add_routes(edit router: http.Router<Text>) {
@@ -58,6 +59,7 @@ data NewRound is Json {
   min_depth: Places,
   controls: ControlCount = 0,
   catalog: CatalogEntries,
+  earlier_rounds: List<Text> = [],
 }
 
 pub data RoundReply is Json {
@@ -107,7 +109,9 @@ fn save_round(edit state: State, tx: Tx, id: Str, new: NewRound, catalog: Catalo
       and has_entries(saved, new.catalog)
   }
 
-  state.rounds.insert(id, Private(id, Round { terms: new.terms(tx) }))
+  terms = new.terms(tx)
+  _ = earlier_rounds.find(state, tx.user_id, new.earlier_rounds)
+  state.rounds.insert(id, Private(id, Round { terms }))
   state.catalogs.insert(id, Private(id, catalog))
 }
 
