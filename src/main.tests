@@ -8,7 +8,8 @@ import server/access_test { Customer }
 import server/request_search
 import server/scenarios { Reply, TestClient, anonymous, as_user, day, hour, kill, start, wait }
 import server/two_worlds
-import ./catalog { Code }
+import ./catalog { Code, Structure }
+import ./round { Cents, Milligrams }
 import ./routes/rounds { CatalogEntry }
 
 with scenarios
@@ -1026,7 +1027,7 @@ fn fault_of(reply: Reply) -> Text {
 test "an announcement can list only rounds that its caller organized, once each" {
   with_server(() => {
     (cast, pat) = (sign_up_cast(), sign_up("pat"))
-    own = cast.announce_example()
+    own = cast.report_example()
 
     // Olga has no part in Pat's first round, is a team in the second, and tests the third.
     pats = [
@@ -1056,6 +1057,190 @@ test "an announcement can list only rounds that its caller organized, once each"
 
     expect cast.olga.get("/rounds").body == before.body
     expect cast.olga.post("/rounds", example_after(ids_of([own]))).status() == 201
+  })
+}
+
+const the_seven = "A1 A2 E1 K1 N1 N2 P1"
+
+fn entry_of(code: Str) -> CatalogEntry {
+  (family, cost_cents): (Code, Cents) = match code {
+    "A1" | "A2" | "a1" => ("amides", 9_000)
+    "C1" => ("ethers", 100)
+    "E1" => ("esters", 12_000)
+    "K1" => ("ketones", 15_000)
+    "N1" | "N2" => ("nitriles", 7_000)
+    "P1" => ("phenols", 5_000)
+    else => panic("no test has this compound")
+  }
+
+  structure: Structure = if code == "A1" { "CC(N)=O" } else { "" }
+  stock_mg: Milligrams = if code == "A2" { 1 } else { 10 }
+  CatalogEntry { id: Code(code), family, cost_cents, stock_mg, structure }
+}
+
+// The example's terms, with these earlier rounds and a catalog of these compounds.
+fn terms_after(rounds: [Str], codes: Str = the_seven) -> Text {
+  (terms, _) = example_after(ids_of(rounds)).cut_text(`"catalog"`)
+  terms + `"catalog": ` + json.encode(codes.words().map(entry_of)) + "}"
+}
+
+fn Cast.announce_on(self, terms: Str) -> Text {
+  reply = @olga.post("/rounds", terms)
+  expect reply.status() == 201
+  "/rounds/{reply.text_at("id")}"
+}
+
+// Announces a round, and returns the ids in its catalog.
+fn Cast.left_by(self, terms: Str) -> Text {
+  catalog = @olga.get("{@announce_on(terms)}/catalog")
+  List.filled_by(catalog.int_at("catalog.size"), at => catalog.text_at("catalog.{at}.id")).join(" ")
+}
+
+const example_results = """
+  \{"results": [
+    \{"compound": "A1", "solubility_um": 250.5}, \{"compound": "E1", "failed": true},
+    \{"compound": "K1", "solubility_um": 140}, \{"compound": "P1", "solubility_um": 3.2}
+  ]}
+  """
+
+// Returns the path of a round that has ordered A1, E1, K1 and P1, and any controls.
+fn Cast.close_example(self, terms: Str = example_round) -> Text {
+  round = @announce_on(terms)
+  @seal_example(round)
+  expect @olga.post("{round}/close", "").text_at("stage") == "testing"
+  round
+}
+
+fn Cast.report_example(self) -> Text {
+  round = @close_example()
+  expect @lab.post("{round}/results", example_results).status() == 204
+  round
+}
+
+fn Cast.close_second_round(self, round: Str) {
+  expect seal(@ann, round, "E1 N1").status() == 201
+  expect seal(@bo, round, "N2 E1").status() == 201
+  expect @olga.post("{round}/close", "").text_at("stage") == "testing"
+}
+
+test "a second round goes on without what the first measured, and the first is as it was" {
+  with_server(() => {
+    cast = sign_up_cast()
+    first = cast.report_example()
+    paths = ["", "/catalog", "/order", "/report", "/lists/ann"]
+    before = paths.map(path => cast.olga.get("{first}{path}").body)
+
+    second = cast.announce_on(terms_after([first]))
+    left = json.encode("A2 E1 N1 N2".words().map(entry_of))
+    expect cast.ann.get("{second}/catalog").json_at("catalog") == left
+    kill()
+    start([])
+    expect cast.ann.get("{second}/catalog").json_at("catalog") == left
+    expect not cast.olga.get(second).contains("earlier")
+
+    expect fault_of(seal(cast.ann, second, "N1 A1")) == "400 compounds[1]"
+    cast.close_second_round(second)
+    order = cast.lab.get("{second}/order")
+    expect ordered_codes(order) == "E1 N1 N2" and order.int_at("total_cents") == 26_000
+    expect paths.map(path => cast.olga.get("{first}{path}").body) == before
+  })
+}
+
+test "each listed round leaves out what it measured, and the rounds that it listed don't count" {
+  with_server(() => {
+    cast = sign_up_cast()
+    first = cast.report_example()
+    second = cast.announce_on(terms_after([first]))
+    cast.close_second_round(second)
+    results = """
+      \{"results": [
+        \{"compound": "E1", "solubility_um": 150},
+        \{"compound": "N1", "failed": true},
+        \{"compound": "N2", "solubility_um": 3}
+      ]}
+      """
+    expect cast.lab.post("{second}/results", results).status() == 204
+
+    expect cast.left_by(terms_after([first, second])) == "A2 N1"
+    expect cast.left_by(terms_after([second, first])) == "A2 N1"
+    expect cast.left_by(terms_after([second])) == "A1 A2 K1 N1 P1"
+    expect cast.left_by(terms_after([])) == the_seven
+    without_field = terms_after([]).replace(`"earlier_rounds": [],`, "")
+    expect not without_field.contains("earlier") and cast.left_by(without_field) == the_seven
+  })
+}
+
+test "a control that nobody named is left out too" {
+  with_server(() => {
+    cast = sign_up_cast()
+    six = "A1 A2 C1 E1 K1 P1"
+    round =
+      cast.close_example(terms_after([], six).replace(`"places": 4`, `"places": 20, "controls": 1`))
+    results = example_results.replace("]", `, {"compound": "C1", "solubility_um": 1}]`)
+    expect cast.lab.post("{round}/results", results).status() == 204
+    expect controls_in(cast.olga.get("{round}/report")) == "C1"
+    expect cast.left_by(terms_after([round], six)) == "A2 E1"
+  })
+}
+
+test "a round that has no order leaves nothing out" {
+  with_server(() => {
+    cast = sign_up_cast()
+    (open, void) = (cast.announce_example(), cast.announce_example(budget_cents: 0))
+    expect seal(cast.ann, open, "A1 E1 K1").status() == 201
+    cast.seal_example(void)
+    expect cast.olga.post("{void}/close", "").text_at("stage") == "void"
+
+    expect cast.left_by(terms_after([open, void])) == the_seven
+    expect cast.left_by(terms_after([open, void, cast.report_example()])) == "A2 E1 N1 N2"
+  })
+}
+
+test "a catalog has to be valid as it's sent, and to have something left" {
+  with_server(() => {
+    cast = sign_up_cast()
+    first = cast.report_example()
+    for (terms, field) in [
+      (terms_after([first], "A1 K1"), "catalog"),
+      (terms_after([first], "A1 N1 N2 A1"), "catalog[3].id"),
+      (terms_after([first], "N1 A1").replace("9000", "-1"), "catalog[1].cost_cents"),
+    ] {
+      expect fault_of(cast.olga.post("/rounds", terms)) == "400 {field}"
+    }
+
+    expect cast.olga.get("/rounds").int_at("rounds.size") == 1
+  })
+}
+
+test "compounds match by their exact ids, and those that stay are as they were sent" {
+  with_server(() => {
+    cast = sign_up_cast()
+    first = cast.report_example()
+    expect cast.left_by(terms_after([first], "A1 a1 N1").replace("9000", "9500")) == "a1 N1"
+
+    terms = terms_after([first], "N2 A1 E1 A2")
+      .replace("amides", "amines")
+      .replace("CC(N)=O", "CCN")
+      .replace("12000", "11000")
+    expect cast.bo.get("{cast.announce_on(terms)}/catalog").json_at("catalog") == json.encode([
+      entry_of("N2"),
+      CatalogEntry { ..entry_of("E1"), cost_cents: 11_000 },
+      CatalogEntry { ..entry_of("A2"), family: "amines" },
+    ])
+  })
+}
+
+test "a compound that was left out isn't drawn as a control" {
+  with_server(() => {
+    cast = sign_up_cast()
+
+    // There's room and money for every compound to be a control.
+    terms = terms_after([cast.report_example()])
+      .replace(`"places": 4`, `"places": 8, "controls": 7`)
+      .replace("50000", "500000")
+    round = cast.announce_on(terms)
+    cast.close_second_round(round)
+    expect controls_in(cast.report(round)) == "E1 N1 N2"
   })
 }
 
@@ -1270,6 +1455,18 @@ test "a round that was open before there were controls closes with none" {
     expect cast.olga.post("{open_without_controls}/close", "").text_at("stage") == "testing"
     expect ordered_codes(cast.lab.get("{open_without_controls}/order"))
       == "A1 A2 A3 A4 A5 A6 B1 B2 B3 B4 B5 B6"
+  })
+}
+
+test "rounds that older builds saved can be listed" {
+  with_old_data(data_before_void, cast => {
+    terms = terms_after([old_empty_round, old_open_round]).replace("2027-03-02", "2027-03-09")
+    expect cast.left_by(terms) == the_seven
+  })
+
+  with_old_data(data_before_controls, cast => {
+    terms = terms_after([reported_without_controls]).replace("2027-03-02", "2027-03-09")
+    expect cast.left_by(terms) == "E1 K1 N1 N2 P1"
   })
 }
 

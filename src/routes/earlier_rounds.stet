@@ -1,10 +1,34 @@
-// The rounds that an announcement lists in `earlier_rounds`.
+// Leaving what the rounds in `earlier_rounds` ordered out of a new round's catalog.
 import /src/access { Viewer }
+import /src/catalog { Catalog }
+import /src/round { Terms }
 import /src/state { State }
 import ./refusals { bad_field }
 
+// What's left of the catalog that was sent for a round on these terms.
+pub fn catalog_after(state: State, ids: [Text], terms: Terms, sent: Catalog) -> Catalog {
+  listed = find(state, terms.organizer.id, ids)
+  var spent = Set<Text>()
+  for viewer in listed { spent.extend(spent_in(state, viewer)) }
+
+  var left = copy sent
+  left.retain((code, _) => not spent.has(code))
+  if left.is_empty() {
+    fail bad_field("catalog", "earlier rounds ordered all of these compounds")
+  }
+
+  left
+}
+
+// The compounds of a round's order, apart from those whose measurement has failed.
+fn spent_in(state: State, viewer: Viewer) -> List<Text> {
+  if viewer.round.stage is not :reported { return [] }
+  results = access.results(state, viewer)  // There's one for each compound of the order.
+  results.keys().filter(code => results[code] is not :failed)
+}
+
 // Fails unless each id comes once, and is of a round that this member organized.
-pub fn find(state: State, member_id: Str, ids: [Text]) -> List<Viewer> {
+fn find(state: State, member_id: Str, ids: [Text]) -> List<Viewer> {
   var found = List<Viewer>()
   for at, id in ids {
     if ids[..at].has(id) { fail bad_field(field_at(at), "this round is already listed") }

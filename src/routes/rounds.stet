@@ -110,9 +110,9 @@ fn save_round(edit state: State, tx: Tx, id: Str, new: NewRound, catalog: Catalo
   }
 
   terms = new.terms(tx)
-  _ = earlier_rounds.find(state, tx.user_id, new.earlier_rounds)
+  left = earlier_rounds.catalog_after(state, new.earlier_rounds, terms, catalog)
   state.rounds.insert(id, Private(id, Round { terms }))
-  state.catalogs.insert(id, Private(id, catalog))
+  state.catalogs.insert(id, Private(id, left))
 }
 
 // Whether the limits that the batch is held to, and the rules of scoring, are the ones that were
