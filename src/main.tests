@@ -1244,6 +1244,63 @@ test "a compound that was left out isn't drawn as a control" {
   })
 }
 
+// The same terms for Cy and Dee, who have no part in the example.
+fn for_other_teams(terms: Str) -> Text { terms.replace(`["ann", "bo"]`, `["cy", "dee"]`) }
+
+test "a round that's still testing leaves out its whole order, for good" {
+  with_server(() => {
+    (cast, _) = (sign_up_cast(), sign_up("dee"))
+    first = cast.close_example()
+    terms = for_other_teams(terms_after([first]))
+    second = cast.announce_on(terms)
+    left = json.encode("A2 N1 N2".words().map(entry_of))
+    expect cast.cy.get("{second}/catalog").json_at("catalog") == left
+    expect cast.ann.get("{second}/catalog").status() == 404
+
+    expect cast.lab.post("{first}/results", example_results).status() == 204
+    expect cast.cy.get("{second}/catalog").json_at("catalog") == left
+    expect cast.left_by(terms) == "A2 E1 N1 N2"
+  })
+}
+
+test "a new catalog can't show a round's teams its order before its results are in" {
+  with_server(() => {
+    (cast, _) = (sign_up_cast(), sign_up("dee"))
+    (open, first) = (cast.announce_example(), cast.close_example())
+    terms = terms_after([open, first])
+    before = cast.olga.get("/rounds").body
+    for telling in [
+      copy terms,
+      terms.replace(`["ann", "bo"]`, `["cy", "BO"]`),
+      for_other_teams(terms).replace(`"lab": "lab"`, `"lab": "ann"`),
+      terms_after([open, first], "A2 N1"),  // This would show that A2 wasn't ordered.
+    ] {
+      refusal = cast.olga.post("/rounds", telling)
+      expect refusal_of(refusal) == "409 no_results"
+      expect refusal.text_at("field") == "earlier_rounds[1]"
+    }
+
+    // An announcement that's at fault anyway is told so.
+    for (faulty, field) in [
+      (terms_after([first, first]), "earlier_rounds[1]"),
+      (terms_after([first], "A1 E1"), "catalog"),
+    ] {
+      expect fault_of(cast.olga.post("/rounds", faulty)) == "400 {field}"
+    }
+
+    expect cast.olga.get("/rounds").body == before
+
+    // Compounds that weren't in its catalog tell nothing, and its laboratory knows the order.
+    expect cast.left_by(terms_after([first], "N1 N2")) == "N1 N2"
+    lab_as_team =
+      terms.replace(`"lab": "lab"`, `"lab": "dee"`).replace(`"ann", "bo"`, `"cy", "lab"`)
+    expect cast.left_by(lab_as_team) == "A2 N1 N2"
+
+    expect cast.lab.post("{first}/results", example_results).status() == 204
+    expect cast.left_by(terms) == "A2 E1 N1 N2"
+  })
+}
+
 test "when organizers are listed, nobody else can announce a round" {
   scenarios.run(main, settings: ["ORGANIZERS=OLGA,pat"], () => {
     (cast, impostor) = (sign_up_cast(), sign_up("\u{43e}lga".percent_encode()))  // A Cyrillic o.
@@ -1589,6 +1646,11 @@ test "until the results are in, a team can't tell what a rival's list did to the
     )
 
     expect cast.olga.post("{round}/close", "").text_at("stage") == "testing"
+
+    // Nor can it tell from a new round that would leave out the batch.
+    for codes in [the_seven, "E1 N1"] {
+      expect cast.olga.post("/rounds", terms_after([round], codes)).status() == 409
+    }
 
     // These results fit the first world's batch alone.
     results = usual_results.replace(`{"compound": "E1", "failed": true},`, "")

@@ -1,4 +1,5 @@
 // Leaving what the rounds in `earlier_rounds` ordered out of a new round's catalog.
+import error
 import /src/access { Viewer }
 import /src/catalog { Catalog }
 import /src/round { Terms }
@@ -17,14 +18,36 @@ pub fn catalog_after(state: State, ids: [Text], terms: Terms, sent: Catalog) -> 
     fail bad_field("catalog", "earlier rounds ordered all of these compounds")
   }
 
+  for at, viewer in listed {
+    if would_give_away(state, viewer, terms, sent) {
+      reason = error.conflict(
+        "this round's results aren't in, and the new catalog would show its teams its order",
+        code: "no_results",
+      )
+      fail error.with_field(reason, field_at(at))
+    }
+  }
+
   left
+}
+
+// Whether someone in the new round could read a sealed order off what its catalog lacks. This
+// doesn't look at the order, or whether the round was announced would tell them of it too.
+fn would_give_away(state: State, viewer: Viewer, terms: Terms, sent: Catalog) -> Bool {
+  access.is_order_sealed_from(viewer, terms.people())
+    and access.catalog(state, viewer).any((code, _) => sent.has(code))
 }
 
 // The compounds of a round's order, apart from those whose measurement has failed.
 fn spent_in(state: State, viewer: Viewer) -> List<Text> {
-  if viewer.round.stage is not :reported { return [] }
-  results = access.results(state, viewer)  // There's one for each compound of the order.
-  results.keys().filter(code => results[code] is not :failed)
+  match viewer.round.stage {
+    :open | :void => []
+    :testing => access.batch(state, viewer).keys()
+    :reported => {
+      results = access.results(state, viewer)  // There's one for each compound of the order.
+      results.keys().filter(code => results[code] is not :failed)
+    }
+  }
 }
 
 // Fails unless each id comes once, and is of a round that this member organized.
