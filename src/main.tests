@@ -1091,8 +1091,10 @@ fn Cast.announce_on(self, terms: Str) -> Text {
 }
 
 // Announces a round, and returns the ids in its catalog.
-fn Cast.left_by(self, terms: Str) -> Text {
-  catalog = @olga.get("{@announce_on(terms)}/catalog")
+fn Cast.left_by(self, terms: Str) -> Text { @catalog_codes(@announce_on(terms)) }
+
+fn Cast.catalog_codes(self, round: Str) -> Text {
+  catalog = @olga.get("{round}/catalog")
   List.filled_by(catalog.int_at("catalog.size"), at => catalog.text_at("catalog.{at}.id")).join(" ")
 }
 
@@ -1298,6 +1300,64 @@ test "a new catalog can't show a round's teams its order before its results are 
 
     expect cast.lab.post("{first}/results", example_results).status() == 204
     expect cast.left_by(terms) == "A2 E1 N1 N2"
+  })
+}
+
+test "a repeated announcement gets its first reply, whatever its listed rounds have done since" {
+  with_server(() => {
+    cast = sign_up_cast()
+    (olga, first) = (cast.olga.with_header("idempotency-key", "k"), cast.announce_example())
+    terms = terms_after([first], "A1 K1")
+    reply = olga.post("/rounds", terms)
+    expect reply.status() == 201
+
+    cast.seal_example(first)
+    expect cast.olga.post("{first}/close", "").status() == 200
+    expect cast.olga.post("/rounds", terms).status() == 400
+    expect olga.post("/rounds", terms).body == reply.body
+    expect olga.get("/rounds/{reply.text_at("id")}/catalog").int_at("catalog.size") == 2
+  })
+}
+
+test "an announcement that races a listed round's closing and results finds it at one stage" {
+  with_server(() => {
+    cast = sign_up_cast()
+    first = cast.announce_example()
+    cast.seal_example(first)
+    replies = simulate(only: [], () => {
+      tasks.map_index(3, at => {
+        if at > 0 { return cast.olga.post("/rounds", terms_after([first])) }
+        expect cast.olga.post("{first}/close", "").status() == 200
+        cast.lab.post("{first}/results", example_results)
+      })
+    })
+
+    expect replies[0].status() == 204
+    for reply in replies[1..] {
+      if reply.status() == 201 {
+        expect cast.catalog_codes("/rounds/{reply.text_at("id")}") is "A1 A2 E1 K1 N1 N2 P1"
+          | "A2 E1 N1 N2"
+      } else {
+        expect refusal_of(reply) == "409 no_results"
+      }
+    }
+
+    expect cast.olga.get("/rounds").int_at("rounds.size")
+      == 1 + replies.count(reply => reply.status() == 201)
+  })
+}
+
+test "whatever fails, a retried announcement saves one round, with the shorter catalog" {
+  set_time_limit(2m)
+  with_server(() => {
+    cast = sign_up_cast()
+    olga = cast.olga.with_header("idempotency-key", "k")
+    terms = terms_after([cast.report_example()])
+    _ = simulate(() => olga.post("/rounds", terms))
+
+    expect cast.catalog_codes("/rounds/{olga.post("/rounds", terms).text_at("id")}")
+      == "A2 E1 N1 N2"
+    expect olga.get("/rounds").int_at("rounds.size") == 2
   })
 }
 
