@@ -1,6 +1,6 @@
 // Runs the largest round that the limits allow through the built server, on real sockets and
 // files: 50 teams that each rank all of 10,000 compounds, for 1,536 places, with and without
-// controls.
+// controls. It also announces the largest catalog after as many full plates as can be listed.
 import exec
 import json { Json }
 import random
@@ -41,8 +41,15 @@ fn join(name: Str) -> web.Client {
 
 fn code(number: Int) -> Text { number.zero_pad(64) }
 
-fn announce(organizer: web.Client, teams: [Text], closes_at: Moment, controls: Int) -> Text {
-  catalog = List.filled_by(compound_count, number => Compound {
+fn announce(
+  organizer: web.Client,
+  teams: [Text],
+  closes_at: Moment,
+  controls: Int = 0,
+  size: Size = compound_count,
+  earlier_rounds: [Text] = [],
+) -> Text {
+  catalog = List.filled_by(size, number => Compound {
     id: code(number),
     family: code(number / 4),
     cost_cents: most_cents / places - number,
@@ -63,12 +70,13 @@ fn announce(organizer: web.Client, teams: [Text], closes_at: Moment, controls: I
     .put("min_depth", 10)
     .put("controls", controls)
     .put("catalog", catalog)
+    .put("earlier_rounds", earlier_rounds)
 
   json.parse(organizer.post("/rounds", :json(terms.finish())).body).at("id").text()
 }
 
-fn seal_all(teams: [web.Client], id: Str) {
-  var codes = List.filled_by(compound_count, code), rng = random.new(1)
+fn seal_all(teams: [web.Client], id: Str, size: Size = compound_count) {
+  var codes = List.filled_by(size, code), rng = random.new(1)
   for team in teams {
     rng.shuffle(edit codes)
     _ = team.post("/rounds/{id}/lists", :json(json.object().put("compounds", codes).finish()))
@@ -84,10 +92,12 @@ fn ordered_codes(lab: web.Client, id: Str) -> List<Text> {
   codes
 }
 
+fn has_failed(line_number: Int) -> Bool { line_number % 12 == 0 }
+
 fn send_results(lab: web.Client, id: Str) {
   var lines = List<ResultLine>()
   for at, compound in ordered_codes(lab, id) {
-    failed = at % 12 == 0
+    failed = has_failed(at)
     lines.push(ResultLine { compound, solubility_um: if failed { none } else { at % 200 }, failed })
   }
 
@@ -97,6 +107,33 @@ fn send_results(lab: web.Client, id: Str) {
 fn controls_in(report: [u8]) -> Int {
   parsed = json.parse(report)
   ["successes", "misses", "failed"].sum(outcome => parsed.at("controls").at(outcome).int())
+}
+
+// An organizer's 100th round lists the other 99. Two of the teams play those, and two play it.
+fn announce_after_full_plates(lab: web.Client, names: [Text], teams: [web.Client]) {
+  (organizer, closes_at) = (join("pat"), Clock.now() + 24h)
+  var ids = List<Text>(), spent = Set<Text>()
+  for number in 0..99 {
+    size = 3_200 + number  // That fills a plate, which can hold two of each four compounds.
+    id = announce(organizer, names[..2], closes_at, size: size)
+    seal_all(teams[..2], id, size)
+    _ = organizer.post("/rounds/{id}/close", :empty)
+    is_reported = number % 2 == 0
+    if is_reported { send_results(lab, id) }
+    for at, compound in ordered_codes(lab, id) {
+      if not (is_reported and has_failed(at)) { _ = spent.add(compound) }
+    }
+
+    ids.push(id)
+  }
+
+  last = announce(organizer, names[2..4], closes_at, earlier_rounds: ids)
+  catalog = json.parse(lab.get("/rounds/{last}/catalog").body)
+  var left = List<Text>()
+  for entry in catalog.at("catalog").items() { left.push(entry.at("id").text()) }
+  if left != List.filled_by(compound_count, code).filter(compound => not spent.has(compound)) {
+    panic("the wrong compounds were left out")
+  }
 }
 
 fn main() {
@@ -128,6 +165,8 @@ fn main() {
   _ = exec.stop(server, :kill, 0s)
   server = start()
   if teams[1].get("/rounds/{id}/report").body != report { panic("a restart changed the report") }
+
+  announce_after_full_plates(lab, names, teams)
 
   while json.parse(lab.get("/rounds/{timed}").body).at("stage").text() == "open" {
     if Clock.now() > deadline + 60s { panic("the round didn't close at its deadline") }
