@@ -106,8 +106,52 @@ fn save_round(edit state: State, tx: Tx, id: Str, new: NewRound, catalog: Catalo
     state.saved_round(id) is some(round)
       and new.has_numbers_of(round.terms)
       and state.saved_catalog(id) is some(saved)
-      and has_entries(saved, new.catalog)
+      and (every code, _ in saved { catalog.has(code) })
+      and every entry in new.catalog {
+        if earlier_rounds.is_spent(old state, new.earlier_rounds, entry.id) {
+          not saved.has(entry.id)
+        } else {
+          has_entry(saved, entry)
+        }
+      }
   }
+
+  // Nobody pays again for what a listed round measured. Lists, controls and the batch are all
+  // proved to come from the saved catalog.
+  claim if succeeds {
+    every earlier in new.earlier_rounds {
+      if (old state).saved_round(earlier)?.stage == :reported
+          and (old state).saved_results(earlier) is some(results) {
+        every code, measurement in results {
+          measurement is :failed or state.saved_catalog(id)?.get(code) is none
+        }
+      }
+    }
+  }
+
+  // A member learns nothing of another's round by listing it, and nor do the teams of a round
+  // that's testing.
+  claim if succeeds {
+    earlier_rounds.are_organized_by(old state, new.earlier_rounds, tx.user_id)
+      and state.saved_round(id) is some(round)
+      and every earlier in new.earlier_rounds {
+        not earlier_rounds.is_exposed(old state, earlier, round.terms, catalog)
+      }
+  }
+
+  // It adds one round and its catalog, or else changes nothing.
+  claim if fails { identical(state, old state) }
+  claim if succeeds {
+    (old state).rounds.row(id) is none and (old state).catalogs.row(id) is none
+  }
+
+  claim state.rounds.differs_only_at((old state).rounds, id)
+    and state.catalogs.differs_only_at((old state).catalogs, id)
+    and identical(state.lists, (old state).lists)
+    and identical(state.batches, (old state).batches)
+    and identical(state.fates, (old state).fates)
+    and identical(state.controls, (old state).controls)
+    and identical(state.results, (old state).results)
 
   terms = new.terms(tx)
   left = earlier_rounds.catalog_after(state, new.earlier_rounds, terms, catalog)
@@ -130,19 +174,23 @@ spec fn NewRound.has_numbers_of(self, terms: Terms) -> Bool {
 }
 
 spec fn has_entries(catalog: Catalog, entries: [CatalogEntry]) -> Bool {
-  catalog.size == entries.size and every entry in entries {
-    catalog.get(entry.id) is some(compound)
-      and compound.family == entry.family
-      and compound.cost_cents == entry.cost_cents
-      and compound.stock_mg == entry.stock_mg
-      and compound.structure == entry.structure
-  }
+  catalog.size == entries.size and every entry in entries { has_entry(catalog, entry) }
+}
+
+spec fn has_entry(catalog: Catalog, entry: CatalogEntry) -> Bool {
+  catalog.get(entry.id) is some(compound)
+    and compound.family == entry.family
+    and compound.cost_cents == entry.cost_cents
+    and compound.stock_mg == entry.stock_mg
+    and compound.structure == entry.structure
 }
 
 // Fails unless a round could be run on these terms.
 fn NewRound.terms(self, tx: Tx) -> Terms {
   claim if succeeds { @has_numbers_of(result) }
-  claim if succeeds { result.has_one_role_each() }
+  claim if succeeds {
+    result.has_one_role_each() and result.organizer.id == tx.user_id
+  }
 
   if @closes_at <= tx.now {
     fail bad_field("closes_at", "closes_at must be in the future")
