@@ -129,8 +129,7 @@ fn save_round(edit state: State, tx: Tx, id: Str, new: NewRound, catalog: Catalo
     }
   }
 
-  // A member learns nothing of another's round by listing it, and nor do the teams of a round
-  // that's testing.
+  // Only the caller's own rounds count, and none whose order this would show to its teams.
   claim if succeeds {
     earlier_rounds.are_organized_by(old state, new.earlier_rounds, tx.user_id)
       and state.saved_round(id) is some(round)
@@ -139,10 +138,14 @@ fn save_round(edit state: State, tx: Tx, id: Str, new: NewRound, catalog: Catalo
       }
   }
 
-  // It adds one round and its catalog, or else changes nothing.
+  // It adds one open round and its catalog, or else changes nothing.
   claim if fails { identical(state, old state) }
   claim if succeeds {
-    (old state).rounds.row(id) is none and (old state).catalogs.row(id) is none
+    (old state).rounds.row(id) is none
+      and (old state).catalogs.row(id) is none
+      and state.saved_round(id) is some(round)
+      and round.stage is :open
+      and round.terms.has_one_role_each()
   }
 
   claim state.rounds.differs_only_at((old state).rounds, id)
