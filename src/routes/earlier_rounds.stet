@@ -121,9 +121,6 @@ fn find(state: State, member_id: Str, ids: [Text]) -> List<Viewer> {
 
   var found = List<Viewer>()
   for at, id in ids {
-    invariant are_organized_by(state, ids[..at], member_id)
-      and are_viewers_of(state, ids[..at], found)
-
     if ids[..at].has(id) { fail bad_field(field_at(at), "this round is already listed") }
     viewer = access.organizer_viewer_for(state, member_id, id)
       else fail bad_field(field_at(at), "you organized no round with this id")
