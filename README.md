@@ -63,6 +63,19 @@ Go down that list, and take compounds until you have `controls` of them or it en
 that's short of stock, whose family is full, or that would bring their cost above `budget_cents` ×
 `controls` ÷ `places`, rounded down. Those that you took have `control` true in the report.
 
+## Another plate
+So as not to pay twice for a compound, an announcement may give `earlier_rounds`, a list of ids of
+rounds that you organized. It's empty by default. What those rounds ordered, controls included, is
+left out of the new catalog, and the round is then just as if you had sent the shorter one.
+- A compound whose measurement failed can be tried again, unless another listed round leaves it out.
+- A round that's open or void leaves nothing out. Nor do the rounds that a listed one had listed.
+- Compounds match by their exact id, whatever their price, family or structure is now.
+- The catalog has to be valid as it's sent, and gets 400 if nothing is left of it. So does an id
+  that's repeated, unknown or another organizer's, with a `field` such as `earlier_rounds[1]`.
+- A round that's still `testing` leaves out its whole order, which its teams mustn't learn yet. So
+  if one of them is in the new round, and you send any compound of that round's catalog, you get 409
+  `no_results`. Announce it again once the results are in.
+
 ## Which leads are clear
 Even among equally good teams, one usually comes first. So the report also says which leads are more
 than chance. **A lead that isn't clear may still be real,** since a small batch often can't tell. And
@@ -118,6 +131,19 @@ as $bo $round/report
 ```
 Ann comes first with 3 points at a depth of 2, and Bo has 1. Both are credited with A1.
 
+```sh
+next=/rounds/$(as $olga /rounds --json '{
+  "title": "Summer plate", "lab": "lab", "teams": ["ann", "bo"], "closes_at": "2099-01-01T00:00:00Z",
+  "places": 4, "budget_cents": 50000, "max_per_family": 2, "sample_mg": 2,
+  "success_um": 100, "min_depth": 2, "earlier_rounds": ["'${round#/rounds/}'"],
+  "catalog": [
+    {"id": "A1", "family": "amides", "cost_cents": 9000, "stock_mg": 10},
+    {"id": "E1", "family": "esters", "cost_cents": 12000, "stock_mg": 10},
+    {"id": "N1", "family": "nitriles", "cost_cents": 7000, "stock_mg": 10}]}' | field id)
+as $ann $next/catalog
+```
+This second round's catalog is E1, which failed in the first, and N1. A1 was measured, so it's out.
+
 ## Routes
 | Route | Who | What |
 |-|-|-|
@@ -144,6 +170,16 @@ catalog. A member may organize 100 rounds. A request's JSON, with its escapes, m
 round, 2 MiB for a list and 1 MiB for results.
 
 ## What's proved, and what isn't
+**Proved of announcing**
+- The saved catalog is just the compounds that were sent, each as it was sent, less those that a
+  listed round has ordered and has no failed measurement of. So it has none that a listed round had
+  measured by then, and lists, controls and the batch come only from that catalog.
+- A round is saved only if its organizer organized each listed round, and listed it once.
+- None is saved that lists a round that's testing, has one of its teams, and was sent a compound of
+  its catalog. That doesn't stop the new round's people from passing on what they see.
+- Announcing adds one round and its catalog and changes no other round's rows. If it's refused, it
+  saves nothing.
+
 **Proved of the batch**
 - The limits and prices that are saved for a round are the ones that its organizer sent. Every batch
   that's saved is within that budget and those places, has nothing that's out of stock, and keeps to
@@ -229,7 +265,8 @@ been drafted from one list, or reported with an empty batch and no word from its
   closes early, and which rounds `GET /rounds` lists.
 - That an empty `ORGANIZERS` means nobody, and that its names match as they do in a login.
 - Which refusal each request to a void round gets, and that older rounds go on as they were.
-- That the terms and the catalog read back as they were saved.
+- That the terms and the catalog read back as they were saved, and in the order that they were sent.
+- Which refusal a bad `earlier_rounds` gets, and that an unknown id gets the same as another's.
 - That the seed is random, that `seed_sha256` and the teams' and compounds' keys are the hashes
   given above, and that the seed is in no earlier reply and no log.
 - That no other request gives away a sealed list, what it did to the batch, or the controls.
