@@ -175,8 +175,8 @@ round, 2 MiB for a list and 1 MiB for results.
   listed round has ordered and has no failed measurement of. So it has none that a listed round had
   measured by then, and lists, controls and the batch come only from that catalog.
 - A round is saved only if its organizer organized each listed round, and listed it once.
-- None is saved that lists a round that's testing, has one of its teams, and was sent a compound of
-  its catalog. That doesn't stop the new round's people from passing on what they see.
+- If a listed round is testing and offered a compound that was sent, none of its teams is in the new
+  round. That doesn't stop the new round's people from passing on what they see.
 - Announcing adds one round and its catalog and changes no other round's rows. If it's refused, it
   saves nothing.
 
