@@ -171,12 +171,12 @@ round, 2 MiB for a list and 1 MiB for results.
 
 ## What's proved, and what isn't
 **Proved of announcing**
-- The saved catalog is just the compounds that were sent, each as it was sent, less those that a
-  listed round has ordered and has no failed measurement of. So it has none that a listed round had
-  measured by then, and lists, controls and the batch come only from that catalog.
+- The saved catalog is the one that was sent, less what the listed rounds have ordered. An order
+  doesn't count against a compound whose measurement failed in that round.
+- So nothing that a listed round had measured by then can be named, drawn as a control or ordered.
 - A round is saved only if its organizer organized each listed round, and listed it once.
-- If a listed round is testing and offered a compound that was sent, none of its teams is in the new
-  round. That doesn't stop the new round's people from passing on what they see.
+- If a listed round is testing, and the catalog that's sent shares a compound with its own, none of
+  its teams is in the new round. Its order can still get out, as "Where the proofs stop" says.
 - Announcing adds one round and its catalog and changes no other round's rows. If it's refused, it
   saves nothing.
 
@@ -185,31 +185,29 @@ round, 2 MiB for a list and 1 MiB for results.
   that's saved is within that budget and those places, has nothing that's out of stock, and keeps to
   the limit for each family.
 - Sealing saves a list as it was sent, and only if all its compounds are in the catalog.
-- Only closing saves a batch. It's the controls and the draft of all the lists that were sealed for
-  that round, with the teams sorted by their keys from the seed, and each team is given the fates of
-  its own list.
-- The controls are the ones that the walk above takes, with the catalog sorted by its keys from the
-  seed, so no list changes them. They're no more than were asked for, keep to their share of the
-  budget, and are all in the batch. A team that names one has it marked as shared.
+- Only closing saves a batch. It's the controls and the draft of all that round's sealed lists, in
+  the seed's order of turns. Each team gets the fates of its own list.
+- The controls are drawn as "Controls" says, so no list changes them. They're no more than were
+  asked for, keep to their share of the budget, and are all in the batch. A team that names one has
+  it marked as shared.
 - Closing makes a round void just when it has fewer than two lists, or none of them has a compound
   in the batch.
 - Apart from the controls, the draft orders only compounds from those lists, and marks each as
   ordered on just one list. All are at the catalog's prices.
-- Turns are equal, whichever limit runs out first. A compound is left out only if it's short of
-  stock, or the controls and the turns before its own left too few places, too little money or no
-  room in its family. Its fate names a limit that did stop it. By that turn, no rival has had more
-  than one turn beyond its team's. Equal turns aren't equal spending.
+- Turns are equal, though spending may not be. A team loses a compound only if it's short of stock,
+  or if the controls and earlier turns left no place, money or room in its family. By then no rival
+  is more than one turn ahead. The compound's fate names a limit that did stop it.
 - The order has each compound of the saved batch once, sorted by id, with its price and their total.
 
 **Proved of the results and the report**
-- The saved results are the lines that the laboratory sent. The check on those lines accepts just
-  the answers that have a solubility or a failure for each ordered compound, once.
+- The saved results are the lines that the laboratory sent. They pass their check just when each
+  ordered compound has one line, with a solubility or a failure, and there are no other lines.
 - Each team that sealed a list has a row in the report, with the numbers of its own list. The rows
   go by rank. Each tested compound has a row with its own result, and `named_by` has just the teams
   that named it.
 - A success adds one to the credit of each list that names the compound, and of no other.
-- A failed measurement leaves all successes, misses, points and ranks, the depth and each
-  comparison of a lead as they would be had the compound not been tested.
+- A failed measurement is scored as if the compound had no result. It plays no part in successes,
+  misses, points, ranks, the depth or a lead. It has still used its place in the batch.
 - Ranked teams get their points and `successes_at_depth` at one depth, which is the greatest that
   they all reach. A team's rank is one more than the number of teams with more points, and more or
   earlier successes never earn fewer points.
@@ -220,15 +218,13 @@ round, 2 MiB for a list and 1 MiB for results.
 
 **Proved of secrets**
 - A member's id opens only the rounds that they take part in.
-- Until a round's results are in, no reply or refusal to a GET of that round, or of its catalog,
-  lists, order or report, depends on another team's list, on any fate, or on which compounds are
-  saved as controls. A team's don't depend on the batch either. For a void round, that's for good.
-  This takes as public who has sealed, and the round's stage, which tells whether any list has a
-  compound in the batch. The terms and prices can still give controls away, as when only a few
-  compounds are cheap enough.
-- A handler can get a saved seed only of a round that's reported. Before that, only closing and the
-  function that hashes it can read it. The route that announces a round draws the seed, and that it
-  tells nobody is only tested.
+- Until a round's results are in, reading its terms, catalog, lists, order or report tells a team
+  nothing of a rival's list, the batch, any fate or which compounds are controls. Nor do the
+  refusals. For a void round, that's for good. "Where the proofs stop" says what does show.
+- The same goes for the laboratory and the organizer, except that they see the order. It's made from
+  the lists, so it shows them compounds that teams named, but not whose they are or how they ranked.
+- The seed is read only to close a round, to hash it, and once the results are in. That it gets into
+  no earlier reply or log is only tested.
 
 **Proved of every route and job, and checked again on every change to the data**
 - Terms, catalogs, sealed lists, batches, controls, fates and results never change once they're
@@ -236,7 +232,7 @@ round, 2 MiB for a list and 1 MiB for results.
 - Nobody has two roles in a round. A list comes from its own team before closing, and a result
   from the laboratory, with one for each compound of the batch.
 - A batch is saved only if its round has at least two lists, and one of them has a compound in it.
-- A round becomes void only at its deadline or with every list, and then stays void.
+- A void round stays void.
 - A round is reported, which unseals its lists, just when it has results. One that's testing has a
   batch, and one that's open or void has none. This proof is for data that only this service has
   written.
@@ -247,16 +243,20 @@ These are about changes from now on. A round that closed before there was a `voi
 been drafted from one list, or reported with an empty batch and no word from its laboratory.
 
 **Checked at run time**
-- The draft waits for the deadline or for every list. Closing tests that on every call, and so does
-  the store.
+- A round is drafted or made void only at its deadline, or once it has every list. Closing tests
+  that on every call, and so does the store.
 - An organizer has at most 100 rounds.
 
 **Where the proofs stop**
 - They start from a member's id and end at a reply's record, and they trust the library's store.
 - They're about calls that return, so they don't say that a round ever closes, or that a valid
   request is accepted.
-- The proof on GETs, in src/privacy.stet, covers the routes that it lists, and not how long they
-  take.
+- The proof of what reading a round tells covers the five GETs that it names, and not their timing.
+- Everyone in a round sees who has sealed, and its stage, which tells whether any list has a compound
+  in the batch. Prices can give the controls away, as when only a few compounds are cheap enough.
+- **Listing a round that's still testing can give its order away.** The new round's people can work
+  it out from their catalog. Its own teams can learn of it too, if they're in a third round that
+  lists only the second. To keep an order secret, list its round only once it has results.
 
 **Only tested**
 - Signing in, that each handler passes on its caller's own id and its request's own body, and the
@@ -267,9 +267,10 @@ been drafted from one list, or reported with an empty batch and no word from its
 - Which refusal each request to a void round gets, and that older rounds go on as they were.
 - That the terms and the catalog read back as they were saved, and in the order that they were sent.
 - Which refusal a bad `earlier_rounds` gets, and that an unknown id gets the same as another's.
-- That the seed is random, that `seed_sha256` and the teams' and compounds' keys are the hashes
-  given above, and that the seed is in no earlier reply and no log.
-- That no other request gives away a sealed list, what it did to the batch, or the controls.
+- That the seed is random, and that `seed_sha256`, the order of turns and the draw of controls use
+  the hashes given above.
+- That no other request gives away a sealed list, what it did to the batch, or the controls, apart
+  from the gaps above.
 - That L between two teams is the difference of their points, and how often luck gives a clear lead.
 - Which of the teams that named a compound has it marked as ordered.
 - Closing at the deadline, callers who race, crashes and disk faults, the largest round, and more
