@@ -1587,6 +1587,78 @@ test "rounds that older builds saved can be listed" {
   })
 }
 
+// The files that were left in a scene, apart from its spare room, by the last build whose draw
+// passed over dear compounds. It also took any listed round, and any `min_depth` up to `places`.
+// Its open rounds close on 2027-03-04 at 09:00.
+const data_with_old_draw = embed "../test/data_with_old_draw/"
+
+// C1 to C20 cost 100 cents, and D1 to D5 cost 10,000, which is more than the controls' share. Ann
+// sealed D1 to D5, and Bo sealed C1 and C2. Only D1 was a success.
+const reported_with_old_draw = "/rounds/0668b55be17f10103843f7109746f9f8"
+
+// The first is the example, and the second listed it under the idempotency key "after".
+const old_testing_round = "/rounds/0668b55be2d6d0626363c3b0c05a3ee1"
+const old_round_after_testing = "/rounds/0668b55be353d09753d76f08d9eda43a"
+
+// It has only A1, and a `min_depth` of 3. Its idempotency key was "short".
+const old_short_round = "/rounds/0668b55be37310935d38482ddbd48b04"
+
+// As in "C1 C2 C3".
+fn numbered(letter: Str, count: Size) -> Text {
+  List.filled_by(count, at => "{letter}{at + 1}").join(" ")
+}
+
+test "a round whose draw passed over a dear compound keeps its order, controls and fates" {
+  with_old_data(data_with_old_draw, cast => {
+    round = reported_with_old_draw
+    codes = "{numbered("C", 20)} {numbered("D", 5)}"
+    order = cast.lab.get("{round}/order")
+    expect ordered_codes(order) == codes.words().list().sorted().join(" ")
+    expect order.int_at("total_cents") == 52_000
+
+    report = cast.bo.get("{round}/report")
+    expect by_hash(report, codes)[7] == "D1"
+    expect controls_in(report) == numbered("C", 20).words().list().sorted().join(" ")
+
+    expect cast.ann.get("{round}/lists/bo").json_at("entries")
+      == `[{"compound":"C1","fate":"shared"},{"compound":"C2","fate":"shared"}]`
+    list = cast.bo.get("{round}/lists/ann")
+    for at in 0..5 { expect list.text_at("entries.{at}.fate") == "ordered" }
+  })
+}
+
+test "an old round that listed a testing one keeps its catalog, and a repeat gets its first reply" {
+  with_old_data(data_with_old_draw, cast => {
+    expect cast.catalog_codes(old_round_after_testing) == "A2 N1 N2"
+    terms = for_other_teams(terms_after([old_testing_round])).replace("2027-03-02", "2027-03-04")
+    repeat = cast.olga.with_header("idempotency-key", "after").post("/rounds", terms)
+    expect repeat.status() == 201 and repeat.body == cast.olga.get(old_round_after_testing).body
+
+    // E1 fails, and stays out.
+    expect cast.lab.post("{old_testing_round}/results", example_results).status() == 204
+    expect cast.cy.get("{old_round_after_testing}/catalog").json_at("catalog")
+      == json.encode("A2 N1 N2".words().map(entry_of))
+  })
+}
+
+test "an old round in which no list can be sealed reads as it did, and is void at its deadline" {
+  with_old_data(data_with_old_draw, cast => {
+    round = cast.olga.get(old_short_round)
+    expect round.body
+      == `{"id":"0668b55be37310935d38482ddbd48b04","stage":"open","your_role":"organizer","title":"Spring plate","organizer":"olga","lab":"lab","teams":["ann","bo"],"sealed":[],"closes_at":"2027-03-04T09:00:00.000Z","seed_sha256":"28db3e86f779c27b8f7bdfe4ab61e30b35ae3fac5b6cf0055f44ba2018c1ca78","places":4,"budget_cents":50000,"max_per_family":2,"sample_mg":2,"success_um":100.000000,"min_depth":3,"controls":0}`
+    expect cast.catalog_codes(old_short_round) == "A1"
+
+    terms = terms_after([], "A1")
+      .replace(`"min_depth": 2`, `"min_depth": 3`)
+      .replace("2027-03-02", "2027-03-04")
+    expect cast.olga.with_header("idempotency-key", "short").post("/rounds", terms).body
+      == round.body
+
+    wait(2 * day)
+    expect cast.olga.get(old_short_round).body == round.body.replace(`"open"`, `"void"`)
+  })
+}
+
 // Every write of a round, each under a key of its own, so that sending them all again is safe.
 fn Cast.play(self, round: Str) -> List<Reply> {
   [

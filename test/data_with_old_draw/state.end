@@ -1,0 +1,2 @@
+
+398766137 20544 27 3 4724
