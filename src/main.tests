@@ -1065,12 +1065,11 @@ const the_seven = "A1 A2 E1 K1 N1 N2 P1"
 fn entry_of(code: Str) -> CatalogEntry {
   (family, cost_cents): (Code, Cents) = match code {
     "A1" | "A2" | "a1" => ("amides", 9_000)
-    "C1" => ("ethers", 100)
     "E1" => ("esters", 12_000)
     "K1" => ("ketones", 15_000)
     "N1" | "N2" => ("nitriles", 7_000)
     "P1" => ("phenols", 5_000)
-    else => panic("no test has this compound")
+    else => (Code(code), 100)
   }
 
   structure: Structure = if code == "A1" { "CC(N)=O" } else { "" }
@@ -1300,6 +1299,28 @@ test "a new catalog can't show a round's teams its order before its results are 
 
     expect cast.lab.post("{first}/results", example_results).status() == 204
     expect cast.left_by(terms) == "A2 E1 N1 N2"
+  })
+}
+
+test "a round that's testing can't be listed, whoever is in the new one and whatever its catalog" {
+  with_server(() => {
+    (cast, _) = (sign_up_cast(), sign_up("dee"))
+    eight = "c0 c1 c2 c3 c4 c5 c6 c7"
+    first = cast.announce_on(terms_after([], eight))
+    expect seal(cast.ann, first, "c0 c1").status() == 201
+    expect seal(cast.bo, first, "c5 c7").status() == 201
+    expect cast.olga.post("{first}/close", "").text_at("stage") == "testing"
+
+    before = cast.olga.get("/rounds").body
+    for codes in [eight, "N1 N2"] {
+      refusal = cast.olga.post("/rounds", for_other_teams(terms_after([first], codes)))
+      expect refusal_of(refusal) == "409 no_results"
+      expect refusal.text_at("field") == "earlier_rounds[0]"
+    }
+
+    expect cast.olga.get("/rounds").body == before
+    expect cast.report(first).int_at("compounds.size") == 4
+    expect cast.left_by(for_other_teams(terms_after([first], eight))) == "c2 c3 c4 c6"
   })
 }
 
