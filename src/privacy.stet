@@ -1,7 +1,10 @@
 // Proves that no GET about a round tells its caller anything about a sealed list, about what the
-// draft made of it, or about which compounds are controls. Nothing calls this code. A new GET route
-// needs a claim here.
+// draft made of it, or about which compounds are controls, and that no new catalog does. Nothing
+// calls this code. A new GET route needs a claim here.
 import error
+import ./catalog { Catalog }
+import ./round { Terms }
+import ./routes/earlier_rounds
 import ./routes/laboratory
 import ./routes/lists
 import ./routes/report
@@ -107,4 +110,23 @@ pub fn a_report_tells_nothing(one: State, other: State, member_id: Str, id: Str)
   first = answer(() => report.report_for(one, member_id, id))
   second = answer(() => report.report_for(other, member_id, id))
   proof_only(identical(first, second))
+}
+
+// A catalog shapes its round's order, and so the catalogs after it. So it can't depend on what's
+// sealed from any member, even one who has no part in the new round. A refusal goes only to the
+// organizer, so that isn't compared.
+pub fn a_new_catalog_tells_nothing(
+  one: State,
+  other: State,
+  member_id: Str,
+  ids: [Text],
+  terms: Terms,
+  sent: Catalog,
+) -> ProofOnly<Bool> {
+  proved require look_alike(one, other, member_id)
+  claim if succeeds { result }
+
+  first = earlier_rounds.catalog_after(one, ids, terms, sent)
+  second = earlier_rounds.catalog_after(other, ids, terms, sent)
+  proof_only(every code: Text { first.get(code) == second.get(code) })
 }
