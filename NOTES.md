@@ -1,12 +1,7 @@
 # Notes
 
 ## Open questions about the spec
-- **May `earlier_rounds` list a round that's still `testing`?** The ticket would leave out its order,
-  but its teams could then read its batch off what the new catalog lacks, which rule 4 forbids. So
-  the announcement gets 409 `no_results` if one of that round's teams has any part in the new one,
-  and the catalog that's sent has a compound of that round's catalog. Otherwise its whole order is
-  left out. The new round's people can then infer that order, and could tell the earlier teams.
-  Should every `testing` round be refused, or should rule 4 give way?
+None.
 
 ## Rules that must always hold
 1. The batch never exceeds its budget or its number of places, holds nothing that's out of stock,
@@ -27,9 +22,11 @@
 13. No compound that a round in `earlier_rounds` had measured at the announcement can be named, drawn
     as a control or ordered in the new round.
 14. Announcing a round changes no earlier one, and a refused announcement saves nothing.
+15. No announcement leaves out a compound because of an order that's still sealed from its teams.
 
-Rules 4 and 8 don't reach back. A round that closed before there was a `void` stage stays as it is,
-even if it was reported with an empty batch or drafted from one list, and can still get its results.
+Rules 4, 8 and 15 don't reach back. A round that closed before there was a `void` stage stays as it
+is, even if it was reported with an empty batch or drafted from one list, and can still get its
+results. A round that's announced keeps its terms and its catalog.
 
 ## Other rules
 - Shared credit isn't split. Every team that named a compound gets its whole result.
@@ -56,9 +53,10 @@ even if it was reported with an empty batch or drafted from one list, and can st
 - Stock and prices are fixed as the round is announced. If a compound turns out to be unavailable,
   the laboratory reports it as failed.
 - Listed rounds count as they stand at the announcement. What an open one orders later stays in the
-  new catalog, and what fails later in one that's `testing` stays out.
-- `earlier_rounds` can't be null. A refusal names the first id that's at fault, and any 400 comes
-  before the 409 for a round that's `testing`.
+  new catalog.
+- `earlier_rounds` can't be null. A refusal names the first id that's at fault. The 400s for the
+  terms, the catalog as it's sent and the ids come first, then the 409, and then the 400 for nothing
+  left.
 - Compound ids and families are 1 to 64 printable ASCII characters with no spaces, and case matters.
 - A list is refused if it repeats a compound, has one that isn't in the catalog, or is shorter than
   `min_depth`. It may have one that's out of stock or unaffordable, which the draft passes over.

@@ -72,9 +72,9 @@ left out of the new catalog, and the round is then just as if you had sent the s
 - Compounds match by their exact id, whatever their price, family or structure is now.
 - The catalog has to be valid as it's sent, and gets 400 if nothing is left of it. So does an id
   that's repeated, unknown or another organizer's, with a `field` such as `earlier_rounds[1]`.
-- A round that's still `testing` leaves out its whole order, which its teams mustn't learn yet. So
-  if one of them is in the new round, and you send any compound of that round's catalog, you get 409
-  `no_results`. Announce it again once the results are in.
+- A round that's still `testing` can't be listed, since the new catalog would show its order. You
+  get 409 `no_results`, and the `field` is the first such id's place. Announce again once the results
+  are in.
 
 ## Which leads are clear
 Even among equally good teams, one usually comes first. So the report also says which leads are more
@@ -171,12 +171,11 @@ round, 2 MiB for a list and 1 MiB for results.
 
 ## What's proved, and what isn't
 **Proved of announcing**
-- The saved catalog is the one that was sent, less what the listed rounds have ordered. An order
-  doesn't count against a compound whose measurement failed in that round.
+- The saved catalog is the one that was sent, less what the listed rounds have measured. A failed
+  measurement doesn't count.
 - So nothing that a listed round had measured by then can be named, drawn as a control or ordered.
 - A round is saved only if its organizer organized each listed round, and listed it once.
-- If a listed round is testing, and the catalog that's sent shares a compound with its own, none of
-  its teams is in the new round. Its order can still get out, as "Where the proofs stop" says.
+- Which compounds are left out doesn't depend on any order or list that's still sealed.
 - Announcing adds one round and its catalog and changes no other round's rows. If it's refused, it
   saves nothing.
 
@@ -254,9 +253,8 @@ been drafted from one list, or reported with an empty batch and no word from its
 - The proof of what reading a round tells covers the five GETs that it names, and not their timing.
 - Everyone in a round sees who has sealed, and its stage, which tells whether any list has a compound
   in the batch. Prices can give the controls away, as when only a few compounds are cheap enough.
-- **Listing a round that's still testing can give its order away.** The new round's people can work
-  it out from their catalog. Its own teams can learn of it too, if they're in a third round that
-  lists only the second. To keep an order secret, list its round only once it has results.
+- Older builds let a round list one that was still testing. Such a round keeps its catalog, so it
+  can still give that order away, and so can a new round that lists it, until those results are in.
 
 **Only tested**
 - Signing in, that each handler passes on its caller's own id and its request's own body, and the

@@ -7,7 +7,7 @@ import ./draft { Fate }
 import ./measurement { Results }
 import ./organizers
 import ./plate { Batch }
-import ./round { Person, Role, Round }
+import ./round { Role, Round }
 import ./state { State }
 
 // A listed name is looked up among the members, so it takes the spellings that a login does.
@@ -93,12 +93,6 @@ pub fn batch(state: State, viewer: Viewer) -> Batch {
 
   if viewer.round.stage is :open { fail error.conflict("the round is still open", code: "open") }
   viewer.open(state.batches.get(viewer.round_id()) else panic("this stage has a batch"))
-}
-
-// Whether the round has an order, and one of these people is a team that can't see it yet.
-pub fn is_order_sealed_from(viewer: Viewer, people: [Person]) -> Bool {
-  viewer.round.stage is :testing
-    and people.any(person => viewer.round.terms.role_of(person.id) == :team)
 }
 
 // What the draft did with a team's list, which tells of its rivals' lists too. So even that team

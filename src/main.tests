@@ -1248,35 +1248,23 @@ test "a compound that was left out isn't drawn as a control" {
 // The same terms for Cy and Dee, who have no part in the example.
 fn for_other_teams(terms: Str) -> Text { terms.replace(`["ann", "bo"]`, `["cy", "dee"]`) }
 
-test "a round that's still testing leaves out its whole order, for good" {
-  with_server(() => {
-    (cast, _) = (sign_up_cast(), sign_up("dee"))
-    first = cast.close_example()
-    terms = for_other_teams(terms_after([first]))
-    second = cast.announce_on(terms)
-    left = json.encode("A2 N1 N2".words().map(entry_of))
-    expect cast.cy.get("{second}/catalog").json_at("catalog") == left
-    expect cast.ann.get("{second}/catalog").status() == 404
-
-    expect cast.lab.post("{first}/results", example_results).status() == 204
-    expect cast.cy.get("{second}/catalog").json_at("catalog") == left
-    expect cast.left_by(terms) == "A2 E1 N1 N2"
-  })
-}
-
 test "a new catalog can't show a round's teams its order before its results are in" {
   with_server(() => {
     (cast, _) = (sign_up_cast(), sign_up("dee"))
     (open, first) = (cast.announce_example(), cast.close_example())
     terms = terms_after([open, first])
     before = cast.olga.get("/rounds").body
-    for telling in [
+    for listing in [
       copy terms,
       terms.replace(`["ann", "bo"]`, `["cy", "BO"]`),
       for_other_teams(terms).replace(`"lab": "lab"`, `"lab": "ann"`),
+      terms.replace(`"lab": "lab"`, `"lab": "dee"`).replace(`"ann", "bo"`, `"cy", "lab"`),
+      for_other_teams(terms),
       terms_after([open, first], "A2 N1"),  // This would show that A2 wasn't ordered.
+      terms_after([open, first], "A1 E1"),  // This would have nothing left.
+      terms_after([open, first], "N1 N2"),
     ] {
-      refusal = cast.olga.post("/rounds", telling)
+      refusal = cast.olga.post("/rounds", listing)
       expect refusal_of(refusal) == "409 no_results"
       expect refusal.text_at("field") == "earlier_rounds[1]"
     }
@@ -1284,21 +1272,20 @@ test "a new catalog can't show a round's teams its order before its results are 
     // An announcement that's at fault anyway is told so.
     for (faulty, field) in [
       (terms_after([first, first]), "earlier_rounds[1]"),
-      (terms_after([first], "A1 E1"), "catalog"),
+      (terms_after([first], "A1 N1 A1"), "catalog[2].id"),
+      (terms_after([first]).replace(`"min_depth": 2`, `"min_depth": 5`), "min_depth"),
     ] {
       expect fault_of(cast.olga.post("/rounds", faulty)) == "400 {field}"
     }
 
     expect cast.olga.get("/rounds").body == before
 
-    // Compounds that weren't in its catalog tell nothing, and its laboratory knows the order.
-    expect cast.left_by(terms_after([first], "N1 N2")) == "N1 N2"
-    lab_as_team =
-      terms.replace(`"lab": "lab"`, `"lab": "dee"`).replace(`"ann", "bo"`, `"cy", "lab"`)
-    expect cast.left_by(lab_as_team) == "A2 N1 N2"
-
     expect cast.lab.post("{first}/results", example_results).status() == 204
     expect cast.left_by(terms) == "A2 E1 N1 N2"
+    second = cast.announce_on(for_other_teams(terms))
+    expect cast.cy.get("{second}/catalog").json_at("catalog")
+      == json.encode("A2 E1 N1 N2".words().map(entry_of))
+    expect cast.ann.get("{second}/catalog").status() == 404
   })
 }
 
@@ -1334,7 +1321,7 @@ test "a repeated announcement gets its first reply, whatever its listed rounds h
 
     cast.seal_example(first)
     expect cast.olga.post("{first}/close", "").status() == 200
-    expect cast.olga.post("/rounds", terms).status() == 400
+    expect cast.olga.post("/rounds", terms).status() == 409
     expect olga.post("/rounds", terms).body == reply.body
     expect olga.get("/rounds/{reply.text_at("id")}/catalog").int_at("catalog.size") == 2
   })

@@ -3,7 +3,6 @@
 // calls this code. A new GET route needs a claim here.
 import error
 import ./catalog { Catalog }
-import ./round { Terms }
 import ./routes/earlier_rounds
 import ./routes/laboratory
 import ./routes/lists
@@ -119,14 +118,14 @@ pub fn a_new_catalog_tells_nothing(
   one: State,
   other: State,
   member_id: Str,
+  organizer_id: Str,
   ids: [Text],
-  terms: Terms,
   sent: Catalog,
 ) -> ProofOnly<Bool> {
   proved require look_alike(one, other, member_id)
   claim if succeeds { result }
 
-  first = earlier_rounds.catalog_after(one, ids, terms, sent)
-  second = earlier_rounds.catalog_after(other, ids, terms, sent)
+  first = earlier_rounds.catalog_after(one, organizer_id, ids, sent)
+  second = earlier_rounds.catalog_after(other, organizer_id, ids, sent)
   proof_only(every code: Text { first.get(code) == second.get(code) })
 }

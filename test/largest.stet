@@ -118,10 +118,9 @@ fn announce_after_full_plates(lab: web.Client, names: [Text], teams: [web.Client
     id = announce(organizer, names[..2], closes_at, size: size)
     seal_all(teams[..2], id, size)
     _ = organizer.post("/rounds/{id}/close", :empty)
-    is_reported = number % 2 == 0
-    if is_reported { send_results(lab, id) }
+    send_results(lab, id)
     for at, compound in ordered_codes(lab, id) {
-      if not (is_reported and has_failed(at)) { _ = spent.add(compound) }
+      if not has_failed(at) { _ = spent.add(compound) }
     }
 
     ids.push(id)

@@ -129,13 +129,9 @@ fn save_round(edit state: State, tx: Tx, id: Str, new: NewRound, catalog: Catalo
     }
   }
 
-  // Only the caller's own rounds count, and none whose order this would show to its teams.
+  // Only the caller's own rounds count.
   claim if succeeds {
     earlier_rounds.are_organized_by(old state, new.earlier_rounds, tx.user_id)
-      and state.saved_round(id) is some(round)
-      and every earlier in new.earlier_rounds {
-        not earlier_rounds.is_exposed(old state, earlier, round.terms, catalog)
-      }
   }
 
   // It adds one open round and its catalog, or else changes nothing.
@@ -157,7 +153,7 @@ fn save_round(edit state: State, tx: Tx, id: Str, new: NewRound, catalog: Catalo
     and identical(state.results, (old state).results)
 
   terms = new.terms(tx)
-  left = earlier_rounds.catalog_after(state, new.earlier_rounds, terms, catalog)
+  left = earlier_rounds.catalog_after(state, tx.user_id, new.earlier_rounds, catalog)
   state.rounds.insert(id, Private(id, Round { terms }))
   state.catalogs.insert(id, Private(id, left))
 }
