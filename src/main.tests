@@ -1118,6 +1118,13 @@ fn Cast.report_example(self) -> Text {
   round
 }
 
+fn Cast.void_example(self) -> Text {
+  round = @announce_example(budget_cents: 0)
+  @seal_example(round)
+  expect @olga.post("{round}/close", "").text_at("stage") == "void"
+  round
+}
+
 fn Cast.close_second_round(self, round: Str) {
   expect seal(@ann, round, "E1 N1").status() == 201
   expect seal(@bo, round, "N2 E1").status() == 201
@@ -1308,6 +1315,40 @@ test "a round that's testing can't be listed, whoever is in the new one and what
     expect cast.olga.get("/rounds").body == before
     expect cast.report(first).int_at("compounds.size") == 4
     expect cast.left_by(for_other_teams(terms_after([first], eight))) == "c2 c3 c4 c6"
+  })
+}
+
+const the_five = "A1 A2 E1 K1 P1"
+
+fn with_min_depth(terms: Str, min_depth: Int) -> Text {
+  terms.replace(`"min_depth": 2`, `"min_depth": ` + "{min_depth}")
+}
+
+test "a round that's open can't be listed, and a void one can" {
+  with_server(() => {
+    cast = sign_up_cast()
+    (reported, open, void) = (cast.report_example(), cast.announce_example(), cast.void_example())
+    before = cast.olga.get("/rounds").body
+    for terms in [
+      terms_after([reported, open], the_five),
+      with_min_depth(terms_after([reported, open], the_five), 3),
+      terms_after([reported, open], "A1 K1"),
+    ] {
+      refusal = cast.olga.post("/rounds", terms)
+      expect refusal_of(refusal) == "409 no_results"
+      expect refusal.text_at("field") == "earlier_rounds[1]"
+    }
+
+    expect fault_of(cast.olga.post("/rounds", terms_after([open, "unknown"], the_five)))
+      == "400 earlier_rounds[1]"
+    expect cast.olga.get("/rounds").body == before
+    expect cast.left_by(terms_after([void, reported], the_five)) == "A2 E1"
+
+    // The first of several is the one that's named.
+    testing = cast.close_example()
+    for terms in [terms_after([open, testing]), terms_after([testing, open])] {
+      expect fault_of(cast.olga.post("/rounds", terms)) == "409 earlier_rounds[0]"
+    }
   })
 }
 
