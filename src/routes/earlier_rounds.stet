@@ -17,6 +17,16 @@ pub spec fn is_spent(state: State, ids: [Text], code: Text) -> Bool {
   any id in ids { has_spent(state, id, code) }
 }
 
+// Whether a round has measured this compound, or could still come to.
+pub spec fn may_measure(state: State, id: Str, code: Text) -> Bool {
+  match state.saved_round(id)?.stage {
+    some(:open) => state.saved_catalog(id)?.get(code) is not none
+    some(:testing) => state.saved_batch(id)?.get(code) is not none
+    some(:reported) => state.saved_results(id)?.get(code) is some(:measured(_))
+    some(:void) | none => false
+  }
+}
+
 pub spec fn are_organized_by(state: State, ids: [Text], member_id: Str) -> Bool {
   ids.all_distinct(id => id)
     and every id in ids { state.saved_round(id)?.terms.organizer.id == member_id }

@@ -116,16 +116,11 @@ fn save_round(edit state: State, tx: Tx, id: Str, new: NewRound, catalog: Catalo
       }
   }
 
-  // Nobody pays again for what a listed round measured. Lists, controls and the batch are all
-  // proved to come from the saved catalog.
+  // Nobody pays again for what a listed round measured, or may yet measure. Lists, controls and the
+  // batch are all proved to come from the saved catalog.
   claim if succeeds {
-    every earlier in new.earlier_rounds {
-      if (old state).saved_round(earlier)?.stage == :reported
-          and (old state).saved_results(earlier) is some(results) {
-        every code, measurement in results {
-          measurement is :failed or state.saved_catalog(id)?.get(code) is none
-        }
-      }
+    state.saved_catalog(id) is some(saved) and every earlier in new.earlier_rounds {
+      every code, _ in saved { not earlier_rounds.may_measure(old state, earlier, code) }
     }
   }
 
