@@ -19,13 +19,13 @@ None.
 10. The seed, the terms and the catalog alone decide the controls. No list can change them.
 11. Until the results are in, no reply marks a control or says how many were drawn.
 12. Two teams are never each clearly ahead of the other.
-13. No compound that a round in `earlier_rounds` had measured at the announcement can be named, drawn
-    as a control or ordered in the new round.
+13. No compound that a round in `earlier_rounds` measures, before the announcement or after it, can
+    be named, drawn as a control or ordered in the new round.
 14. Announcing a round changes no earlier one, and a refused announcement saves nothing.
 15. No announcement leaves out a compound because of an order that's still sealed from its teams.
 
-Rules 4, 8 and 15 don't reach back. A round that closed before there was a `void` stage stays as it
-is, even if it was reported with an empty batch or drafted from one list, and can still get its
+Rules 4, 8, 13 and 15 don't reach back. A round that closed before there was a `void` stage stays as
+it is, even if it was reported with an empty batch or drafted from one list, and can still get its
 results. A round that's announced keeps its terms and its catalog.
 
 ## Other rules
@@ -52,8 +52,6 @@ results. A round that's announced keeps its terms and its catalog.
   with a mistake is left to become void.
 - Stock and prices are fixed as the round is announced. If a compound turns out to be unavailable,
   the laboratory reports it as failed.
-- Listed rounds count as they stand at the announcement. What an open one orders later stays in the
-  new catalog.
 - `earlier_rounds` can't be null. A refusal names the first id that's at fault. The 400s for the
   terms, the catalog as it's sent and the ids come first, then the 409, and then the 400 for nothing
   left.

@@ -68,13 +68,13 @@ So as not to pay twice for a compound, an announcement may give `earlier_rounds`
 rounds that you organized. It's empty by default. What those rounds ordered, controls included, is
 left out of the new catalog, and the round is then just as if you had sent the shorter one.
 - A compound whose measurement failed can be tried again, unless another listed round leaves it out.
-- A round that's open or void leaves nothing out. Nor do the rounds that a listed one had listed.
+- A void round leaves nothing out. Nor do the rounds that a listed one had listed.
 - Compounds match by their exact id, whatever their price, family or structure is now.
 - The catalog has to be valid as it's sent, and gets 400 if nothing is left of it. So does an id
   that's repeated, unknown or another organizer's, with a `field` such as `earlier_rounds[1]`.
-- A round that's still `testing` can't be listed, since the new catalog would show its order. You
-  get 409 `no_results`, and the `field` is the first such id's place. Announce again once the results
-  are in.
+- Only `reported` and `void` rounds can be listed, since one that's `open` may yet order anything,
+  and one that's `testing` has a sealed order. Those get 409 `no_results`, and the `field` is the
+  first such id's place. Announce again once the results are in.
 
 ## Which leads are clear
 Even among equally good teams, one usually comes first. So the report also says which leads are more
@@ -173,7 +173,8 @@ round, 2 MiB for a list and 1 MiB for results.
 **Proved of announcing**
 - The saved catalog is the one that was sent, less what the listed rounds have measured. A failed
   measurement doesn't count.
-- So nothing that a listed round had measured by then can be named, drawn as a control or ordered.
+- Nothing that a listed round has measured, or could still come to, can be named, drawn as a control
+  or ordered.
 - A round is saved only if its organizer organized each listed round, and listed it once.
 - Which compounds are left out doesn't depend on any order or list that's still sealed.
 - Announcing adds one round and its catalog and changes no other round's rows. If it's refused, it

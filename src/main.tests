@@ -1191,16 +1191,12 @@ test "a control that nobody named is left out too" {
   })
 }
 
-test "a round that has no order leaves nothing out" {
+test "a void round leaves nothing out" {
   with_server(() => {
     cast = sign_up_cast()
-    (open, void) = (cast.announce_example(), cast.announce_example(budget_cents: 0))
-    expect seal(cast.ann, open, "A1 E1 K1").status() == 201
-    cast.seal_example(void)
-    expect cast.olga.post("{void}/close", "").text_at("stage") == "void"
-
-    expect cast.left_by(terms_after([open, void])) == the_seven
-    expect cast.left_by(terms_after([open, void, cast.report_example()])) == "A2 E1 N1 N2"
+    void = cast.void_example()
+    expect cast.left_by(terms_after([void])) == the_seven
+    expect cast.left_by(terms_after([void, cast.report_example()])) == "A2 E1 N1 N2"
   })
 }
 
@@ -1258,8 +1254,8 @@ fn for_other_teams(terms: Str) -> Text { terms.replace(`["ann", "bo"]`, `["cy", 
 test "a new catalog can't show a round's teams its order before its results are in" {
   with_server(() => {
     (cast, _) = (sign_up_cast(), sign_up("dee"))
-    (open, first) = (cast.announce_example(), cast.close_example())
-    terms = terms_after([open, first])
+    (void, first) = (cast.void_example(), cast.close_example())
+    terms = terms_after([void, first])
     before = cast.olga.get("/rounds").body
     for listing in [
       copy terms,
@@ -1267,9 +1263,9 @@ test "a new catalog can't show a round's teams its order before its results are 
       for_other_teams(terms).replace(`"lab": "lab"`, `"lab": "ann"`),
       terms.replace(`"lab": "lab"`, `"lab": "dee"`).replace(`"ann", "bo"`, `"cy", "lab"`),
       for_other_teams(terms),
-      terms_after([open, first], "A2 N1"),  // This would show that A2 wasn't ordered.
-      terms_after([open, first], "A1 E1"),  // This would have nothing left.
-      terms_after([open, first], "N1 N2"),
+      terms_after([void, first], "A2 N1"),  // This would show that A2 wasn't ordered.
+      terms_after([void, first], "A1 E1"),  // This would have nothing left.
+      terms_after([void, first], "N1 N2"),
     ] {
       refusal = cast.olga.post("/rounds", listing)
       expect refusal_of(refusal) == "409 no_results"
@@ -1352,19 +1348,22 @@ test "a round that's open can't be listed, and a void one can" {
   })
 }
 
-test "a repeated announcement gets its first reply, whatever its listed rounds have done since" {
+test "an announcement that has to wait for results can be repeated under its key, and saves once" {
   with_server(() => {
     cast = sign_up_cast()
     (olga, first) = (cast.olga.with_header("idempotency-key", "k"), cast.announce_example())
-    terms = terms_after([first], "A1 K1")
-    reply = olga.post("/rounds", terms)
-    expect reply.status() == 201
+    terms = terms_after([first])
+    expect refusal_of(olga.post("/rounds", terms)) == "409 no_results"
 
     cast.seal_example(first)
     expect cast.olga.post("{first}/close", "").status() == 200
-    expect cast.olga.post("/rounds", terms).status() == 409
-    expect olga.post("/rounds", terms).body == reply.body
-    expect olga.get("/rounds/{reply.text_at("id")}/catalog").int_at("catalog.size") == 2
+    expect refusal_of(olga.post("/rounds", terms)) == "409 no_results"
+
+    expect cast.lab.post("{first}/results", example_results).status() == 204
+    reply = olga.post("/rounds", terms)
+    expect reply.status() == 201 and olga.post("/rounds", terms).body == reply.body
+    expect cast.catalog_codes("/rounds/{reply.text_at("id")}") == "A2 E1 N1 N2"
+    expect olga.get("/rounds").int_at("rounds.size") == 2
   })
 }
 
@@ -1384,8 +1383,7 @@ test "an announcement that races a listed round's closing and results finds it a
     expect replies[0].status() == 204
     for reply in replies[1..] {
       if reply.status() == 201 {
-        expect cast.catalog_codes("/rounds/{reply.text_at("id")}") is "A1 A2 E1 K1 N1 N2 P1"
-          | "A2 E1 N1 N2"
+        expect cast.catalog_codes("/rounds/{reply.text_at("id")}") == "A2 E1 N1 N2"
       } else {
         expect refusal_of(reply) == "409 no_results"
       }
@@ -1627,6 +1625,8 @@ test "a round that was open before there were controls closes with none" {
 test "rounds that older builds saved can be listed" {
   with_old_data(data_before_void, cast => {
     terms = terms_after([old_empty_round, old_open_round]).replace("2027-03-02", "2027-03-09")
+    expect fault_of(cast.olga.post("/rounds", terms)) == "409 earlier_rounds[1]"
+    wait(2 * day)
     expect cast.left_by(terms) == the_seven
   })
 

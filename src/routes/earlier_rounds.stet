@@ -27,6 +27,10 @@ pub spec fn may_measure(state: State, id: Str, code: Text) -> Bool {
   }
 }
 
+spec fn has_ended(state: State, id: Str) -> Bool {
+  state.saved_round(id)?.stage is some(:reported | :void)
+}
+
 pub spec fn are_organized_by(state: State, ids: [Text], member_id: Str) -> Bool {
   ids.all_distinct(id => id)
     and every id in ids { state.saved_round(id)?.terms.organizer.id == member_id }
@@ -41,11 +45,15 @@ pub fn catalog_after(state: State, member_id: Str, ids: [Text], sent: Catalog) -
   }
 
   claim if succeeds { are_organized_by(state, ids, member_id) }
+  claim if succeeds {
+    every id in ids { has_ended(state, id) }
+  }
 
   listed = find(state, member_id, ids)
   var spent = Set<Text>()
   for at, viewer in listed {
     invariant every code: Text { spent.has(code) == is_spent(state, ids[..at], code) }
+    invariant every done in 0..at { has_ended(state, ids[done]) }
 
     spent.extend(spent_in(state, viewer, at))
   }
@@ -69,8 +77,10 @@ fn spent_in(state: State, viewer: Viewer, at: Int) -> List<Text> {
   }
 
   match viewer.round.stage {
-    :open | :void => []
-    :testing => {
+    :void => []
+
+    // An open round may yet order any compound, and one that's testing has a sealed order.
+    :open | :testing => {
       reason = error.conflict("this round's results aren't in yet", code: "no_results")
       fail error.with_field(reason, field_at(at))
     }
