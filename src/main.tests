@@ -1276,7 +1276,7 @@ test "a new catalog can't show a round's teams its order before its results are 
     for (faulty, field) in [
       (terms_after([first, first]), "earlier_rounds[1]"),
       (terms_after([first], "A1 N1 A1"), "catalog[2].id"),
-      (terms_after([first]).replace(`"min_depth": 2`, `"min_depth": 5`), "min_depth"),
+      (with_min_depth(terms_after([first]), 5), "min_depth"),
     ] {
       expect fault_of(cast.olga.post("/rounds", faulty)) == "400 {field}"
     }
@@ -1344,6 +1344,35 @@ test "a round that's open can't be listed, and a void one can" {
     testing = cast.close_example()
     for terms in [terms_after([open, testing]), terms_after([testing, open])] {
       expect fault_of(cast.olga.post("/rounds", terms)) == "409 earlier_rounds[0]"
+    }
+  })
+}
+
+test "a catalog has to have min_depth compounds left, whatever their stock or price" {
+  with_server(() => {
+    cast = sign_up_cast()
+    first = cast.report_example()
+    for (terms, min_depth, field) in [
+      (terms_after([first], the_five), 3, "min_depth"),
+      (terms_after([first], "A1 K1"), 2, "catalog"),
+      (terms_after([], "A1"), 2, "min_depth"),
+      (terms_after([], "A1"), 3, "min_depth"),
+      (terms_after([], "A1 A1"), 3, "catalog[1].id"),
+      (terms_after(["unknown"], "A1"), 3, "earlier_rounds[0]"),
+    ] {
+      expect fault_of(cast.olga.post("/rounds", with_min_depth(terms, min_depth))) == "400 {field}"
+    }
+
+    expect cast.olga.get("/rounds").int_at("rounds.size") == 1
+
+    // A2 is short of stock, and the last round can afford nothing.
+    for (terms, codes) in [
+      (terms_after([first], the_five), "A2 E1"),
+      (with_min_depth(terms_after([], "A1"), 1), "A1"),
+      (terms_after([], "A1 K1").replace("50000", "0"), "A1 K1"),
+    ] {
+      round = cast.announce_on(terms)
+      expect cast.catalog_codes(round) == codes and seal(cast.ann, round, codes).status() == 201
     }
   })
 }
@@ -1697,9 +1726,7 @@ test "an old round in which no list can be sealed reads as it did, and is void a
       == `{"id":"0668b55be37310935d38482ddbd48b04","stage":"open","your_role":"organizer","title":"Spring plate","organizer":"olga","lab":"lab","teams":["ann","bo"],"sealed":[],"closes_at":"2027-03-04T09:00:00.000Z","seed_sha256":"28db3e86f779c27b8f7bdfe4ab61e30b35ae3fac5b6cf0055f44ba2018c1ca78","places":4,"budget_cents":50000,"max_per_family":2,"sample_mg":2,"success_um":100.000000,"min_depth":3,"controls":0}`
     expect cast.catalog_codes(old_short_round) == "A1"
 
-    terms = terms_after([], "A1")
-      .replace(`"min_depth": 2`, `"min_depth": 3`)
-      .replace("2027-03-02", "2027-03-04")
+    terms = with_min_depth(terms_after([], "A1"), 3).replace("2027-03-02", "2027-03-04")
     expect cast.olga.with_header("idempotency-key", "short").post("/rounds", terms).body
       == round.body
 
