@@ -199,6 +199,12 @@ pub State is saved_state.Stored {
           after.is_within_limits(id)
         }
       }
+
+      proved require every id: Text {
+        if before.rounds.row(id) is none and rounds.row(id) is not none {
+          after.has_enough_compounds(id)
+        }
+      }
     }
   }
 }
@@ -276,6 +282,13 @@ pub spec fn State.is_within_limits(self, id: Str) -> Bool {
   @saved_round(id) is some(round)
     and @saved_batch(id) is some(batch)
     and is_within(round.terms.limits, batch)
+}
+
+// Whether a round's catalog could fill the shortest list that a team may seal.
+spec fn State.has_enough_compounds(self, id: Str) -> Bool {
+  @saved_round(id) is some(round)
+    and @saved_catalog(id) is some(catalog)
+    and catalog.size >= round.terms.min_depth
 }
 
 // Whether these are a round's batch and controls, and the fates of these teams.
