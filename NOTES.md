@@ -23,9 +23,10 @@ None.
     be named, drawn as a control or ordered in the new round.
 14. Announcing a round changes no earlier one, and a refused announcement saves nothing.
 15. No announcement leaves out a compound because of an order that's still sealed from its teams.
+16. Every round that's announced has enough compounds for a list to be sealed.
 
-Rules 4, 8, 13 and 15 don't reach back. A round that closed before there was a `void` stage stays as
-it is, even if it was reported with an empty batch or drafted from one list, and can still get its
+Rules 4, 8, 13, 15 and 16 don't reach back. A round that closed before there was a `void` stage stays
+as it is, even if it was reported with an empty batch or drafted from one list, and can still get its
 results. A round that's announced keeps its terms and its catalog.
 
 ## Other rules
@@ -53,8 +54,8 @@ results. A round that's announced keeps its terms and its catalog.
 - Stock and prices are fixed as the round is announced. If a compound turns out to be unavailable,
   the laboratory reports it as failed.
 - `earlier_rounds` can't be null. A refusal names the first id that's at fault. The 400s for the
-  terms, the catalog as it's sent and the ids come first, then the 409, and then the 400 for nothing
-  left.
+  terms, the catalog as it's sent and the ids come first. Then come the 409, the 400 for nothing
+  left, and last the 400 for fewer compounds than `min_depth`.
 - Compound ids and families are 1 to 64 printable ASCII characters with no spaces, and case matters.
 - A list is refused if it repeats a compound, has one that isn't in the catalog, or is shorter than
   `min_depth`. It may have one that's out of stock or unaffordable, which the draft passes over.

@@ -26,6 +26,8 @@ setting empty (`ORGANIZERS= tmp/main`). List your organizers once they have join
 
 ## A round
 1. **An organizer announces it,** with a catalog, a laboratory, the teams, the limits and a deadline.
+   A list needs `min_depth` compounds, so a catalog with fewer gets 400 with the `field` `min_depth`.
+   Those that `earlier_rounds` leaves out don't count, and stock and price don't matter.
 2. **Each team seals one ranked list.** Nobody else can read it, not even the organizer.
 3. **It closes** at the deadline, or when the organizer asks and every team has sealed. Any
    controls are drawn first. Teams then take turns in a seeded order, which reverses after each lap.
@@ -177,6 +179,7 @@ round, 2 MiB for a list and 1 MiB for results.
   or ordered.
 - A round is saved only if its organizer organized each listed round, and listed it once.
 - Which compounds are left out doesn't depend on any order or list that's still sealed.
+- The saved catalog has at least `min_depth` compounds. That's proved of any route that adds a round.
 - Announcing adds one round and its catalog and changes no other round's rows. If it's refused, it
   saves nothing.
 

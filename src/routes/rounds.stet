@@ -129,7 +129,7 @@ fn save_round(edit state: State, tx: Tx, id: Str, new: NewRound, catalog: Catalo
     earlier_rounds.are_organized_by(old state, new.earlier_rounds, tx.user_id)
   }
 
-  // It adds one open round and its catalog, or else changes nothing.
+  // It adds one open round and a catalog that can fill a list, or else changes nothing.
   claim if fails { identical(state, old state) }
   claim if succeeds {
     (old state).rounds.row(id) is none
@@ -137,6 +137,8 @@ fn save_round(edit state: State, tx: Tx, id: Str, new: NewRound, catalog: Catalo
       and state.saved_round(id) is some(round)
       and round.stage is :open
       and round.terms.has_one_role_each()
+      and state.saved_catalog(id) is some(saved)
+      and saved.size >= round.terms.min_depth
   }
 
   claim state.rounds.differs_only_at((old state).rounds, id)
@@ -149,6 +151,10 @@ fn save_round(edit state: State, tx: Tx, id: Str, new: NewRound, catalog: Catalo
 
   terms = new.terms(tx)
   left = earlier_rounds.catalog_after(state, tx.user_id, new.earlier_rounds, catalog)
+  if left.size < terms.min_depth {
+    fail bad_field("min_depth", "min_depth can't be more than the compounds that are left")
+  }
+
   state.rounds.insert(id, Private(id, Round { terms }))
   state.catalogs.insert(id, Private(id, left))
 }
