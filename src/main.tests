@@ -697,7 +697,40 @@ test "controls are a whole number that's less than places, and 0 unless they're 
   })
 }
 
-// A round with five controls. They may cost 6,500 cents, so they're C1 to C5 whatever the seed.
+// Gives $SEED, if it's set, for the 16 random bytes of each round's seed.
+data ChosenSeed {}
+
+ChosenSeed is Random {
+  forward below
+
+  fn bytes(self, n: Int) -> List<u8> {
+    if n == 16 and Env.get("SEED") is some(seed) {
+      codec.from_hex(seed) else panic("a seed is in hex")
+    } else {
+      Random.bytes(n)
+    }
+  }
+}
+
+// A scene whose rounds all have this seed.
+fn with_seed(seed: Int, scenario: fn(Cast)) {
+  scenarios.run(
+    () => with Random = ChosenSeed {} { main() },
+    () => {
+      cast = sign_up_cast()  // This comes first, since a token is 16 random bytes too.
+      start(["SEED={seed.hex(32)}"])
+      scenario(cast)
+    },
+  )
+}
+
+// Each of these puts C1 to C5 first in a Trial's catalog, in an order of its own.
+const trial_seeds = [5_063, 8_863, 12_856, 17_473, 20_638, 29_946, 43_377, 52_899]
+
+fn with_trial_seed(scenario: fn(Cast)) { with_seed(trial_seeds[0], scenario) }
+
+// A round with five controls, which may cost 6,500 cents. With one of those seeds, they're C1 to
+// C5.
 data Trial {
   places: Int = 100,
   budget_cents: Int = 130_000,
@@ -745,8 +778,7 @@ fn Cast.close_trial(self, trial: Trial) -> Text {
 }
 
 test "the order lists the controls like any other line" {
-  with_server(() => {
-    cast = sign_up_cast()
+  with_trial_seed(cast => {
     lines = "A1 A2 A3 A4 A5 A6 B1 B2 B3 B4 B5 B6 C1 C2 C3 C4 C5".words().map(code => {
       cost_cents = if code.starts_with("C") { 100 } else { 10_000 }
       json.object()
@@ -762,8 +794,7 @@ test "the order lists the controls like any other line" {
 }
 
 test "the controls' share of the budget is rounded down" {
-  with_server(() => {
-    cast = sign_up_cast()
+  with_trial_seed(cast => {
     for (places, lines, total_cents) in [(1_300, 17, 120_500), (1_301, 16, 120_400)] {
       order = cast.lab.get("{cast.close_trial(Trial { places })}/order")
       expect order.int_at("lines.size") == lines and order.int_at("total_cents") == total_cents
@@ -772,8 +803,7 @@ test "the controls' share of the budget is rounded down" {
 }
 
 test "controls alone are no contest, and one list with a compound in the batch is enough" {
-  with_server(() => {
-    cast = sign_up_cast()
+  with_trial_seed(cast => {
     void = cast.close_trial(Trial { budget_cents: 10_499 })
     expect cast.ann.get(void).text_at("stage") == "void"
     expect refusal_of(cast.lab.get("{void}/order")) == "409 void"
@@ -841,11 +871,11 @@ fn by_hash(report: Reply, codes: Str) -> List<Text> {
 }
 
 test "the report marks the controls, and counts their outcomes" {
-  with_server(() => {
-    cast = sign_up_cast()
+  with_trial_seed(cast => {
     round = cast.close_trial(Trial {})
     report = cast.report(round)
     expect report.json_at("controls") == `{"successes":0,"misses":5,"failed":0}`
+    expect report.text_at("seed") == trial_seeds[0].hex(32)
     expect controls_in(report) == "C1 C2 C3 C4 C5"
     for at in 0..12 { expect report.json_at("compounds.{at}.control") == "false" }
     for at in 12..17 { expect report.json_at("compounds.{at}.named_by") == "[]" }
@@ -864,8 +894,7 @@ test "the report marks the controls, and counts their outcomes" {
 }
 
 test "a team that names a control shares it and has the whole credit, and it's still a control" {
-  with_server(() => {
-    cast = sign_up_cast()
+  with_trial_seed(cast => {
     round = cast.close_trial(Trial { ann: "A1 A2 A3 A4 A5 A6 C1" })
     expect ordered_codes(cast.lab.get("{round}/order")).count("C1") == 1
     report = cast.report(round)
@@ -878,8 +907,7 @@ test "a team that names a control shares it and has the whole credit, and it's s
 }
 
 test "the report says which leads are clear" {
-  with_server(() => {
-    cast = sign_up_cast()
+  with_trial_seed(cast => {
     for (successes, failed, points, leads) in [
       ("A1 A2 A3 A4", "", [18, 0], "ann [bo] true, bo [] false, winner ann"),
       ("A1 A2 A3 A4 B1", "", [18, 6], "ann [] true, bo [] false, winner null"),
@@ -896,9 +924,7 @@ test "the report says which leads are clear" {
 }
 
 test "an unranked team is compared with the controls, and with no team" {
-  with_server(() => {
-    cast = sign_up_cast()
-
+  with_trial_seed(cast => {
     // Ann has five measured compounds and Bo has six, so he alone is ranked, and beats nobody.
     round = cast.close_trial(Trial { min_depth: 6 })
     report = cast.report(round, successes: "A1 A2 A3 A4 A5 B1 B2 B3 B4", failed: "A6")
@@ -908,8 +934,7 @@ test "an unranked team is compared with the controls, and with no team" {
 }
 
 test "a top ends at the first entry that lacked money" {
-  with_server(() => {
-    cast = sign_up_cast()
+  with_trial_seed(cast => {
     round = cast.close_trial(Trial { ann: "A1 A2 A3 A4 Z A5 A6" })
     expect leads_in(cast.report(round)) == "ann [bo] null, bo [] false, winner ann"
     expect cast.bo.get("{round}/lists/ann").text_at("entries.4.fate") == "over_budget"
@@ -917,8 +942,7 @@ test "a top ends at the first entry that lacked money" {
 }
 
 test "a clear winner is ahead of every ranked team, and those are named in the report's order" {
-  with_server(() => {
-    cast = sign_up_cast()
+  with_trial_seed(cast => {
     terms = Trial {}.terms().replace(`["ann","bo"]`, `["bo","cy","ann"]`)
     for (codes, leads) in [
       ("B1 B2 B3 B4 B5 A4", "ann [cy,bo] true, cy [] false, bo [] false, winner ann"),
@@ -941,22 +965,19 @@ test "a clear winner is ahead of every ranked team, and those are named in the r
 }
 
 test "controls follow the seed, and fill their family before the teams can" {
-  with_server(() => {
-    cast = sign_up_cast()
-    for _ in 0..8 {
-      round = cast.close_trial(Trial { has_one_cheap_family: true, ann: "C1 C2 C3 C4 C5 A1" })
-      report = cast.report(round)
-      lowest = by_hash(report, "C1 C2 C3 C4 C5")[..2].sorted()
-      expect controls_in(report) == lowest.join(" ")
+  with_seed(each(trial_seeds), cast => {
+    round = cast.close_trial(Trial { has_one_cheap_family: true, ann: "C1 C2 C3 C4 C5 A1" })
+    report = cast.report(round)
+    lowest = by_hash(report, "C1 C2 C3 C4 C5")[..2].sorted()
+    expect controls_in(report) == lowest.join(" ")
 
-      list = cast.bo.get("{round}/lists/ann")
-      for at in 0..5 {
-        expect list.text_at("entries.{at}.fate")
-          == if lowest.has("C{at + 1}") { "shared" } else { "family_full" }
-      }
-
-      expect list.text_at("entries.5.fate") == "ordered"
+    list = cast.bo.get("{round}/lists/ann")
+    for at in 0..5 {
+      expect list.text_at("entries.{at}.fate")
+        == if lowest.has("C{at + 1}") { "shared" } else { "family_full" }
     }
+
+    expect list.text_at("entries.5.fate") == "ordered"
   })
 }
 
@@ -1179,8 +1200,8 @@ test "each listed round leaves out what it measured, and the rounds that it list
 }
 
 test "a control that nobody named is left out too" {
-  with_server(() => {
-    cast = sign_up_cast()
+  // This seed puts C1 first.
+  with_seed(2, cast => {
     six = "A1 A2 C1 E1 K1 P1"
     round =
       cast.close_example(terms_after([], six).replace(`"places": 4`, `"places": 20, "controls": 1`))
