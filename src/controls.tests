@@ -1,6 +1,10 @@
 import codec
+import random
 import sha256
-import ./catalog { Code }
+import ./catalog { Code, RankedList }
+import ./draft
+import ./leads
+import ./scoring { Outcomes }
 
 // The seed "00" puts these compounds in the order c, a2, a3, a1, b, and `costs` are in that order.
 // A compound's family is its first letter. There are 10 places, and room for 2 of each family.
@@ -71,4 +75,39 @@ test "the draw agrees with a plain model" (
   }
 
   expect draw("{round_seed}", limits, wanted, catalog).compounds.keys() == expected
+}
+
+// A quarter of the catalog is free, and succeeds a third as often as the rest.
+test "with a tight budget, the controls are like the catalog, and guessing seldom beats them" {
+  set_time_limit(2m)
+  limits = Limits { places: 384, budget_cents: 600_000, max_per_family: 2, sample_mg: 2 }
+  var catalog = Catalog(), rng = random.new(1), are_free = List<Bool>(), lucky_teams = 0
+  for number in 0..400 {
+    cost_cents = if number < 100 { 0 } else { 10_000 }
+    catalog["{number}"] = Compound { family: Code("{number}"), cost_cents, stock_mg: 10 }
+  }
+
+  var codes = catalog.keys()
+  for round in 0..500 {
+    var lists = List<RankedList>(), outcomes = Outcomes()
+    for _ in 0..2 {
+      rng.shuffle(edit codes)
+      lists.push(RankedList(copy codes[..100]))
+    }
+
+    drafted = draft.run(draw("{round}", limits, 96, catalog), catalog, lists)
+    for code, compound in drafted.batch {
+      percent = if compound.cost_cents == 0 { 20 } else { 60 }
+      outcomes[code] = if rng.below(100) < percent { :success } else { :miss }
+    }
+
+    are_free.append(drafted.controls.map(code => catalog[code].cost_cents == 0))
+    for team, list in lists {
+      verdict = leads.over_controls(list, drafted.fates[team], drafted.controls, outcomes)
+      if verdict == true { lucky_teams += 1 }
+    }
+  }
+
+  expect lucky_teams < 50
+  expect 23 <= are_free.count(is_free => is_free) * 100 / are_free.size <= 27
 }

@@ -989,19 +989,26 @@ fn Cast.close_example_with_a_control(self) -> Text {
 }
 
 test "a control that the teams wanted anyway changes neither the order nor the points" {
-  with_server(() => {
-    cast = sign_up_cast()
-    for _ in 0..8 {
-      round = cast.close_example_with_a_control()
-      order = cast.lab.get("{round}/order")
-      expect ordered_codes(order) == "A1 E1 K1 P1" and order.int_at("total_cents") == 41_000
+  (seed, lowest) = each((0, "A1"), (2, "E1"), (12, "K1"), (1, "P1"))
+  with_seed(seed, cast => {
+    round = cast.close_example_with_a_control()
+    order = cast.lab.get("{round}/order")
+    expect ordered_codes(order) == "A1 E1 K1 P1" and order.int_at("total_cents") == 41_000
 
-      report = cast.report(round, successes: "A1 K1", failed: "E1")
-      expect controls_in(report) == by_hash(report, "A1 E1 P1")[0]
-      expect report.text_at("teams.0.team") == "ann" and report.int_at("teams.0.points") == 3
-      expect report.int_at("teams.1.points") == 1
-      expect leads_in(report) == "ann [] null, bo [] null, winner null"
+    report = cast.report(round, successes: "A1 K1", failed: "E1")
+    expect by_hash(report, "A1 E1 K1 P1")[0] == lowest
+
+    // The control may cost 12,500 cents, and K1 costs more.
+    if lowest == "K1" {
+      expect controls_in(report) == ""
+      expect report.json_at("controls") == `{"successes":0,"misses":0,"failed":0}`
+    } else {
+      expect controls_in(report) == lowest
     }
+
+    expect report.text_at("teams.0.team") == "ann" and report.int_at("teams.0.points") == 3
+    expect report.int_at("teams.1.points") == 1
+    expect leads_in(report) == "ann [] null, bo [] null, winner null"
   })
 }
 
@@ -1090,6 +1097,7 @@ fn entry_of(code: Str) -> CatalogEntry {
     "K1" => ("ketones", 15_000)
     "N1" | "N2" => ("nitriles", 7_000)
     "P1" => ("phenols", 5_000)
+    "Z" => ("Z", 6_000)
     else => (Code(code), 100)
   }
 
@@ -1266,6 +1274,40 @@ test "a compound that was left out isn't drawn as a control" {
     round = cast.announce_on(terms)
     cast.close_second_round(round)
     expect controls_in(cast.report(round)) == "E1 N1 N2"
+  })
+}
+
+// As in "C1 C2 C3".
+fn numbered(letter: Str, count: Size) -> Text {
+  List.filled_by(count, at => "{letter}{at + 1}").join(" ")
+}
+
+test "the controls end at the first compound that's in stock and over their share" {
+  with_server(() => {
+    cast = sign_up_cast()
+    cheap = numbered("C", 20)
+    terms = terms_after([], "{cheap} Z").replace(`"places": 4`, `"places": 20, "controls": 10`)
+    for (budget_cents, stock_of_z, most) in [
+      (10_000, 10, 10),
+      (10_000, 0, 10),
+      (1_000, 0, 5),
+      (999, 0, 4),
+    ] {
+      for _ in 0..8 {
+        round = cast.announce_on(
+          terms
+            .replace("50000", "{budget_cents}")
+            .replace(`6000,"stock_mg":10`, `6000,"stock_mg":` + "{stock_of_z}")
+        )
+        for team in [cast.ann, cast.bo] { expect seal(team, round, "C1 C2").status() == 201 }
+        expect cast.olga.post("{round}/close", "").status() == 200
+
+        report = cast.report(round)
+        order = by_hash(report, if stock_of_z > 0 { "{cheap} Z" } else { cheap })
+        expect controls_in(report)
+          == order[..min(order.find("Z") else most, most)].sorted().join(" ")
+      }
+    }
   })
 }
 
@@ -1695,17 +1737,16 @@ const data_with_old_draw = embed "../test/data_with_old_draw/"
 // sealed D1 to D5, and Bo sealed C1 and C2. Only D1 was a success.
 const reported_with_old_draw = "/rounds/0668b55be17f10103843f7109746f9f8"
 
+// It has C1 to C20 and Z, and asks for 10 controls with 5,000 cents as their share. Both teams have
+// sealed.
+const open_with_old_draw = "/rounds/0668b55be280e0e82179318be6cd033e"
+
 // The first is the example, and the second listed it under the idempotency key "after".
 const old_testing_round = "/rounds/0668b55be2d6d0626363c3b0c05a3ee1"
 const old_round_after_testing = "/rounds/0668b55be353d09753d76f08d9eda43a"
 
 // It has only A1, and a `min_depth` of 3. Its idempotency key was "short".
 const old_short_round = "/rounds/0668b55be37310935d38482ddbd48b04"
-
-// As in "C1 C2 C3".
-fn numbered(letter: Str, count: Size) -> Text {
-  List.filled_by(count, at => "{letter}{at + 1}").join(" ")
-}
 
 test "a round whose draw passed over a dear compound keeps its order, controls and fates" {
   with_old_data(data_with_old_draw, cast => {
@@ -1723,6 +1764,15 @@ test "a round whose draw passed over a dear compound keeps its order, controls a
       == `[{"compound":"C1","fate":"shared"},{"compound":"C2","fate":"shared"}]`
     list = cast.bo.get("{round}/lists/ann")
     for at in 0..5 { expect list.text_at("entries.{at}.fate") == "ordered" }
+  })
+}
+
+test "a round that was open while the draw passed over dear compounds closes with today's draw" {
+  with_old_data(data_with_old_draw, cast => {
+    expect cast.olga.post("{open_with_old_draw}/close", "").text_at("stage") == "testing"
+    report = cast.report(open_with_old_draw)
+    order = by_hash(report, "{numbered("C", 20)} Z")
+    expect order[9] == "Z" and controls_in(report) == order[..9].sorted().join(" ")
   })
 }
 
