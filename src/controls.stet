@@ -26,12 +26,30 @@ spec fn taken_from(codes: [Text], limits: Limits, wanted: Int, catalog: Catalog)
   if is_taken { above + [last] } else { above }
 }
 
+// The compounds that a walk down `codes` would take if they were all free, and all were wanted.
+spec fn candidates(codes: [Text], limits: Limits, catalog: Catalog) -> [Text] {
+  last = codes.last() else return []
+  above = candidates(codes[..codes.size - 1], limits, catalog)
+  compound = catalog.get(last) else return above
+  is_available = compound.stock_mg >= limits.sample_mg
+    and count_in(compound.family, above, catalog) < limits.max_per_family
+  if is_available { above + [last] } else { above }
+}
+
+spec fn begins_with(codes: [Text], start: [Text]) -> Bool {
+  start.size <= codes.size and codes[..start.size] == start
+}
+
 // Returns a plate that holds just the controls, of which there may be fewer than are wanted.
 pub fn draw(round_seed: Str, limits: Limits, wanted: ControlCount, catalog: Catalog) -> Plate {
   require wanted < limits.places
   claim result.limits == limits
   claim result.compounds.keys()
     == taken_from(seed.draw_order(round_seed, catalog.keys()), limits, wanted, catalog)
+
+  // Prices decide only how many controls there are, and never favor a cheap one over a dear one.
+  spec in_line = candidates(seed.draw_order(round_seed, catalog.keys()), limits, catalog)
+  claim begins_with(in_line, result.compounds.keys())
 
   claim every code, compound in result.compounds { catalog.get(code) == compound }
 
