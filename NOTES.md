@@ -24,10 +24,13 @@ None.
 14. Announcing a round changes no earlier one, and a refused announcement saves nothing.
 15. No announcement leaves out a compound because of an order that's still sealed from its teams.
 16. Every round that's announced has enough compounds for a list to be sealed.
+17. No control comes later in the seed's order than a compound that the draw refused for its price
+    alone.
 
-Rules 4, 8, 13, 15 and 16 don't reach back. A round that closed before there was a `void` stage stays
-as it is, even if it was reported with an empty batch or drafted from one list, and can still get its
-results. A round that's announced keeps its terms and its catalog.
+Rules 4, 8, 13 and 15 to 17 don't reach back. A round that closed before there was a `void` stage
+stays as it is, even if it was reported with an empty batch or drafted from one list, and can still
+get its results. A round that's announced keeps its terms and its catalog, and one that has closed
+keeps its controls. One that's still open gets today's draw.
 
 ## Other rules
 - Shared credit isn't split. Every team that named a compound gets its whole result.

@@ -62,8 +62,17 @@ To check the draw, check the report's `seed` as above, and sort the catalog by t
 for id in A1 A2 E1 K1 P1; do echo "$(printf %s "$seed/$id" | sha256sum | cut -c1-64) $id"; done | sort
 ```
 Go down that list, and take compounds until you have `controls` of them or it ends. Pass over one
-that's short of stock, whose family is full, or that would bring their cost above `budget_cents` ×
-`controls` ÷ `places`, rounded down. Those that you took have `control` true in the report.
+that's short of stock or whose family is full, whatever its price. Stop at the first other one that
+would bring their cost above their share, which is `budget_cents` × `controls` ÷ `places`, rounded
+down. Those that you took have `control` true in the report.
+
+**So a tight budget means fewer controls, or none,** and not cheaper ones. With fewer than five that
+are measured, `beats_controls` is null.
+
+A round that closed under an older build keeps its controls. To check those, pass over a compound
+that would bring the cost above the share, and go on down the list. With a tight budget they're
+mostly the cheapest compounds, so a lead over them may only reflect price. A report doesn't say which
+draw it had.
 
 ## Another plate
 So as not to pay twice for a compound, an announcement may give `earlier_rounds`, a list of ids of
@@ -190,9 +199,10 @@ round, 2 MiB for a list and 1 MiB for results.
 - Sealing saves a list as it was sent, and only if all its compounds are in the catalog.
 - Only closing saves a batch. It's the controls and the draft of all that round's sealed lists, in
   the seed's order of turns. Each team gets the fates of its own list.
-- The controls are drawn as "Controls" says, so no list changes them. They're no more than were
-  asked for, keep to their share of the budget, and are all in the batch. A team that names one has
-  it marked as shared.
+- The controls are drawn as "Controls" says, so no list changes them. They're the first compounds
+  that the seed would pick if all were free, so prices decide only how many there are. They're no
+  more than were asked for, keep to their share of the budget, and are all in the batch. A team that
+  names one has it marked as shared.
 - Closing makes a round void just when it has fewer than two lists, or none of them has a compound
   in the batch.
 - Apart from the controls, the draft orders only compounds from those lists, and marks each as
@@ -256,7 +266,7 @@ been drafted from one list, or reported with an empty batch and no word from its
   request is accepted.
 - The proof of what reading a round tells covers the five GETs that it names, and not their timing.
 - Everyone in a round sees who has sealed, and its stage, which tells whether any list has a compound
-  in the batch. Prices can give the controls away, as when only a few compounds are cheap enough.
+  in the batch. Prices can hint at the controls, since one that costs more than their share isn't one.
 - Older builds let a round list one that was still testing. Such a round keeps its catalog, so it
   can still give that order away, and so can a new round that lists it, until those results are in.
 

@@ -31,8 +31,15 @@ test "a compound that's out of stock is passed over, and costs nothing" {
 
 test "the controls can spend their share of the budget to the last cent, and no further" {
   expect drawn(2, 100, [10, 10, 9, 9, 9]) == "c a2"
-  expect drawn(2, 99, [10, 10, 9, 9, 9]) == "c a3"
-  expect drawn(3, 100, [31, 20, 11, 10, 0]) == "a2 a1 b"
+  expect drawn(2, 99, [10, 10, 9, 9, 9]) == "c"
+  expect drawn(3, 100, [31, 20, 11, 10, 0]) == ""
+  expect drawn(4, 100, [20, 20, 0, 0, 0]) == "c a2 a3 b"
+}
+
+test "a compound that's out of stock or in a full family doesn't end the draw, whatever its price" {
+  price = each(91, 101)  // These are over the share, and over the whole budget.
+  expect drawn(2, 100, [price, 10, 10, 10, 10], stock_of_c: 0) == "a2 a3"
+  expect drawn(9, 100, [1, 1, 1, price, 1]) == "c a2 a3 b"
 }
 
 // Small ranges, so that every limit is often reached.
@@ -67,11 +74,11 @@ test "the draw agrees with a plain model" (
 
   for code in catalog.keys().sorted_by(code => codec.hex(sha256.sha256("{round_seed}/{code}"))) {
     chosen = (expected + [code]).map(each_code => catalog[each_code])
-    is_allowed = chosen.size <= wanted
-      and chosen.sum(one => one.cost_cents) * limits.places <= limits.budget_cents * wanted
-      and chosen.all(one => one.stock_mg >= 1)
+    is_available = chosen.all(one => one.stock_mg >= 1)
       and chosen.all(a => chosen.count(b => a.family == b.family) <= limits.max_per_family)
-    if is_allowed { expected.push(code) }
+    if not is_available { continue }
+    if chosen.sum(one => one.cost_cents) * limits.places > limits.budget_cents * wanted { break }
+    if chosen.size <= wanted { expected.push(code) }
   }
 
   expect draw("{round_seed}", limits, wanted, catalog).compounds.keys() == expected

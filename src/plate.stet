@@ -68,6 +68,15 @@ pub fn Plate.new(limits: Limits) -> Plate {
 
 pub fn Plate.is_full(self) -> Bool { @compounds.size >= @limits.places }
 
+// What's in the way of one more compound, if anything is.
+pub fn Plate.obstacle_to(self, compound: Compound) -> Obstacle? {
+  if compound.stock_mg < @limits.sample_mg { return :out_of_stock }
+  if @is_full() { return :no_place }
+  if (@family_sizes.get(compound.family) else 0) >= @limits.max_per_family { return :family_full }
+  if @spent_cents + compound.cost_cents > @limits.budget_cents { return :over_budget }
+  none
+}
+
 // Adds a compound that isn't on the plate yet, or returns what's in its way.
 pub fn Plate.add(edit self, code: Str, compound: Compound) -> Obstacle? {
   require not @compounds.has(code)
@@ -88,14 +97,10 @@ pub fn Plate.add(edit self, code: Str, compound: Compound) -> Obstacle? {
     other == code or @compounds.get(other) == (old @compounds).get(other)
   }
 
-  similar = @family_sizes.get(compound.family) else 0
-  if compound.stock_mg < @limits.sample_mg { return :out_of_stock }
-  if @is_full() { return :no_place }
-  if similar >= @limits.max_per_family { return :family_full }
-  if @spent_cents + compound.cost_cents > @limits.budget_cents { return :over_budget }
+  if @obstacle_to(compound) is some(obstacle) { return obstacle }
 
   @compounds[code] = compound
   @spent_cents += compound.cost_cents
-  @family_sizes[compound.family] = similar + 1
+  @family_sizes[compound.family] = (@family_sizes.get(compound.family) else 0) + 1
   none
 }
