@@ -865,10 +865,11 @@ fn leads_in(report: Reply) -> Text {
 }
 
 // These compounds in the order that README.md says they're tried as controls.
-fn by_hash(report: Reply, codes: Str) -> List<Text> {
-  seed = report.text_at("seed")
+fn draw_order(seed: Str, codes: Str) -> List<Text> {
   codes.words().map(code => Text(code)).sorted_by(code => codec.hex(sha256.sha256("{seed}/{code}")))
 }
+
+fn by_hash(report: Reply, codes: Str) -> List<Text> { draw_order(report.text_at("seed"), codes) }
 
 test "the report marks the controls, and counts their outcomes" {
   with_trial_seed(cast => {
@@ -1307,6 +1308,38 @@ test "the controls end at the first compound that's in stock and over their shar
         expect controls_in(report)
           == order[..min(order.find("Z") else most, most)].sorted().join(" ")
       }
+    }
+  })
+}
+
+test "beating the controls takes three successes in the top, and three misses among them" {
+  with_seed(1, cast => {
+    codes = numbered("C", 25)
+    order = draw_order(1.hex(32), codes)
+
+    // The controls are the first in that order, and Ann's top is the last. Each + is a success.
+    for (controls, top, outcomes, verdict) in [
+      (20, 5, "--------------------+----", "false"),
+      (20, 5, "--------------------++---", "false"),
+      (20, 5, "--------------------+++--", "true"),
+      (5, 20, "+++--++++++++++++++++++++", "false"),
+      (5, 20, "++---++++++++++++++++++++", "true"),
+
+      // One of the three is both a control and in her top.
+      (20, 6, "-------------------+++---", "true"),
+      (6, 20, "+++---+++++++++++++++++++", "true"),
+    ] {
+      numbers = `"places": 30, "controls": ` + "{controls}"
+      round = cast.announce_on(terms_after([], codes).replace(`"places": 4`, numbers))
+      expect seal(cast.ann, round, order.last_items(top).join(" ")).status() == 201
+      expect seal(cast.bo, round, order[..2].join(" ")).status() == 201
+      expect cast.olga.post("{round}/close", "").status() == 200
+
+      successes = List.filled_by(25, at => if outcomes[at] == '+' { order[at] } else { "" })
+      report = cast.report(round, successes.join(" "))
+      expect controls_in(report) == order[..controls].sorted().join(" ")
+      row = if report.text_at("teams.0.team") == "ann" { "teams.0" } else { "teams.1" }
+      expect report.json_at("{row}.beats_controls") == verdict
     }
   })
 }
@@ -1764,6 +1797,25 @@ test "a round whose draw passed over a dear compound keeps its order, controls a
       == `[{"compound":"C1","fate":"shared"},{"compound":"C2","fate":"shared"}]`
     list = cast.bo.get("{round}/lists/ann")
     for at in 0..5 { expect list.text_at("entries.{at}.fate") == "ordered" }
+  })
+}
+
+test "an old report in which one success beat the controls says it didn't, and keeps all else" {
+  with_old_data(data_with_old_draw, cast => {
+    codes = "{numbered("C", 20)} {numbered("D", 5)}".words().list().sorted()
+    rows = codes.map(code => {
+      (outcome, solubility) = if code == "D1" { ("success", "200") } else { ("miss", "1") }
+      is_control = code.starts_with("C")
+      named_by = if code is "C1" | "C2" { `["bo"]` } else if is_control { "[]" } else { `["ann"]` }
+      "\{\"compound\":\"{code}\",\"outcome\":\"{outcome}\",\"solubility_um\":{solubility}.000000,"
+        + "\"named_by\":{named_by},\"control\":{is_control}}"
+    })
+
+    before = `{"seed":"7321b71468bbd3f1ff48794038ff7d69","turn_order":["ann","bo"],"depth":2,"teams":[{"team":"ann","rank":1,"points":2,"successes_at_depth":1,"successes":1,"misses":4,"failed":0,"beats_controls":true,"clearly_ahead_of":[]},{"team":"bo","rank":2,"points":0,"successes_at_depth":0,"successes":0,"misses":2,"failed":0,"beats_controls":null,"clearly_ahead_of":[]}],"compounds":[`
+      + rows.join(",")
+      + `],"controls":{"successes":0,"misses":20,"failed":0},"clear_winner":null}`
+    expect cast.bo.get("{reported_with_old_draw}/report").body
+      == before.replace(`"beats_controls":true`, `"beats_controls":false`)
   })
 }
 
