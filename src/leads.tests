@@ -149,3 +149,57 @@ test "of two teams that guess, one is clearly ahead in about one round of twenty
 
   expect 25 <= rounds_with_a_lead <= 70
 }
+
+// The chance of each number of successes among this many compounds.
+fn chances(count: Size, rate: F64) -> List<F64> {
+  var found: List<F64> = [1]
+  for _ in 0..count {
+    found = List.filled_by(found.size + 1, successes => {
+      (found.get(successes) else 0) * (1 - rate) + (found.get(successes - 1) else 0) * rate
+    })
+  }
+
+  found
+}
+
+// Each pair of counts of successes, in a top and in the controls, with which the top beats them.
+fn winning_counts(top_size: Size, control_count: Size) -> List<(Int, Int)> {
+  top = RankedList(List.filled_by(top_size, at => "top{at}"))
+  controls = List.filled_by(control_count, at => "control{at}")
+  var found = List<(Int, Int)>(), outcomes = Outcomes()
+  for ours in 0..=top_size {
+    for at, code in top {
+      outcomes[code] = if at < ours { :success } else { :miss }
+    }
+
+    for theirs in 0..=control_count {
+      for at, code in controls {
+        outcomes[code] = if at < theirs { :success } else { :miss }
+      }
+
+      if over_controls(top, List.filled(top_size, Fate.ordered), controls, outcomes) == true {
+        found.push((ours, theirs))
+      }
+    }
+  }
+
+  found
+}
+
+// This adds up the exact chance over every outcome, so it draws nothing at random.
+test "at any rate of success, luck beats the controls at most about one time in twenty" {
+  (top_size, control_count) =
+    each((5, 5), (5, 20), (20, 5), (10, 40), (40, 10), (40, 40), (5, 200), (200, 5))
+  wins = winning_counts(top_size, control_count)
+  var most: F64 = 0
+  for percent in 1..100 {
+    rate = F64(percent) / 100
+    (in_top, in_controls) = (chances(top_size, rate), chances(control_count, rate))
+    var chance: F64 = 0
+    for (ours, theirs) in wins { chance += in_top[ours] * in_controls[theirs] }
+    most = max(most, chance)
+  }
+
+  // Groups of one size are nearer to one in forty, and no size makes a lead impossible.
+  expect 0.01 < most < if top_size == control_count { 0.03 } else { 0.05 }
+}
