@@ -90,7 +90,8 @@ left out of the new catalog, and the round is then just as if you had sent the s
 ## Which leads are clear
 Even among equally good teams, one usually comes first. So the report also says which leads are more
 than chance. **A lead that isn't clear may still be real,** since a small batch often can't tell. And
-about one comparison in forty shows a clear lead by luck alone.
+luck alone gives a clear lead about one time in forty, and in lopsided comparisons, such as a top of
+five against hundreds of controls, up to about one in twenty.
 
 A comparison gives whole weights to n measured compounds, of which s are successes. L is the sum of
 the successes' weights, and Q is the sum of the squares of all the weights. The lead is clear if
@@ -100,7 +101,8 @@ n ≥ 10, L > 0 and L² × n × (n − 1) ≥ 4 × s × (n − s) × Q. That's t
 - **A team against the controls.** Its top is the measured compounds on its list above the first
   entry whose fate is `no_place` or `over_budget`, or on the whole list if there's none. Take the t
   compounds of the top and the c measured controls. One weighs c if it's in the top, −t if it's a
-  control, and c − t if it's both.
+  control, and c − t if it's both. This lead is clear only if the top also has at least three
+  successes, and the controls at least three misses. A compound that's in both counts in both.
 
 | In the report | What |
 |-|-|
@@ -111,6 +113,7 @@ n ≥ 10, L > 0 and L² × n × (n − 1) ≥ 4 × s × (n − s) × Q. That's t
 | `clear_winner` | The team that's clearly ahead of every other ranked team, if at least two are ranked. Otherwise null |
 
 A round from before there were controls has `controls` 0, and its report has these fields too.
+Reports are worked out as they're read, so older ones follow these rules as well.
 
 ## Try it
 ```sh

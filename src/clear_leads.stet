@@ -68,6 +68,8 @@ pub spec fn beats_controls(
   if top.size < 5 or drawn.size < 5 { return none }
   codes = measured(outcomes.keys(), outcomes).filter(code => top.has(code) or drawn.has(code))
   is_clear(codes, outcomes, code => weight_in(code, top, drawn))
+    and top.count(code => outcomes.get(code) == :success) >= 3
+    and drawn.count(code => outcomes.get(code) == :miss) >= 3
 }
 
 spec fn weight_in(code: Text, top: [Text], controls: [Text]) -> Int {
@@ -111,5 +113,6 @@ pub proof fn a_failure_takes_no_part(
   prove measured(after.keys(), after) == measured(before.keys(), before)
   prove every other: Text {
     (after.get(other) == :success) == (before.get(other) == :success)
+      and (after.get(other) == :miss) == (before.get(other) == :miss)
   }
 }

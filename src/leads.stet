@@ -9,6 +9,10 @@ import ./scoring { Comparison, measured, measured_parts, Outcomes }
 const min_compounds = 10
 const min_group = 5  // A top and the controls are compared only if each has this many compounds.
 
+// To beat the controls, a top needs this many successes, and they need this many misses. With
+// fewer, luck reaches two standard errors too often.
+const min_evidence = 3
+
 // The n, s, L and Q of README.md.
 data Lead { compounds: Int = 0, successes: Int = 0, size: Int = 0, squares: Int = 0 }
 
@@ -105,6 +109,8 @@ pub fn over_controls(
     code => weight_in(code, top, drawn),
   )
   lead.is_clear()
+    and top.count(code => outcomes.get(code) == :success) >= min_evidence
+    and drawn.count(code => outcomes.get(code) == :miss) >= min_evidence
 }
 
 fn measured_of(codes: [Text], outcomes: Outcomes) -> List<Text> {

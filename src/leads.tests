@@ -103,6 +103,8 @@ fn Sample.model_beats(self, list: [Text], fates: [Fate], controls: [Text]) -> Bo
   for code in top { weights.get_or_insert(code, 0) += drawn.size }
   for code in drawn { weights.get_or_insert(code, 0) -= top.size }
   @model_is_clear(weights)
+    and top.filter(code => @outcomes[code] == :success).size >= 3
+    and drawn.filter(code => @outcomes[code] == :miss).size >= 3
 }
 
 test "leads over the controls agree with a plain model" {
