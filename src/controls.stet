@@ -29,8 +29,6 @@ proof fn candidates_only_grow(codes: [Text], end: Int, limits: Limits, catalog: 
 
   if end < codes.size {
     candidates_only_grow(codes[..codes.size - 1], end, limits, catalog)
-  } else {
-    prove codes[..end] == codes
   }
 }
 
