@@ -26,8 +26,8 @@ setting empty (`ORGANIZERS= tmp/main`). List your organizers once they have join
 
 ## A round
 1. **An organizer announces it,** with a catalog, a laboratory, the teams, the limits and a deadline.
-   A list needs `min_depth` compounds, so a catalog with fewer gets 400 with the `field` `min_depth`.
-   Those that `earlier_rounds` leaves out don't count, and stock and price don't matter.
+   A list needs `min_depth` compounds, so a catalog with fewer gets 400 with the `field`
+   `min_depth`. Those that `earlier_rounds` leaves out don't count. Stock and price don't matter.
 2. **Each team seals one ranked list.** Nobody else can read it, not even the organizer.
 3. **It closes** at the deadline, or when the organizer asks and every team has sealed. Any
    controls are drawn first. Teams then take turns in a seeded order, which reverses after each lap.
@@ -71,8 +71,8 @@ are measured, `beats_controls` is null.
 
 A round that closed under an older build keeps its controls. To check those, pass over a compound
 that would bring the cost above the share, and go on down the list. With a tight budget they're
-mostly the cheapest compounds, so a lead over them may only reflect price. A report doesn't say which
-draw it had.
+mostly the cheapest compounds, so a lead over them may only reflect price. A report doesn't say
+which draw it had.
 
 ## Another plate
 So as not to pay twice for a compound, an announcement may give `earlier_rounds`, a list of ids of
@@ -189,9 +189,10 @@ round, 2 MiB for a list and 1 MiB for results.
   measurement doesn't count.
 - Nothing that a listed round has measured, or could still come to, can be named, drawn as a control
   or ordered.
-- A round is saved only if its organizer organized each listed round, and listed it once.
+- A round is saved only if each listed round is reported or void, has the same organizer, and is
+  listed once.
 - Which compounds are left out doesn't depend on any order or list that's still sealed.
-- The saved catalog has at least `min_depth` compounds. That's proved of any route that adds a round.
+- The saved catalog has at least `min_depth` compounds, whichever route adds the round.
 - Announcing adds one round and its catalog and changes no other round's rows. If it's refused, it
   saves nothing.
 
@@ -269,7 +270,7 @@ been drafted from one list, or reported with an empty batch and no word from its
   request is accepted.
 - The proof of what reading a round tells covers the five GETs that it names, and not their timing.
 - Everyone in a round sees who has sealed, and its stage, which tells whether any list has a compound
-  in the batch. Prices can hint at the controls, since one that costs more than their share isn't one.
+  in the batch. Prices can hint at the controls, since none of them costs more than their share.
 - Older builds let a round list one that was still testing. Such a round keeps its catalog, so it
   can still give that order away, and so can a new round that lists it, until those results are in.
 
@@ -281,7 +282,8 @@ been drafted from one list, or reported with an empty batch and no word from its
 - That an empty `ORGANIZERS` means nobody, and that its names match as they do in a login.
 - Which refusal each request to a void round gets, and that older rounds go on as they were.
 - That the terms and the catalog read back as they were saved, and in the order that they were sent.
-- Which refusal a bad `earlier_rounds` gets, and that an unknown id gets the same as another's.
+- Which refusal a bad `earlier_rounds` or a short catalog gets, and that an unknown id gets the same
+  as another's.
 - That the seed is random, and that `seed_sha256`, the order of turns and the draw of controls use
   the hashes given above.
 - That no other request gives away a sealed list, what it did to the batch, or the controls, apart

@@ -73,6 +73,8 @@ pub fn draw(round_seed: Str, limits: Limits, wanted: ControlCount, catalog: Cata
 
     compound = catalog[code]
     if drawn.obstacle_to(compound) is some(:out_of_stock | :family_full) { continue }
+
+    // Going on past a dear compound would fill the controls with cheap ones.
     if drawn.compounds.size == wanted or compound.cost_cents > cents_left { break }
     _ = drawn.add(code, compound)  // The invariants show that it fits.
     cents_left -= compound.cost_cents
