@@ -7,10 +7,7 @@ laboratory batch, and then credits each team for the results.
     tmp/main
 
 It listens on 127.0.0.1:8080 and keeps its data in data/. `HOST`, `PORT` and `DATA` change those,
-and `HOSTS` lists the names that it answers to. Data from a build that kept its tables in memory is
-moved to disk at the first start, and that build can't open it again, so take a backup first.
-Nor can a build with no `void` stage open data that has a void round, or a build with no controls
-open data that this one has written.
+and `HOSTS` lists the names that it answers to.
 
 ## Who may organize
 `ORGANIZERS` lists the members who may announce a round, as in `ORGANIZERS=olga,pat`. It's read at
@@ -69,11 +66,6 @@ down. Those that you took have `control` true in the report.
 **So a tight budget means fewer controls, or none,** and not cheaper ones. With fewer than five that
 are measured, `beats_controls` is null.
 
-A round that closed under an older build keeps its controls. To check those, pass over a compound
-that would bring the cost above the share, and go on down the list. With a tight budget they're
-mostly the cheapest compounds, so a lead over them may only reflect price. A report doesn't say
-which draw it had.
-
 ## Another plate
 So as not to pay twice for a compound, an announcement may give `earlier_rounds`, a list of ids of
 rounds that you organized. It's empty by default. What those rounds ordered, controls included, is
@@ -111,9 +103,6 @@ n ≥ 10, L > 0 and L² × n × (n − 1) ≥ 4 × s × (n − s) × Q. That's t
 | A team's `beats_controls` | Whether its lead over them is clear, even if it's unranked. Null if t or c is under 5 |
 | A team's `clearly_ahead_of` | The ranked teams over which its lead is clear, in the report's order. Empty if it's unranked |
 | `clear_winner` | The team that's clearly ahead of every other ranked team, if at least two are ranked. Otherwise null |
-
-A round from before there were controls has `controls` 0, and its report has these fields too.
-Reports are worked out as they're read, so older ones follow these rules as well.
 
 ## Try it
 ```sh
@@ -256,9 +245,6 @@ round, 2 MiB for a list and 1 MiB for results.
 - If the server has a list of organizers, a round is added only by a member whom one of those names
   leads to. Reading that list from `ORGANIZERS` is only tested.
 
-These are about changes from now on. A round that closed before there was a `void` stage may have
-been drafted from one list, or reported with an empty batch and no word from its laboratory.
-
 **Checked at run time**
 - A round is drafted or made void only at its deadline, or once it has every list. Closing tests
   that on every call, and so does the store.
@@ -271,8 +257,6 @@ been drafted from one list, or reported with an empty batch and no word from its
 - The proof of what reading a round tells covers the five GETs that it names, and not their timing.
 - Everyone in a round sees who has sealed, and its stage, which tells whether any list has a compound
   in the batch. Prices can hint at the controls, since none of them costs more than their share.
-- Older builds let a round list one that was still testing. Such a round keeps its catalog, so it
-  can still give that order away, and so can a new round that lists it, until those results are in.
 
 **Only tested**
 - Signing in, that each handler passes on its caller's own id and its request's own body, and the
@@ -294,3 +278,23 @@ been drafted from one list, or reported with an empty batch and no word from its
   data than fits in memory.
 
 The draw, the draft, the standings and the leads are also tested against plain models.
+
+## Older builds
+**Take a backup before you upgrade,** since there may be no way back. Data from a build that kept
+its tables in memory is moved to disk at the first start, and that build can't open it again. Nor
+can a build with no `void` stage open data that has a void round, or a build with no controls open
+data that this one has written.
+
+The rules and the proofs are about changes from now on. An old round keeps its terms, its catalog
+and any batch and controls. If it's still open it closes by today's rules, and since reports are
+worked out as they're read, they all follow today's rules too.
+- A round that closed before there was a `void` stage may have been drafted from one list, and can
+  still get its results. Or it may be reported with an empty batch and no word from its laboratory.
+- A round from before there were controls has `controls` 0.
+- An older draw passed over a compound that would bring the cost above the share, and went on down
+  the list. With a tight budget its controls are mostly the cheapest compounds, so a lead over them
+  may only reflect price. A report doesn't say which draw it had.
+- A round could once list one that was `open` or `testing`, so both may pay for the same compound.
+  Its catalog can give a testing round's order away until those results are in, and so can that of
+  a new round that lists it.
+- A round may have fewer compounds than its `min_depth`, and then becomes void at its deadline.
