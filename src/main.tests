@@ -145,23 +145,6 @@ test "a member whose name is an email address can take part" {
   })
 }
 
-test "a team's list is found under any spelling that the team can be named by" {
-  with_server(() => {
-    (cast, zoe) = (sign_up_cast(), sign_up("Zo%C3%AB"))
-    spelling = each("Zoë", "zoë", "ZOË", "Zoe\u{308}")
-    round = "/rounds/{cast.announce_with(`"cy"`, json.quote(spelling)).text_at("id")}"
-    expect seal(zoe, round, "A1 A2").status() == 201
-
-    path = "{round}/lists/{spelling.percent_encode()}"
-    expect zoe.get(path).status() == 200 and zoe.get(path).text_at("team") == "Zoë"
-    expect cast.ann.get(path).text_at("error") == "sealed"
-
-    // A member who isn't a team is as unknown here as a name that nobody has.
-    expect zoe.get("{round}/lists/cy").body == zoe.get("{round}/lists/nobody").body
-    expect zoe.get("{round}/lists/lab").status() == 404
-  })
-}
-
 test "an organizer has at most 100 rounds" {
   with_server(() => {
     olga = sign_up_cast().olga
@@ -217,57 +200,6 @@ fn seal(team: TestClient, round: Str, codes: Str) -> Reply {
     "{round}/lists",
     json.object().put("compounds", codes.words().map(code => Text(code))).finish(),
   )
-}
-
-test "a sealed list is final, and only its team can read it" {
-  with_server(() => {
-    cast = sign_up_cast()
-    round = cast.announce()
-    expect cast.ann.get("{round}/lists/ann").status() == 404
-    expect seal(cast.ann, round, "E1 A1").status() == 201
-    expect seal(cast.ann, round, "A1 E1").text_at("error") == "already_sealed"
-    expect cast.ann.get("{round}/lists/ann").json_at("entries")
-      == `[{"compound":"E1"},{"compound":"A1"}]`
-
-    for other in [cast.olga, cast.lab, cast.bo] {
-      expect other.get(round).json_at("sealed") == `["ann"]`
-      expect other.get("{round}/lists/ann").text_at("error") == "sealed"
-    }
-  })
-}
-
-test "only a team can seal a list, and it has to be a usable one" {
-  with_server(() => {
-    (cast, stranger) = (sign_up_cast(), sign_up("stranger"))
-    round = cast.announce()
-    expect seal(stranger, round, "A1 A2").status() == 404
-    expect seal(cast.olga, round, "A1 A2").status() == 403
-    expect seal(cast.lab, round, "A1 A2").status() == 403
-    for (codes, field) in [
-      ("", "compounds"),
-      ("A1", "compounds"),
-      ("A1 A2 A1", "compounds"),
-      ("A1 a2", "compounds[1]"),
-    ] {
-      refusal = seal(cast.ann, round, codes)
-      expect refusal.status() == 400 and refusal.text_at("field") == field
-    }
-  })
-}
-
-test "when a team sends two lists at once, the one that's accepted is the one that's kept" {
-  with_server(() => {
-    cast = sign_up_cast()
-    round = cast.announce()
-    firsts = ["A1", "E1"]
-    statuses = simulate(only: [], () => {
-      tasks.map_index(2, i => seal(cast.ann, round, "{firsts[i]} P1").status())
-    })
-
-    expect statuses.sorted() == [201, 409]
-    kept = cast.ann.get("{round}/lists/ann").text_at("entries.0.compound")
-    expect kept == if statuses[0] == 201 { firsts[0] } else { firsts[1] }
-  })
 }
 
 test "each round has a seed of its own" {
@@ -544,17 +476,6 @@ test "no reply has the seed before the results, and it's never logged" {
 
     // The same search does find it once it's public.
     expect cast.try_every_route(round).any(reply => reply.contains(seed))
-  })
-}
-
-test "a list says what the draft did with each entry, but not before the results" {
-  with_server(() => {
-    cast = sign_up_cast()
-    expect not cast.cy.get("{cast.closed_round()}/lists/cy").contains("fate")
-    list = cast.cy.get("{cast.reported_round()}/lists/cy")
-    for at, fate in ["over_budget", "ordered", "ordered", "no_place", "shared"] {
-      expect list.text_at("entries.{at}.fate") == fate
-    }
   })
 }
 

@@ -1,0 +1,97 @@
+// What the people of a round send in a scene.
+import json { Json }
+
+// These types have no limits, so that a test can send what the server has to refuse.
+pub data Entry is Json {
+  id: Text,
+  family: Text,
+  cost_cents: Int,
+  stock_mg: Int = 10,
+  structure: Text? = none,
+}
+
+pub data ResultLine is Json { compound: Text, solubility_um: F64? = none, failed: Bool? = none }
+
+pub fn measured(compound: Str, solubility_um: F64) -> ResultLine {
+  ResultLine { compound, solubility_um }
+}
+
+pub fn failed(compound: Str) -> ResultLine { ResultLine { compound, failed: true } }
+
+pub const example_catalog: List<Entry> = [
+  Entry { id: "A1", family: "amides", cost_cents: 9_000, structure: "CC(N)=O" },
+  Entry { id: "A2", family: "amides", cost_cents: 9_000, stock_mg: 1 },
+  Entry { id: "E1", family: "esters", cost_cents: 12_000 },
+  Entry { id: "K1", family: "ketones", cost_cents: 15_000 },
+  Entry { id: "P1", family: "phenols", cost_cents: 5_000 },
+]
+
+pub const example_results: List<ResultLine> = [
+  measured("A1", 250.5),
+  failed("E1"),
+  measured("K1", 140),
+  measured("P1", 3.2),
+]
+
+// A round's terms, lists and results. The defaults are README.md's first example, which orders A1,
+// E1, K1 and P1. A test gives just what differs, as in `Plan { places: 2 }`.
+pub data Plan {
+  title: Text = "Spring plate",
+  lab: Text = "lab",
+  teams: List<Text> = ["ann", "bo"],
+  closes_at: Text = "2027-03-02T09:00:00Z",  // A scene begins a day before this.
+  places: Int = 4,
+  budget_cents: Int = 50_000,
+  max_per_family: Int = 2,
+  sample_mg: Int = 2,
+  success_um: Int = 100,
+  min_depth: Int = 2,
+  controls: Int? = none,
+  earlier_rounds: List<Text>? = none,
+  catalog: List<Entry> = example_catalog,
+
+  // Each team's compounds, separated by spaces. A team with none seals no list.
+  ann: Text = "A1 E1 K1",
+  bo: Text = "A2 P1 A1",
+  cy: Text = "",
+  results: List<ResultLine> = example_results,
+}
+
+// A plan's JSON is the body of its announcement.
+pub Plan is Json {
+  skip ann
+  skip bo
+  skip cy
+  skip results
+}
+
+// Three teams compete for five places, and get A1, A2, E1, K1 and P1 in any order of turns. E2 is
+// short of stock, and K2 is over the budget.
+pub const crowded = Plan {
+  teams: ["ann", "bo", "cy"],
+  places: 5,
+  budget_cents: 1_000,
+  catalog: [
+    Entry { id: "A1", family: "amides", cost_cents: 100, structure: "CC(N)=O" },
+    Entry { id: "A2", family: "amides", cost_cents: 100, stock_mg: 2 },
+    Entry { id: "A3", family: "amides", cost_cents: 100 },
+    Entry { id: "E1", family: "esters", cost_cents: 200 },
+    Entry { id: "E2", family: "esters", cost_cents: 200, stock_mg: 1 },
+    Entry { id: "K1", family: "ketones", cost_cents: 150 },
+    Entry { id: "K2", family: "ketones", cost_cents: 1_001 },
+    Entry { id: "P1", family: "phenols", cost_cents: 50 },
+    Entry { id: "P2", family: "phenols", cost_cents: 50 },
+  ],
+  ann: "A1 E1 K1",
+  bo: "A1 E2 A2 A3",
+  cy: "K2 P1 K1 P2 A2",
+
+  // A1 and K1 are successes, and A2 and P1 are misses.
+  results: [
+    measured("A1", 250.5),
+    measured("A2", 99.999),
+    failed("E1"),
+    measured("K1", 100),
+    measured("P1", 0),
+  ],
+}
