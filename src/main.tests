@@ -51,148 +51,8 @@ const new_round = """
    ]}
   """
 
-fn Cast.announce_with(self, usual: Str, changed: Str) -> Reply {
-  expect new_round.contains(usual)
-  @olga.post("/rounds", new_round.replace(usual, changed))
-}
-
-test "a round is announced once for each idempotency key, even across a crash" {
-  with_server(() => {
-    olga = sign_up_cast().olga.with_header("idempotency-key", "k")
-    round = olga.post("/rounds", new_round)
-    expect round.status() == 201 and round.text_at("stage") == "open"
-    expect round.text_at("organizer") == "olga" and round.json_at("teams") == `["ann","bo","cy"]`
-
-    kill()
-    start([])
-    expect olga.post("/rounds", new_round).text_at("id") == round.text_at("id")
-    expect anonymous().post("/rounds", new_round).status() == 401
-  })
-}
-
-test "a round's terms read back as they were announced" {
-  with_server(() => {
-    cast = sign_up_cast()
-    terms = new_round
-      .replace(`"sample_mg": 2`, `"sample_mg": 3`)
-      .replace(`"min_depth": 2`, `"min_depth": 4, "controls": 1`)
-    round = cast.bo.get("/rounds/{cast.olga.post("/rounds", terms).text_at("id")}")
-    expect round.text_at("title") == "Spring plate" and round.text_at("lab") == "lab"
-    expect time.parse(round.text_at("closes_at")) == time.parse("2027-03-02T09:00:00Z")
-    expect round.body.ends_with(
-      `"places":5,"budget_cents":1000,"max_per_family":2,"sample_mg":3,"success_um":100.000000,"min_depth":4,"controls":1}`
-    )
-  })
-}
-
-test "terms that can't work are refused, with the field at fault" {
-  with_server(() => {
-    cast = sign_up_cast()
-    for (usual, changed, field) in [
-      ("2027-03-02", "2027-03-01", "closes_at"),
-      ("2027-03-02T09:00:00Z", "9999-12-31T23:59:59-05:00", "closes_at"),
-      (`"min_depth": 2`, `"min_depth": 6`, "min_depth"),
-      (`"places": 5`, `"places": 0`, "places"),
-      (`"budget_cents": 1000`, `"budget_cents": -1`, "budget_cents"),
-      (`"sample_mg": 2`, `"sample_mg": 0`, "sample_mg"),
-      (`"lab": "lab"`, `"lab": "nobody"`, "lab"),
-      (`"bo"`, `"nobody"`, "teams[1]"),
-      (`, "bo", "cy"`, "", "teams"),
-      (`"A2"`, `"A1"`, "catalog[1].id"),
-      (`"A2"`, `"A1 "`, "catalog[1].id"),
-      (`"cost_cents": 150`, `"cost_cents": -150`, "catalog[5].cost_cents"),
-    ] {
-      refusal = cast.announce_with(usual, changed)
-      expect refusal.status() == 400 and refusal.text_at("field") == field
-    }
-  })
-}
-
-type Hour = Int where 0 <= it <= 23
-
-test "a deadline is accepted just when a client could read it back" (at: Hour, zone: Hour) {
-  with_server(() => {
-    cast = sign_up_cast()
-    for date in ["2027-03-09", "9999-12-31"] {
-      for rest in ["59:59.999999+", "59:59.999999-", "00:00-", "59:60-"] {
-        sent = "{date}T{at.zero_pad(2)}:{rest}{zone.zero_pad(2)}:00"
-        reply = cast.announce_with("2027-03-02T09:00:00Z", sent)
-        if time.parse(sent) is some(deadline) and time.parse(time.format(deadline)) == deadline {
-          expect time.parse(reply.text_at("closes_at")) == deadline
-        } else {
-          expect reply.status() == 400 and reply.text_at("field") == "closes_at"
-        }
-      }
-    }
-  })
-}
-
-test "nobody has two roles in a round, however their name is spelled" {
-  with_server(() => {
-    cast = sign_up_cast()
-    for name in [`"ANN"`, `"lab"`, `"olga"`] {
-      expect cast.announce_with(`"cy"`, name).text_at("error") == "two_roles"
-    }
-  })
-}
-
-test "a member whose name is an email address can take part" {
-  with_server(() => {
-    (cast, dee) = (sign_up_cast(), sign_up("dee@example.com"))
-    round = "/rounds/{cast.announce_with(`"cy"`, `"dee@example.com"`).text_at("id")}"
-    expect seal(dee, round, "A1 A2").status() == 201
-    expect dee.get("{round}/lists/dee%40example.com").int_at("entries.size") == 2
-  })
-}
-
-test "an organizer has at most 100 rounds" {
-  with_server(() => {
-    olga = sign_up_cast().olga
-    for _ in 0..100 { expect olga.post("/rounds", new_round).status() == 201 }
-    expect olga.post("/rounds", new_round).status() == 409
-  })
-}
-
 // Announces the usual round, and returns its path.
 fn Cast.announce(self) -> Text { "/rounds/{@olga.post("/rounds", new_round).text_at("id")}" }
-
-test "a round is shown only to those who take part in it" {
-  with_server(() => {
-    (cast, stranger) = (sign_up_cast(), sign_up("stranger"))
-    round = cast.announce()
-    for (client, role) in [(cast.olga, "organizer"), (cast.lab, "lab"), (cast.bo, "team")] {
-      expect client.get(round).text_at("your_role") == role
-      expect client.get("/rounds").text_at("rounds.0.your_role") == role
-    }
-
-    expect stranger.get(round).status() == 404
-    expect stranger.get("/rounds").int_at("rounds.size") == 0
-  })
-}
-
-test "rounds are listed in pages, from the newest" {
-  with_server(() => {
-    cast = sign_up_cast()
-    (older, newer) = (cast.announce(), cast.announce())
-    first = cast.ann.get("/rounds?limit=1")
-    second = cast.ann.get("/rounds?limit=1&from={first.text_at("next")}")
-    expect newer.ends_with(first.text_at("rounds.0.id"))
-    expect older.ends_with(second.text_at("rounds.0.id")) and second.json_at("next") == "null"
-  })
-}
-
-test "everyone in a round reads the same catalog" {
-  with_server(() => {
-    (cast, stranger) = (sign_up_cast(), sign_up("stranger"))
-    round = cast.announce()
-    catalog = cast.ann.get("{round}/catalog")
-    expect catalog.int_at("catalog.size") == 9
-    expect catalog.json_at("catalog.0")
-      == `{"id":"A1","family":"amides","cost_cents":100,"stock_mg":10,"structure":"CC(N)=O"}`
-    expect cast.bo.get("{round}/catalog").body == catalog.body
-    expect stranger.get("{round}/catalog").status() == 404
-  })
-}
 
 // `codes` are separated by spaces.
 fn seal(team: TestClient, round: Str, codes: Str) -> Reply {
@@ -200,14 +60,6 @@ fn seal(team: TestClient, round: Str, codes: Str) -> Reply {
     "{round}/lists",
     json.object().put("compounds", codes.words().map(code => Text(code))).finish(),
   )
-}
-
-test "each round has a seed of its own" {
-  with_server(() => {
-    cast = sign_up_cast()
-    (first, second) = (cast.ann.get(cast.announce()), cast.ann.get(cast.announce()))
-    expect first.text_at("seed_sha256") != second.text_at("seed_sha256")
-  })
 }
 
 // These lists give the same batch in any order of turns: A1, A2, E1, K1 and P1.
@@ -600,22 +452,6 @@ test "two lists are a contest, even if a third team seals nothing" {
 // The example's terms, with this JSON for `controls`.
 fn example_with(controls: Str) -> Text {
   example_round.replace(`"min_depth": 2`, `"min_depth": 2, "controls": ` + controls)
-}
-
-test "controls are a whole number that's less than places, and 0 unless they're given" {
-  with_server(() => {
-    olga = sign_up_cast().olga
-    for controls in ["4", "-1", "1.5", "1536", "null", `"1"`, "true"] {
-      refusal = olga.post("/rounds", example_with(controls))
-      expect refusal.status() == 400 and refusal.text_at("field") == "controls"
-    }
-
-    for controls in 0..4 {
-      expect olga.post("/rounds", example_with("{controls}")).int_at("controls") == controls
-    }
-
-    expect olga.post("/rounds", example_round).int_at("controls") == 0
-  })
 }
 
 // Gives $SEED, if it's set, for the 16 random bytes of each round's seed.
@@ -1451,99 +1287,6 @@ test "whatever fails, a retried announcement saves one round, with the shorter c
     expect cast.catalog_codes("/rounds/{olga.post("/rounds", terms).text_at("id")}")
       == "A2 E1 N1 N2"
     expect olga.get("/rounds").int_at("rounds.size") == 2
-  })
-}
-
-test "when organizers are listed, nobody else can announce a round" {
-  scenarios.run(main, settings: ["ORGANIZERS=OLGA,pat"], () => {
-    (cast, impostor) = (sign_up_cast(), sign_up("\u{43e}lga".percent_encode()))  // A Cyrillic o.
-    expect cast.olga.post("/rounds", example_round).status() == 201
-    for other in [impostor, cast.ann] {
-      expect refusal_of(other.post("/rounds", example_round)) == "403 not_organizer"
-    }
-
-    rounds = cast.bo.get("/rounds")
-    expect rounds.int_at("rounds.size") == 1 and rounds.text_at("rounds.0.organizer") == "olga"
-
-    // A listed name belongs to whoever joins under it, even after the start.
-    expect sign_up("Pat").post("/rounds", example_round).status() == 201
-  })
-}
-
-test "when the list of organizers is empty, nobody can announce, and existing rounds go on" {
-  with_server(() => {
-    cast = sign_up_cast()
-    round = cast.announce_example()
-
-    // In a scene, "ORGANIZERS=" would unset it, so test/no_organizers.stet has that case.
-    start(["ORGANIZERS={each(" ", ",")}"])
-    for member in [cast.olga, sign_up("dee")] {
-      expect refusal_of(member.post("/rounds", example_round)) == "403 not_organizer"
-    }
-
-    cast.seal_example(round)
-    expect cast.olga.post("{round}/close", "").text_at("stage") == "testing"
-    results = usual_results.replace(`{"compound": "A2", "solubility_um": 99.999},`, "")
-    expect cast.lab.post("{round}/results", results).status() == 204
-  })
-}
-
-test "someone who isn't listed is refused whatever they send" {
-  scenarios.run(main, settings: ["ORGANIZERS=pat"], () => {
-    olga = sign_up_cast().olga
-    for terms in [
-      "\{}",
-      example_round.replace(`"A2"`, `"A1"`),
-      example_round.replace(`"bo"`, `"nobody"`),
-    ] {
-      expect refusal_of(olga.post("/rounds", terms)) == "403 not_organizer"
-    }
-
-    expect anonymous().post("/rounds", example_round).status() == 401
-  })
-}
-
-test "a listed name admits just the member who can log in by it" {
-  with_server(() => {
-    _ = sign_up_cast()
-    names: List<Text> = ["Zoë", "straße", "İpek", "dee@example.com", "van Dam"]
-    clients = names.map(name => sign_up(name.percent_encode()))
-    for spelling in [
-      "ZOË",
-      " zoe\u{308} ",
-      "Zoe",
-      "STRAßE",
-      "STRASSE",
-      "İPEK",
-      "ipek",
-      "DEE@example.com",
-      "dee",
-      "VAN DAM",
-      "van",
-      "*",
-    ] {
-      start(["ORGANIZERS=pat,{spelling}"])
-      for at, name in names {
-        login = json.object().put("name", spelling).put("password", "{name} password").finish()
-        is_listed = anonymous().post("/login", login).status() == 200
-        expect clients[at].post("/rounds", example_round).status()
-          == if is_listed { 201 } else { 403 }
-      }
-    }
-  })
-}
-
-test "a repeated announcement gets its first reply, even once its organizer isn't listed" {
-  with_server(() => {
-    olga = sign_up_cast().olga
-    first = olga.with_header("idempotency-key", "k").post("/rounds", example_round)
-    start(["ORGANIZERS=pat"])
-    repeat = olga.with_header("idempotency-key", "k").post("/rounds", example_round)
-    expect repeat.status() == 201 and repeat.body == first.body
-
-    another = olga.with_header("idempotency-key", "other").post("/rounds", example_round)
-    expect refusal_of(another) == "403 not_organizer"
-    expect olga.get("/rounds").int_at("rounds.size") == 1
   })
 }
 

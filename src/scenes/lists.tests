@@ -3,6 +3,7 @@ import tasks
 import server/scenarios
 import ./cast { seal, sign_up, with_cast }
 import ./plans { crowded, Plan }
+import ./replies { fault_of }
 
 with scenarios
 
@@ -34,8 +35,7 @@ test "only a team can seal a list, and it has to be a usable one" {
       ("A1 A2 A1", "compounds"),
       ("A1 a2", "compounds[1]"),
     ] {
-      refusal = seal(cast.ann, round, codes)
-      expect refusal.status() == 400 and refusal.text_at("field") == field
+      expect fault_of(seal(cast.ann, round, codes)) == "400 {field}"
     }
   })
 }

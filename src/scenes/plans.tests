@@ -65,6 +65,19 @@ pub Plan is Json {
   skip results
 }
 
+// The announcement with this JSON in one field, for a value that a Plan can't hold.
+pub fn Plan.json_with(self, field: Str, value: Str) -> Text {
+  var body = json.decode<json.Tree>(json.encode(self))
+  expect body.put(field, json.decode<json.Tree>(value))
+  body.json()
+}
+
+pub fn Plan.with_entry(self, at: Int, change: fn(edit Entry)) -> Plan {
+  var plan = copy self
+  change(edit plan.catalog[at])
+  plan
+}
+
 // Three teams compete for five places, and get A1, A2, E1, K1 and P1 in any order of turns. E2 is
 // short of stock, and K2 is over the budget.
 pub const crowded = Plan {
