@@ -3,7 +3,6 @@ import codec
 import json
 import sha256
 import tasks
-import time
 import server/access_test { Customer }
 import server/request_search
 import server/scenarios { Reply, TestClient, anonymous, as_user, day, hour, kill, start, wait }
@@ -80,94 +79,6 @@ fn ordered_codes(order: Reply) -> Text {
   List.filled_by(order.int_at("lines.size"), i => order.text_at("lines.{i}.compound")).join(" ")
 }
 
-test "only the organizer can close early, and only once every team has sealed" {
-  with_server(() => {
-    cast = sign_up_cast()
-    round = cast.announce()
-    expect cast.olga.post("{round}/close", "").text_at("error") == "lists_missing"
-    cast.seal_all(round)
-    expect cast.lab.get("{round}/order").text_at("error") == "open"
-    for other in [cast.lab, cast.ann] { expect other.post("{round}/close", "").status() == 403 }
-
-    statuses = simulate(
-      only: [],
-      () => tasks.map_index(2, _ => cast.olga.post("{round}/close", "").status()),
-    )
-    expect statuses.sorted() == [200, 409]
-  })
-}
-
-test "the laboratory's order has each compound once, by id, and says nothing of teams" {
-  with_server(() => {
-    cast = sign_up_cast()
-    round = cast.closed_round()
-    order = cast.lab.get("{round}/order")
-    expect ordered_codes(order) == "A1 A2 E1 K1 P1"
-    expect order.body.starts_with(
-      `{"sample_mg":2,"total_cents":600,"lines":[{"compound":"A1","structure":"CC(N)=O","cost_cents":100},`
-    )
-
-    expect cast.olga.get("{round}/order").body == order.body
-    expect cast.ann.get("{round}/order").text_at("error") == "sealed"
-    expect cast.lab.get("{round}/lists/ann").text_at("error") == "sealed"
-  })
-}
-
-test "a round closes by itself at its deadline, with the lists that it has" {
-  with_server(() => {
-    cast = sign_up_cast()
-    round = cast.announce()
-    wait(23h)
-    expect seal(cast.ann, round, "K1 A1").status() == 201
-    expect seal(cast.cy, round, "A1 E1").status() == 201
-    expect cast.lab.get(round).text_at("stage") == "open"
-
-    wait(hour)
-    expect seal(cast.bo, round, "P1 P2").text_at("error") == "closed"
-    expect ordered_codes(cast.lab.get("{round}/order")) == "A1 E1 K1"
-  })
-}
-
-test "a deadline that passes while the server is down still closes the round" {
-  with_server(() => {
-    cast = sign_up_cast()
-    round = cast.announce()
-    cast.seal_all(round)
-    kill()
-    wait(2 * day)
-    start([])
-    wait(1s)
-    expect ordered_codes(cast.lab.get("{round}/order")) == "A1 A2 E1 K1 P1"
-  })
-}
-
-test "a list that races the deadline is drafted if it was accepted, and not otherwise" {
-  with_server(() => {
-    cast = sign_up_cast()
-    round = cast.announce()
-    expect seal(cast.cy, round, "E1 A1").status() == 201
-    deadline = time.parse(cast.ann.get(round).text_at("closes_at")) else panic("that's a time")
-    wait(deadline - Clock.now() - Duration.from_ms(each(0, 1, 50)))
-    statuses = simulate(only: [], () => {
-      tasks.map(
-        [(cast.ann, "P1 A1"), (cast.bo, "K1 A1")],
-        ((team, codes)) => seal(team, round, codes).status(),
-      )
-    })
-
-    wait(1s)
-    if statuses == [409, 409] {
-      expect cast.lab.get(round).text_at("stage") == "void"
-      return
-    }
-
-    order = ordered_codes(cast.lab.get("{round}/order"))
-    for at, code in ["P1", "K1"] {
-      expect statuses[at] == if order.contains(code) { 201 } else { 409 }
-    }
-  })
-}
-
 // A1 and K1 are successes, A2 and P1 are misses, and E1 failed.
 const usual_results = """
   \{"results": [
@@ -178,59 +89,6 @@ const usual_results = """
     \{"compound": "P1", "solubility_um": 0}
   ]}
   """
-
-test "the laboratory sends its results once, and that unseals the round" {
-  with_server(() => {
-    cast = sign_up_cast()
-    expect cast.lab.post("{cast.announce()}/results", usual_results).text_at("error") == "open"
-    round = cast.closed_round()
-    for other in [cast.olga, cast.ann] {
-      expect other.post("{round}/results", usual_results).status() == 403
-    }
-
-    statuses = simulate(only: [], () => {
-      tasks.map_index(2, _ => cast.lab.post("{round}/results", usual_results).status())
-    })
-
-    expect statuses.sorted() == [204, 409]
-    expect cast.bo.get(round).text_at("stage") == "reported"
-    expect cast.bo.get("{round}/lists/ann").int_at("entries.size") == 3
-    expect cast.bo.get("{round}/order").int_at("lines.size") == 5
-  })
-}
-
-test "results that don't match the order are refused whole" {
-  with_server(() => {
-    cast = sign_up_cast()
-    round = cast.closed_round()
-    for (usual, changed, field) in [
-      (`"P1"`, `"P2"`, "results[4]"),
-      (`"P1"`, `"A1"`, "results[4]"),
-      (`{"compound": "E1", "failed": true},`, "", "results"),
-      (`, "failed": true`, "", "results[2]"),
-      (`"failed": true`, `"failed": true, "solubility_um": 1`, "results[2]"),
-      ("250.5", "-1", "results[0].solubility_um"),
-      ("99.999", "99.9999999", "results[1].solubility_um"),
-    ] {
-      refusal = cast.lab.post("{round}/results", usual_results.replace(usual, changed))
-      expect refusal.status() == 400 and refusal.text_at("field") == field
-    }
-
-    expect cast.lab.get(round).text_at("stage") == "testing"
-  })
-}
-
-test "a round with nothing to test doesn't wait for the laboratory" {
-  with_server(() => {
-    cast = sign_up_cast()
-    round = cast.announce()
-    if each(true, false) { expect seal(cast.ann, round, "E2 K2").status() == 201 }
-    wait(day)
-    expect cast.ann.get(round).text_at("stage") == "void"
-    expect refusal_of(cast.lab.get("{round}/order")) == "409 void"
-    expect refusal_of(cast.bo.get("{round}/report")) == "409 void"
-  })
-}
 
 fn Cast.reported_round(self) -> Text {
   round = @closed_round()
@@ -388,67 +246,6 @@ fn Cast.expect_void(self, round: Str) {
   }
 }
 
-test "a round whose draft orders nothing is void, and its lists stay sealed" {
-  with_server(() => {
-    cast = sign_up_cast()
-    round = cast.announce_example(budget_cents: each(500, 4_999))
-    cast.seal_example(round)
-    before = cast.olga.get(round)
-    closed = cast.olga.post("{round}/close", "")
-    cast.expect_void(round)
-    expect closed.status() == 200 and closed.body == before.body.replace(`"open"`, `"void"`)
-
-    // Neither a restart nor the deadline changes that.
-    kill()
-    start([])
-    wait(2 * day)
-    cast.expect_void(round)
-  })
-}
-
-test "a batch of one compound is tested and reported" {
-  with_server(() => {
-    cast = sign_up_cast()
-    round = cast.announce_example(budget_cents: 5_000)
-    cast.seal_example(round)
-    expect cast.olga.post("{round}/close", "").text_at("stage") == "testing"
-    order = cast.lab.get("{round}/order")
-    expect ordered_codes(order) == "P1" and order.int_at("total_cents") == 5_000
-
-    results = `{"results": [{"compound": "P1", "solubility_um": 3.2}]}`
-    expect cast.lab.post("{round}/results", results).status() == 204
-    expect cast.bo.get(round).text_at("stage") == "reported"
-    list = cast.bo.get("{round}/lists/ann")
-    for at in 0..3 { expect list.text_at("entries.{at}.fate") == "over_budget" }
-  })
-}
-
-test "a lone list isn't drafted, and its round is void" {
-  with_server(() => {
-    cast = sign_up_cast()
-    round = cast.announce_example()
-    expect seal(cast.ann, round, "A1 E1 K1").status() == 201
-    wait(day)
-    expect refusal_of(cast.lab.get("{round}/order")) == "409 void"
-    cast.expect_void(round)
-    expect cast.lab.get(round).json_at("sealed") == `["ann"]`
-    expect cast.lab.get("/rounds").json_at("rounds.0") == cast.lab.get(round).body
-    expect refusal_of(seal(cast.bo, round, "A2 P1 A1")) == "409 closed"
-  })
-}
-
-test "two lists are a contest, even if a third team seals nothing" {
-  with_server(() => {
-    cast = sign_up_cast()
-    round = cast.announce_example(teams: `["ann", "bo", "cy"]`)
-    cast.seal_example(round)
-    wait(day)
-    expect cast.cy.get(round).text_at("stage") == "testing"
-    order = cast.lab.get("{round}/order")
-    expect ordered_codes(order) == "A1 E1 K1 P1" and order.int_at("total_cents") == 41_000
-  })
-}
-
 // The example's terms, with this JSON for `controls`.
 fn example_with(controls: Str) -> Text {
   example_round.replace(`"min_depth": 2`, `"min_depth": 2, "controls": ` + controls)
@@ -572,16 +369,6 @@ test "controls alone are no contest, and one list with a compound in the batch i
     // A control that a list names is that list's compound too.
     named = cast.close_trial(Trial { budget_cents: 10_499, bo: "B1 C3" })
     expect ordered_codes(cast.lab.get("{named}/order")) == "C1 C2 C3 C4 C5"
-  })
-}
-
-test "controls don't make a contest of a lone list" {
-  with_server(() => {
-    cast = sign_up_cast()
-    round = "/rounds/{cast.olga.post("/rounds", example_with("1")).text_at("id")}"
-    expect seal(cast.ann, round, "A1 E1 K1").status() == 201
-    wait(day)
-    cast.expect_void(round)
   })
 }
 

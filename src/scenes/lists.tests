@@ -3,7 +3,7 @@ import tasks
 import server/scenarios
 import ./cast { seal, sign_up, with_cast }
 import ./plans { crowded, Plan }
-import ./replies { fault_of }
+import ./replies { column, fault_of }
 
 with scenarios
 
@@ -75,8 +75,6 @@ test "a list says what the draft did with each entry, but not before the results
   with_cast(cast => {
     expect not cast.cy.get("{cast.round_at(:testing, crowded)}/lists/cy").contains("fate")
     list = cast.cy.get("{cast.round_at(:reported, crowded)}/lists/cy")
-    for at, fate in ["over_budget", "ordered", "ordered", "no_place", "shared"] {
-      expect list.text_at("entries.{at}.fate") == fate
-    }
+    expect column(list, "entries", "fate") == "over_budget ordered ordered no_place shared"
   })
 }
