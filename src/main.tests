@@ -331,47 +331,6 @@ fn Cast.close_trial(self, trial: Trial) -> Text {
   round
 }
 
-test "the order lists the controls like any other line" {
-  with_trial_seed(cast => {
-    lines = "A1 A2 A3 A4 A5 A6 B1 B2 B3 B4 B5 B6 C1 C2 C3 C4 C5".words().map(code => {
-      cost_cents = if code.starts_with("C") { 100 } else { 10_000 }
-      json.object()
-        .put("compound", code)
-        .put("structure", "")
-        .put("cost_cents", cost_cents)
-        .finish()
-    })
-
-    expect cast.lab.get("{cast.close_trial(Trial {})}/order").body
-      == `{"sample_mg":2,"total_cents":120500,"lines":[` + lines.join(",") + "]}"
-  })
-}
-
-test "the controls' share of the budget is rounded down" {
-  with_trial_seed(cast => {
-    for (places, lines, total_cents) in [(1_300, 17, 120_500), (1_301, 16, 120_400)] {
-      order = cast.lab.get("{cast.close_trial(Trial { places })}/order")
-      expect order.int_at("lines.size") == lines and order.int_at("total_cents") == total_cents
-    }
-  })
-}
-
-test "controls alone are no contest, and one list with a compound in the batch is enough" {
-  with_trial_seed(cast => {
-    void = cast.close_trial(Trial { budget_cents: 10_499 })
-    expect cast.ann.get(void).text_at("stage") == "void"
-    expect refusal_of(cast.lab.get("{void}/order")) == "409 void"
-
-    round = cast.close_trial(Trial { budget_cents: 10_500 })
-    expect cast.ann.get(round).text_at("stage") == "testing"
-    expect ordered_codes(cast.lab.get("{round}/order")) is "A1 C1 C2 C3 C4 C5" | "B1 C1 C2 C3 C4 C5"
-
-    // A control that a list names is that list's compound too.
-    named = cast.close_trial(Trial { budget_cents: 10_499, bo: "B1 C3" })
-    expect ordered_codes(cast.lab.get("{named}/order")) == "C1 C2 C3 C4 C5"
-  })
-}
-
 // Sends a result for each line of the order, and returns the report. Compounds that are in neither
 // `successes` nor `failed` are misses.
 fn Cast.report(self, round: Str, successes: Str = "A1 A2 A3 A4", failed: Str = "") -> Reply {
@@ -414,42 +373,6 @@ fn draw_order(seed: Str, codes: Str) -> List<Text> {
 }
 
 fn by_hash(report: Reply, codes: Str) -> List<Text> { draw_order(report.text_at("seed"), codes) }
-
-test "the report marks the controls, and counts their outcomes" {
-  with_trial_seed(cast => {
-    round = cast.close_trial(Trial {})
-    report = cast.report(round)
-    expect report.json_at("controls") == `{"successes":0,"misses":5,"failed":0}`
-    expect report.text_at("seed") == trial_seeds[0].hex(32)
-    expect controls_in(report) == "C1 C2 C3 C4 C5"
-    for at in 0..12 { expect report.json_at("compounds.{at}.control") == "false" }
-    for at in 12..17 { expect report.json_at("compounds.{at}.named_by") == "[]" }
-    expect report.int_at("depth") == 6
-    expect report.int_at("teams.0.points") == 18 and report.int_at("teams.1.points") == 0
-
-    kill()
-    start([])
-    expect cast.bo.get("{round}/report").body == report.body
-
-    expect cast.report(cast.close_trial(Trial {}), failed: "C5").json_at("controls")
-      == `{"successes":0,"misses":4,"failed":1}`
-    expect cast.report(cast.close_trial(Trial {}), successes: "C1 C2").json_at("controls")
-      == `{"successes":2,"misses":3,"failed":0}`
-  })
-}
-
-test "a team that names a control shares it and has the whole credit, and it's still a control" {
-  with_trial_seed(cast => {
-    round = cast.close_trial(Trial { ann: "A1 A2 A3 A4 A5 A6 C1" })
-    expect ordered_codes(cast.lab.get("{round}/order")).count("C1") == 1
-    report = cast.report(round)
-    expect cast.bo.get("{round}/lists/ann").text_at("entries.6.fate") == "shared"
-    expect report.text_at("teams.0.team") == "ann" and report.int_at("teams.0.misses") == 3
-    expect report.json_at("teams.0.beats_controls") == "true"
-    expect report.json_at("compounds.12")
-      == `{"compound":"C1","outcome":"miss","solubility_um":1.000000,"named_by":["ann"],"control":true}`
-  })
-}
 
 test "the report says which leads are clear" {
   with_trial_seed(cast => {
@@ -506,54 +429,6 @@ test "a clear winner is ahead of every ranked team, and those are named in the r
       expect cast.olga.post("{round}/close", "").status() == 200
       expect leads_in(cast.report(round)) == leads
     }
-  })
-}
-
-test "controls follow the seed, and fill their family before the teams can" {
-  with_seed(each(trial_seeds), cast => {
-    round = cast.close_trial(Trial { has_one_cheap_family: true, ann: "C1 C2 C3 C4 C5 A1" })
-    report = cast.report(round)
-    lowest = by_hash(report, "C1 C2 C3 C4 C5")[..2].sorted()
-    expect controls_in(report) == lowest.join(" ")
-
-    list = cast.bo.get("{round}/lists/ann")
-    for at in 0..5 {
-      expect list.text_at("entries.{at}.fate")
-        == if lowest.has("C{at + 1}") { "shared" } else { "family_full" }
-    }
-
-    expect list.text_at("entries.5.fate") == "ordered"
-  })
-}
-
-fn Cast.close_example_with_a_control(self) -> Text {
-  round = "/rounds/{@olga.post("/rounds", example_with("1")).text_at("id")}"
-  @seal_example(round)
-  expect @olga.post("{round}/close", "").status() == 200
-  round
-}
-
-test "a control that the teams wanted anyway changes neither the order nor the points" {
-  (seed, lowest) = each((0, "A1"), (2, "E1"), (12, "K1"), (1, "P1"))
-  with_seed(seed, cast => {
-    round = cast.close_example_with_a_control()
-    order = cast.lab.get("{round}/order")
-    expect ordered_codes(order) == "A1 E1 K1 P1" and order.int_at("total_cents") == 41_000
-
-    report = cast.report(round, successes: "A1 K1", failed: "E1")
-    expect by_hash(report, "A1 E1 K1 P1")[0] == lowest
-
-    // The control may cost 12,500 cents, and K1 costs more.
-    if lowest == "K1" {
-      expect controls_in(report) == ""
-      expect report.json_at("controls") == `{"successes":0,"misses":0,"failed":0}`
-    } else {
-      expect controls_in(report) == lowest
-    }
-
-    expect report.text_at("teams.0.team") == "ann" and report.int_at("teams.0.points") == 3
-    expect report.int_at("teams.1.points") == 1
-    expect leads_in(report) == "ann [] null, bo [] null, winner null"
   })
 }
 
@@ -825,35 +700,6 @@ test "a compound that was left out isn't drawn as a control" {
 // As in "C1 C2 C3".
 fn numbered(letter: Str, count: Size) -> Text {
   List.filled_by(count, at => "{letter}{at + 1}").join(" ")
-}
-
-test "the controls end at the first compound that's in stock and over their share" {
-  with_server(() => {
-    cast = sign_up_cast()
-    cheap = numbered("C", 20)
-    terms = terms_after([], "{cheap} Z").replace(`"places": 4`, `"places": 20, "controls": 10`)
-    for (budget_cents, stock_of_z, most) in [
-      (10_000, 10, 10),
-      (10_000, 0, 10),
-      (1_000, 0, 5),
-      (999, 0, 4),
-    ] {
-      for _ in 0..8 {
-        round = cast.announce_on(
-          terms
-            .replace("50000", "{budget_cents}")
-            .replace(`6000,"stock_mg":10`, `6000,"stock_mg":` + "{stock_of_z}")
-        )
-        for team in [cast.ann, cast.bo] { expect seal(team, round, "C1 C2").status() == 201 }
-        expect cast.olga.post("{round}/close", "").status() == 200
-
-        report = cast.report(round)
-        order = by_hash(report, if stock_of_z > 0 { "{cheap} Z" } else { cheap })
-        expect controls_in(report)
-          == order[..min(order.find("Z") else most, most)].sorted().join(" ")
-      }
-    }
-  })
 }
 
 test "beating the controls takes three successes in the top, and three misses among them" {

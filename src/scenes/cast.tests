@@ -3,7 +3,8 @@
 import json
 import server/scenarios { Reply, TestClient, anonymous, as_user }
 import /src/main
-import ./plans { Plan, ResultLine }
+import ./plans { failed, measured, Plan, ResultLine }
+import ./replies { ordered_codes }
 
 // An organizer, a laboratory and three teams.
 pub data Cast { olga: TestClient, lab: TestClient, ann: TestClient, bo: TestClient, cy: TestClient }
@@ -75,4 +76,16 @@ pub fn Cast.seal_lists(self, round: Str, plan: Plan = Plan {}) {
   for (team, codes) in [(@ann, plan.ann), (@bo, plan.bo), (@cy, plan.cy)] {
     if not codes.is_empty() { expect seal(team, round, codes).status() == 201 }
   }
+}
+
+// Sends a result for each line of the order, and returns the report. Compounds that are in neither
+// `successes` nor `failures` are misses.
+pub fn Cast.report(self, round: Str, successes: Str = "", failures: Str = "") -> Reply {
+  lines = ordered_codes(@lab.get("{round}/order")).words().map(code => {
+    if failures.words().has(code) { return failed(code) }
+    measured(code, if successes.words().has(code) { 200 } else { 1 })
+  })
+
+  expect send_results(@lab, round, lines).status() == 204
+  @bo.get("{round}/report")
 }

@@ -108,3 +108,29 @@ pub const crowded = Plan {
     measured("P1", 0),
   ],
 }
+
+// Compounds at one price, each in a family of its own.
+pub fn priced(codes: Str, cost_cents: Int) -> List<Entry> {
+  codes.words().map(code => Entry { id: code, family: code, cost_cents })
+}
+
+// As in "C1 C2 C3".
+pub fn numbered(letter: Str, count: Size) -> Text {
+  List.filled_by(count, at => "{letter}{at + 1}").join(" ")
+}
+
+// Lists of six, and five controls that may cost 6,500 cents. Z is over the whole budget.
+pub const trial = Plan {
+  places: 100,
+  budget_cents: 130_000,
+  controls: 5,
+  catalog: priced("A1 A2 A3 A4 A5 A6 B1 B2 B3 B4 B5 B6", 10_000)
+    + priced("C1 C2 C3 C4 C5", 100)
+    + priced("Z", 200_000),
+  ann: "A1 A2 A3 A4 A5 A6",
+  bo: "B1 B2 B3 B4 B5 B6",
+  results: [],  // They depend on the draw, so a scene sends them with `Cast.report`.
+}
+
+// Each of these draws C1 to C5 as the trial's controls, in an order of its own.
+pub const trial_seeds = [5_063, 8_863, 12_856, 17_473, 20_638, 29_946, 43_377, 52_899]
