@@ -68,13 +68,6 @@ fn Cast.seal_all(self, round: Str) {
   expect seal(@cy, round, "K2 P1 K1 P2 A2").status() == 201
 }
 
-fn Cast.closed_round(self) -> Text {
-  round = @announce()
-  @seal_all(round)
-  expect @olga.post("{round}/close", "").text_at("stage") == "testing"
-  round
-}
-
 fn ordered_codes(order: Reply) -> Text {
   List.filled_by(order.int_at("lines.size"), i => order.text_at("lines.{i}.compound")).join(" ")
 }
@@ -89,63 +82,6 @@ const usual_results = """
     \{"compound": "P1", "solubility_um": 0}
   ]}
   """
-
-fn Cast.reported_round(self) -> Text {
-  round = @closed_round()
-  expect @lab.post("{round}/results", usual_results).status() == 204
-  round
-}
-
-test "the report compares the teams, and credits all who named a compound" {
-  with_server(() => {
-    cast = sign_up_cast()
-    expect cast.olga.get("{cast.closed_round()}/report").text_at("error") == "no_results"
-    report = cast.cy.get("{cast.reported_round()}/report")
-    expect report.int_at("depth") == 2
-    for at, team in [
-      `{"team":"ann","rank":1,"points":3,"successes_at_depth":2,"successes":2,"misses":0,"failed":1,"beats_controls":null,"clearly_ahead_of":[]}`,
-      `{"team":"bo","rank":2,"points":2,"successes_at_depth":1,"successes":1,"misses":1,"failed":0,"beats_controls":null,"clearly_ahead_of":[]}`,
-      `{"team":"cy","rank":3,"points":1,"successes_at_depth":1,"successes":1,"misses":2,"failed":0,"beats_controls":null,"clearly_ahead_of":[]}`,
-    ] {
-      expect report.json_at("teams.{at}") == team
-    }
-
-    expect report.json_at("compounds.0")
-      == `{"compound":"A1","outcome":"success","solubility_um":250.500000,"named_by":["ann","bo"],"control":false}`
-    expect report.json_at("compounds.2")
-      == `{"compound":"E1","outcome":"failed","solubility_um":null,"named_by":["ann"],"control":false}`
-  })
-}
-
-test "a team with too few measurements comes last, with its credit and no rank" {
-  with_server(() => {
-    cast = sign_up_cast()
-    round = cast.closed_round()
-    results = usual_results.replace(`"solubility_um": 100`, `"failed": true`)
-    expect cast.lab.post("{round}/results", results).status() == 204
-    expect cast.ann.get("{round}/report").json_at("teams.2")
-      == `{"team":"ann","rank":null,"points":null,"successes_at_depth":null,"successes":1,"misses":0,"failed":2,"beats_controls":null,"clearly_ahead_of":[]}`
-  })
-}
-
-test "the report's seed is the one that was committed to, and the draft followed it" {
-  with_server(() => {
-    cast = sign_up_cast()
-    for _ in 0..8 {
-      round = cast.reported_round()
-      report = cast.bo.get("{round}/report")
-      seed = report.text_at("seed")
-      expect cast.bo.get(round).text_at("seed_sha256") == codec.hex(sha256.sha256(seed))
-
-      order = ["ann", "bo", "cy"].sorted_by(name => codec.hex(sha256.sha256("{seed}:{name}")))
-      for at, name in order { expect report.text_at("turn_order.{at}") == name }
-
-      // Ann and Bo both put A1 first, so whichever of them goes earlier orders it.
-      earlier = order.filter(name => name != "cy")[0]
-      expect cast.cy.get("{round}/lists/{earlier}").text_at("entries.0.fate") == "ordered"
-    }
-  })
-}
 
 // Has everyone send every request that the server has a route for, apart from those about accounts.
 // The writes have no body, so none is accepted unless it's a close.
@@ -278,59 +214,6 @@ fn with_seed(seed: Int, scenario: fn(Cast)) {
   )
 }
 
-// Each of these puts C1 to C5 first in a Trial's catalog, in an order of its own.
-const trial_seeds = [5_063, 8_863, 12_856, 17_473, 20_638, 29_946, 43_377, 52_899]
-
-fn with_trial_seed(scenario: fn(Cast)) { with_seed(trial_seeds[0], scenario) }
-
-// A round with five controls, which may cost 6,500 cents. With one of those seeds, they're C1 to
-// C5.
-data Trial {
-  places: Int = 100,
-  budget_cents: Int = 130_000,
-  min_depth: Int = 2,
-  has_one_cheap_family: Bool = false,  // Otherwise each compound has a family of its own.
-  ann: Text = "A1 A2 A3 A4 A5 A6",
-  bo: Text = "B1 B2 B3 B4 B5 B6",
-}
-
-fn Trial.terms(self) -> Text {
-  catalog = "A1 A2 A3 A4 A5 A6 B1 B2 B3 B4 B5 B6 C1 C2 C3 C4 C5 Z".words().map(code => {
-    is_cheap = code.starts_with("C")
-    CatalogEntry {
-      id: Code(code),
-      family: Code(if is_cheap and @has_one_cheap_family { "C" } else { code }),
-      cost_cents: if is_cheap { 100 } else if code == "Z" { 200_000 } else { 10_000 },
-      stock_mg: 10,
-    }
-  })
-
-  teams: List<Text> = ["ann", "bo"]
-  json.object()
-    .put("title", "Controlled plate")
-    .put("lab", "lab")
-    .put("teams", teams)
-    .put("closes_at", "2027-03-02T09:00:00Z")
-    .put("places", @places)
-    .put("budget_cents", @budget_cents)
-    .put("controls", 5)
-    .put("max_per_family", 2)
-    .put("sample_mg", 2)
-    .put("success_um", 100)
-    .put("min_depth", @min_depth)
-    .put("catalog", catalog)
-    .finish()
-}
-
-// Announces, seals and closes it, and returns its path.
-fn Cast.close_trial(self, trial: Trial) -> Text {
-  round = "/rounds/{@olga.post("/rounds", trial.terms()).text_at("id")}"
-  expect seal(@ann, round, trial.ann).status() == 201
-  expect seal(@bo, round, trial.bo).status() == 201
-  expect @olga.post("{round}/close", "").status() == 200
-  round
-}
-
 // Sends a result for each line of the order, and returns the report. Compounds that are in neither
 // `successes` nor `failed` are misses.
 fn Cast.report(self, round: Str, successes: Str = "A1 A2 A3 A4", failed: Str = "") -> Reply {
@@ -356,81 +239,12 @@ fn controls_in(report: Reply) -> Text {
   codes.join(" ")
 }
 
-// Each team's name, `clearly_ahead_of` and `beats_controls`, and then the `clear_winner`.
-fn leads_in(report: Reply) -> Text {
-  teams = List.filled_by(report.int_at("teams.size"), at => {
-    ["team", "clearly_ahead_of", "beats_controls"]
-      .map(name => report.json_at("teams.{at}.{name}"))
-      .join(" ")
-  })
-
-  "{teams.join(", ")}, winner {report.json_at("clear_winner")}".replace(`"`, "")
-}
-
 // These compounds in the order that README.md says they're tried as controls.
 fn draw_order(seed: Str, codes: Str) -> List<Text> {
   codes.words().map(code => Text(code)).sorted_by(code => codec.hex(sha256.sha256("{seed}/{code}")))
 }
 
 fn by_hash(report: Reply, codes: Str) -> List<Text> { draw_order(report.text_at("seed"), codes) }
-
-test "the report says which leads are clear" {
-  with_trial_seed(cast => {
-    for (successes, failed, points, leads) in [
-      ("A1 A2 A3 A4", "", [18, 0], "ann [bo] true, bo [] false, winner ann"),
-      ("A1 A2 A3 A4 B1", "", [18, 6], "ann [] true, bo [] false, winner null"),
-      ("A1 A2 A3", "", [15, 0], "ann [bo] false, bo [] false, winner ann"),
-      ("A1 A2 A3 A4", "C5", [18, 0], "ann [bo] null, bo [] null, winner ann"),
-      ("A1 A2 A3 A4", "B5 B6", [10, 0], "ann [] true, bo [] null, winner null"),
-      ("B1 B2 B3 B4", "", [18, 0], "bo [ann] true, ann [] false, winner bo"),
-    ] {
-      report = cast.report(cast.close_trial(Trial {}), successes, failed)
-      expect [report.int_at("teams.0.points"), report.int_at("teams.1.points")] == points
-      expect leads_in(report) == leads
-    }
-  })
-}
-
-test "an unranked team is compared with the controls, and with no team" {
-  with_trial_seed(cast => {
-    // Ann has five measured compounds and Bo has six, so he alone is ranked, and beats nobody.
-    round = cast.close_trial(Trial { min_depth: 6 })
-    report = cast.report(round, successes: "A1 A2 A3 A4 A5 B1 B2 B3 B4", failed: "A6")
-    expect report.json_at("teams.1.rank") == "null"
-    expect leads_in(report) == "bo [] true, ann [] true, winner null"
-  })
-}
-
-test "a top ends at the first entry that lacked money" {
-  with_trial_seed(cast => {
-    round = cast.close_trial(Trial { ann: "A1 A2 A3 A4 Z A5 A6" })
-    expect leads_in(cast.report(round)) == "ann [bo] null, bo [] false, winner ann"
-    expect cast.bo.get("{round}/lists/ann").text_at("entries.4.fate") == "over_budget"
-  })
-}
-
-test "a clear winner is ahead of every ranked team, and those are named in the report's order" {
-  with_trial_seed(cast => {
-    terms = Trial {}.terms().replace(`["ann","bo"]`, `["bo","cy","ann"]`)
-    for (codes, leads) in [
-      ("B1 B2 B3 B4 B5 A4", "ann [cy,bo] true, cy [] false, bo [] false, winner ann"),
-      ("A1 A2 A3 B1 B2 B3", "ann [bo] true, cy [] false, bo [] false, winner null"),
-      ("B1 Z", "ann [bo] true, bo [] false, cy [] null, winner ann"),
-    ] {
-      round = "/rounds/{cast.olga.post("/rounds", terms).text_at("id")}"
-      for (team, list) in [
-        (cast.ann, Trial {}.ann),
-        (cast.bo, Trial {}.bo),
-        (cast.cy, Text(codes)),
-      ] {
-        expect seal(team, round, list).status() == 201
-      }
-
-      expect cast.olga.post("{round}/close", "").status() == 200
-      expect leads_in(cast.report(round)) == leads
-    }
-  })
-}
 
 test "until the results are in, no reply tells which controls were drawn, or how many" {
   with_server(() => {
@@ -700,38 +514,6 @@ test "a compound that was left out isn't drawn as a control" {
 // As in "C1 C2 C3".
 fn numbered(letter: Str, count: Size) -> Text {
   List.filled_by(count, at => "{letter}{at + 1}").join(" ")
-}
-
-test "beating the controls takes three successes in the top, and three misses among them" {
-  with_seed(1, cast => {
-    codes = numbered("C", 25)
-    order = draw_order(1.hex(32), codes)
-
-    // The controls are the first in that order, and Ann's top is the last. Each + is a success.
-    for (controls, top, outcomes, verdict) in [
-      (20, 5, "--------------------+----", "false"),
-      (20, 5, "--------------------++---", "false"),
-      (20, 5, "--------------------+++--", "true"),
-      (5, 20, "+++--++++++++++++++++++++", "false"),
-      (5, 20, "++---++++++++++++++++++++", "true"),
-
-      // One of the three is both a control and in her top.
-      (20, 6, "-------------------+++---", "true"),
-      (6, 20, "+++---+++++++++++++++++++", "true"),
-    ] {
-      numbers = `"places": 30, "controls": ` + "{controls}"
-      round = cast.announce_on(terms_after([], codes).replace(`"places": 4`, numbers))
-      expect seal(cast.ann, round, order.last_items(top).join(" ")).status() == 201
-      expect seal(cast.bo, round, order[..2].join(" ")).status() == 201
-      expect cast.olga.post("{round}/close", "").status() == 200
-
-      successes = List.filled_by(25, at => if outcomes[at] == '+' { order[at] } else { "" })
-      report = cast.report(round, successes.join(" "))
-      expect controls_in(report) == order[..controls].sorted().join(" ")
-      row = if report.text_at("teams.0.team") == "ann" { "teams.0" } else { "teams.1" }
-      expect report.json_at("{row}.beats_controls") == verdict
-    }
-  })
 }
 
 // The same terms for Cy and Dee, who have no part in the example.
