@@ -187,33 +187,6 @@ fn example_with(controls: Str) -> Text {
   example_round.replace(`"min_depth": 2`, `"min_depth": 2, "controls": ` + controls)
 }
 
-// Gives $SEED, if it's set, for the 16 random bytes of each round's seed.
-data ChosenSeed {}
-
-ChosenSeed is Random {
-  forward below
-
-  fn bytes(self, n: Int) -> List<u8> {
-    if n == 16 and Env.get("SEED") is some(seed) {
-      codec.from_hex(seed) else panic("a seed is in hex")
-    } else {
-      Random.bytes(n)
-    }
-  }
-}
-
-// A scene whose rounds all have this seed.
-fn with_seed(seed: Int, scenario: fn(Cast)) {
-  scenarios.run(
-    () => with Random = ChosenSeed {} { main() },
-    () => {
-      cast = sign_up_cast()  // This comes first, since a token is 16 random bytes too.
-      start(["SEED={seed.hex(32)}"])
-      scenario(cast)
-    },
-  )
-}
-
 // Sends a result for each line of the order, and returns the report. Compounds that are in neither
 // `successes` nor `failed` are misses.
 fn Cast.report(self, round: Str, successes: Str = "A1 A2 A3 A4", failed: Str = "") -> Reply {
@@ -286,42 +259,6 @@ fn fault_of(reply: Reply) -> Text {
   if reply.status() < 400 { "not refused" } else { "{reply.status()} {reply.text_at("field")}" }
 }
 
-test "an announcement can list only rounds that its caller organized, once each" {
-  with_server(() => {
-    (cast, pat) = (sign_up_cast(), sign_up("pat"))
-    own = cast.report_example()
-
-    // Olga has no part in Pat's first round, is a team in the second, and tests the third.
-    pats = [
-      Text(example_round),
-      example_round.replace(`"bo"`, `"olga"`),
-      example_round.replace(`"lab": "lab"`, `"lab": "olga"`),
-    ].map(terms => "/rounds/{pat.post("/rounds", terms).text_at("id")}")
-
-    before = cast.olga.get("/rounds")
-    expect before.int_at("rounds.size") == 3
-    unknown = cast.olga.post("/rounds", example_after(`["0668a13e0a03b8069590359e87b30000"]`))
-    expect fault_of(unknown) == "400 earlier_rounds[0]"
-    for other in pats + ["", "x".repeat(10_000)] {
-      refusal = cast.olga.post("/rounds", example_after(ids_of([other])))
-      expect refusal.status() == 400 and refusal.body == unknown.body
-    }
-
-    for (earlier, field) in [
-      (ids_of([own, own]), "earlier_rounds[1]"),
-      (ids_of([own, pats[1], own]), "earlier_rounds[1]"),
-      (json.quote(own.trim_prefix("/rounds/")), "earlier_rounds"),
-      (Text("null"), "earlier_rounds"),
-      (Text("[1]"), "earlier_rounds[0]"),
-    ] {
-      expect fault_of(cast.olga.post("/rounds", example_after(earlier))) == "400 {field}"
-    }
-
-    expect cast.olga.get("/rounds").body == before.body
-    expect cast.olga.post("/rounds", example_after(ids_of([own]))).status() == 201
-  })
-}
-
 const the_seven = "A1 A2 E1 K1 N1 N2 P1"
 
 fn entry_of(code: Str) -> CatalogEntry {
@@ -367,150 +304,6 @@ const example_results = """
   ]}
   """
 
-// Returns the path of a round that has ordered A1, E1, K1 and P1, and any controls.
-fn Cast.close_example(self, terms: Str = example_round) -> Text {
-  round = @announce_on(terms)
-  @seal_example(round)
-  expect @olga.post("{round}/close", "").text_at("stage") == "testing"
-  round
-}
-
-fn Cast.report_example(self) -> Text {
-  round = @close_example()
-  expect @lab.post("{round}/results", example_results).status() == 204
-  round
-}
-
-fn Cast.void_example(self) -> Text {
-  round = @announce_example(budget_cents: 0)
-  @seal_example(round)
-  expect @olga.post("{round}/close", "").text_at("stage") == "void"
-  round
-}
-
-fn Cast.close_second_round(self, round: Str) {
-  expect seal(@ann, round, "E1 N1").status() == 201
-  expect seal(@bo, round, "N2 E1").status() == 201
-  expect @olga.post("{round}/close", "").text_at("stage") == "testing"
-}
-
-test "a second round goes on without what the first measured, and the first is as it was" {
-  with_server(() => {
-    cast = sign_up_cast()
-    first = cast.report_example()
-    paths = ["", "/catalog", "/order", "/report", "/lists/ann"]
-    before = paths.map(path => cast.olga.get("{first}{path}").body)
-
-    second = cast.announce_on(terms_after([first]))
-    left = json.encode("A2 E1 N1 N2".words().map(entry_of))
-    expect cast.ann.get("{second}/catalog").json_at("catalog") == left
-    kill()
-    start([])
-    expect cast.ann.get("{second}/catalog").json_at("catalog") == left
-    expect not cast.olga.get(second).contains("earlier")
-
-    expect fault_of(seal(cast.ann, second, "N1 A1")) == "400 compounds[1]"
-    cast.close_second_round(second)
-    order = cast.lab.get("{second}/order")
-    expect ordered_codes(order) == "E1 N1 N2" and order.int_at("total_cents") == 26_000
-    expect paths.map(path => cast.olga.get("{first}{path}").body) == before
-  })
-}
-
-test "each listed round leaves out what it measured, and the rounds that it listed don't count" {
-  with_server(() => {
-    cast = sign_up_cast()
-    first = cast.report_example()
-    second = cast.announce_on(terms_after([first]))
-    cast.close_second_round(second)
-    results = """
-      \{"results": [
-        \{"compound": "E1", "solubility_um": 150},
-        \{"compound": "N1", "failed": true},
-        \{"compound": "N2", "solubility_um": 3}
-      ]}
-      """
-    expect cast.lab.post("{second}/results", results).status() == 204
-
-    expect cast.left_by(terms_after([first, second])) == "A2 N1"
-    expect cast.left_by(terms_after([second, first])) == "A2 N1"
-    expect cast.left_by(terms_after([second])) == "A1 A2 K1 N1 P1"
-    expect cast.left_by(terms_after([])) == the_seven
-    without_field = terms_after([]).replace(`"earlier_rounds": [],`, "")
-    expect not without_field.contains("earlier") and cast.left_by(without_field) == the_seven
-  })
-}
-
-test "a control that nobody named is left out too" {
-  // This seed puts C1 first.
-  with_seed(2, cast => {
-    six = "A1 A2 C1 E1 K1 P1"
-    round =
-      cast.close_example(terms_after([], six).replace(`"places": 4`, `"places": 20, "controls": 1`))
-    results = example_results.replace("]", `, {"compound": "C1", "solubility_um": 1}]`)
-    expect cast.lab.post("{round}/results", results).status() == 204
-    expect controls_in(cast.olga.get("{round}/report")) == "C1"
-    expect cast.left_by(terms_after([round], six)) == "A2 E1"
-  })
-}
-
-test "a void round leaves nothing out" {
-  with_server(() => {
-    cast = sign_up_cast()
-    void = cast.void_example()
-    expect cast.left_by(terms_after([void])) == the_seven
-    expect cast.left_by(terms_after([void, cast.report_example()])) == "A2 E1 N1 N2"
-  })
-}
-
-test "a catalog has to be valid as it's sent, and to have something left" {
-  with_server(() => {
-    cast = sign_up_cast()
-    first = cast.report_example()
-    for (terms, field) in [
-      (terms_after([first], "A1 K1"), "catalog"),
-      (terms_after([first], "A1 N1 N2 A1"), "catalog[3].id"),
-      (terms_after([first], "N1 A1").replace("9000", "-1"), "catalog[1].cost_cents"),
-    ] {
-      expect fault_of(cast.olga.post("/rounds", terms)) == "400 {field}"
-    }
-
-    expect cast.olga.get("/rounds").int_at("rounds.size") == 1
-  })
-}
-
-test "compounds match by their exact ids, and those that stay are as they were sent" {
-  with_server(() => {
-    cast = sign_up_cast()
-    first = cast.report_example()
-    expect cast.left_by(terms_after([first], "A1 a1 N1").replace("9000", "9500")) == "a1 N1"
-
-    terms = terms_after([first], "N2 A1 E1 A2")
-      .replace("amides", "amines")
-      .replace("CC(N)=O", "CCN")
-      .replace("12000", "11000")
-    expect cast.bo.get("{cast.announce_on(terms)}/catalog").json_at("catalog") == json.encode([
-      entry_of("N2"),
-      CatalogEntry { ..entry_of("E1"), cost_cents: 11_000 },
-      CatalogEntry { ..entry_of("A2"), family: "amines" },
-    ])
-  })
-}
-
-test "a compound that was left out isn't drawn as a control" {
-  with_server(() => {
-    cast = sign_up_cast()
-
-    // There's room and money for every compound to be a control.
-    terms = terms_after([cast.report_example()])
-      .replace(`"places": 4`, `"places": 8, "controls": 7`)
-      .replace("50000", "500000")
-    round = cast.announce_on(terms)
-    cast.close_second_round(round)
-    expect controls_in(cast.report(round)) == "E1 N1 N2"
-  })
-}
-
 // As in "C1 C2 C3".
 fn numbered(letter: Str, count: Size) -> Text {
   List.filled_by(count, at => "{letter}{at + 1}").join(" ")
@@ -519,190 +312,8 @@ fn numbered(letter: Str, count: Size) -> Text {
 // The same terms for Cy and Dee, who have no part in the example.
 fn for_other_teams(terms: Str) -> Text { terms.replace(`["ann", "bo"]`, `["cy", "dee"]`) }
 
-test "a new catalog can't show a round's teams its order before its results are in" {
-  with_server(() => {
-    (cast, _) = (sign_up_cast(), sign_up("dee"))
-    (void, first) = (cast.void_example(), cast.close_example())
-    terms = terms_after([void, first])
-    before = cast.olga.get("/rounds").body
-    for listing in [
-      copy terms,
-      terms.replace(`["ann", "bo"]`, `["cy", "BO"]`),
-      for_other_teams(terms).replace(`"lab": "lab"`, `"lab": "ann"`),
-      terms.replace(`"lab": "lab"`, `"lab": "dee"`).replace(`"ann", "bo"`, `"cy", "lab"`),
-      for_other_teams(terms),
-      terms_after([void, first], "A2 N1"),  // This would show that A2 wasn't ordered.
-      terms_after([void, first], "A1 E1"),  // This would have nothing left.
-      terms_after([void, first], "N1 N2"),
-    ] {
-      refusal = cast.olga.post("/rounds", listing)
-      expect refusal_of(refusal) == "409 no_results"
-      expect refusal.text_at("field") == "earlier_rounds[1]"
-    }
-
-    // An announcement that's at fault anyway is told so.
-    for (faulty, field) in [
-      (terms_after([first, first]), "earlier_rounds[1]"),
-      (terms_after([first], "A1 N1 A1"), "catalog[2].id"),
-      (with_min_depth(terms_after([first]), 5), "min_depth"),
-    ] {
-      expect fault_of(cast.olga.post("/rounds", faulty)) == "400 {field}"
-    }
-
-    expect cast.olga.get("/rounds").body == before
-
-    expect cast.lab.post("{first}/results", example_results).status() == 204
-    expect cast.left_by(terms) == "A2 E1 N1 N2"
-    second = cast.announce_on(for_other_teams(terms))
-    expect cast.cy.get("{second}/catalog").json_at("catalog")
-      == json.encode("A2 E1 N1 N2".words().map(entry_of))
-    expect cast.ann.get("{second}/catalog").status() == 404
-  })
-}
-
-test "a round that's testing can't be listed, whoever is in the new one and whatever its catalog" {
-  with_server(() => {
-    (cast, _) = (sign_up_cast(), sign_up("dee"))
-    eight = "c0 c1 c2 c3 c4 c5 c6 c7"
-    first = cast.announce_on(terms_after([], eight))
-    expect seal(cast.ann, first, "c0 c1").status() == 201
-    expect seal(cast.bo, first, "c5 c7").status() == 201
-    expect cast.olga.post("{first}/close", "").text_at("stage") == "testing"
-
-    before = cast.olga.get("/rounds").body
-    for codes in [eight, "N1 N2"] {
-      refusal = cast.olga.post("/rounds", for_other_teams(terms_after([first], codes)))
-      expect refusal_of(refusal) == "409 no_results"
-      expect refusal.text_at("field") == "earlier_rounds[0]"
-    }
-
-    expect cast.olga.get("/rounds").body == before
-    expect cast.report(first).int_at("compounds.size") == 4
-    expect cast.left_by(for_other_teams(terms_after([first], eight))) == "c2 c3 c4 c6"
-  })
-}
-
-const the_five = "A1 A2 E1 K1 P1"
-
 fn with_min_depth(terms: Str, min_depth: Int) -> Text {
   terms.replace(`"min_depth": 2`, `"min_depth": ` + "{min_depth}")
-}
-
-test "a round that's open can't be listed, and a void one can" {
-  with_server(() => {
-    cast = sign_up_cast()
-    (reported, open, void) = (cast.report_example(), cast.announce_example(), cast.void_example())
-    before = cast.olga.get("/rounds").body
-    for terms in [
-      terms_after([reported, open], the_five),
-      with_min_depth(terms_after([reported, open], the_five), 3),
-      terms_after([reported, open], "A1 K1"),
-    ] {
-      refusal = cast.olga.post("/rounds", terms)
-      expect refusal_of(refusal) == "409 no_results"
-      expect refusal.text_at("field") == "earlier_rounds[1]"
-    }
-
-    expect fault_of(cast.olga.post("/rounds", terms_after([open, "unknown"], the_five)))
-      == "400 earlier_rounds[1]"
-    expect cast.olga.get("/rounds").body == before
-    expect cast.left_by(terms_after([void, reported], the_five)) == "A2 E1"
-
-    // The first of several is the one that's named.
-    testing = cast.close_example()
-    for terms in [terms_after([open, testing]), terms_after([testing, open])] {
-      expect fault_of(cast.olga.post("/rounds", terms)) == "409 earlier_rounds[0]"
-    }
-  })
-}
-
-test "a catalog has to have min_depth compounds left, whatever their stock or price" {
-  with_server(() => {
-    cast = sign_up_cast()
-    first = cast.report_example()
-    for (terms, min_depth, field) in [
-      (terms_after([first], the_five), 3, "min_depth"),
-      (terms_after([first], "A1 K1"), 2, "catalog"),
-      (terms_after([], "A1"), 2, "min_depth"),
-      (terms_after([], "A1"), 3, "min_depth"),
-      (terms_after([], "A1 A1"), 3, "catalog[1].id"),
-      (terms_after(["unknown"], "A1"), 3, "earlier_rounds[0]"),
-    ] {
-      expect fault_of(cast.olga.post("/rounds", with_min_depth(terms, min_depth))) == "400 {field}"
-    }
-
-    expect cast.olga.get("/rounds").int_at("rounds.size") == 1
-
-    // A2 is short of stock, and the last round can afford nothing.
-    for (terms, codes) in [
-      (terms_after([first], the_five), "A2 E1"),
-      (with_min_depth(terms_after([], "A1"), 1), "A1"),
-      (terms_after([], "A1 K1").replace("50000", "0"), "A1 K1"),
-    ] {
-      round = cast.announce_on(terms)
-      expect cast.catalog_codes(round) == codes and seal(cast.ann, round, codes).status() == 201
-    }
-  })
-}
-
-test "an announcement that has to wait for results can be repeated under its key, and saves once" {
-  with_server(() => {
-    cast = sign_up_cast()
-    (olga, first) = (cast.olga.with_header("idempotency-key", "k"), cast.announce_example())
-    terms = terms_after([first])
-    expect refusal_of(olga.post("/rounds", terms)) == "409 no_results"
-
-    cast.seal_example(first)
-    expect cast.olga.post("{first}/close", "").status() == 200
-    expect refusal_of(olga.post("/rounds", terms)) == "409 no_results"
-
-    expect cast.lab.post("{first}/results", example_results).status() == 204
-    reply = olga.post("/rounds", terms)
-    expect reply.status() == 201 and olga.post("/rounds", terms).body == reply.body
-    expect cast.catalog_codes("/rounds/{reply.text_at("id")}") == "A2 E1 N1 N2"
-    expect olga.get("/rounds").int_at("rounds.size") == 2
-  })
-}
-
-test "an announcement that races a listed round's closing and results finds it at one stage" {
-  with_server(() => {
-    cast = sign_up_cast()
-    first = cast.announce_example()
-    cast.seal_example(first)
-    replies = simulate(only: [], () => {
-      tasks.map_index(3, at => {
-        if at > 0 { return cast.olga.post("/rounds", terms_after([first])) }
-        expect cast.olga.post("{first}/close", "").status() == 200
-        cast.lab.post("{first}/results", example_results)
-      })
-    })
-
-    expect replies[0].status() == 204
-    for reply in replies[1..] {
-      if reply.status() == 201 {
-        expect cast.catalog_codes("/rounds/{reply.text_at("id")}") == "A2 E1 N1 N2"
-      } else {
-        expect refusal_of(reply) == "409 no_results"
-      }
-    }
-
-    expect cast.olga.get("/rounds").int_at("rounds.size")
-      == 1 + replies.count(reply => reply.status() == 201)
-  })
-}
-
-test "whatever fails, a retried announcement saves one round, with the shorter catalog" {
-  set_time_limit(2m)
-  with_server(() => {
-    cast = sign_up_cast()
-    olga = cast.olga.with_header("idempotency-key", "k")
-    terms = terms_after([cast.report_example()])
-    _ = simulate(() => olga.post("/rounds", terms))
-
-    expect cast.catalog_codes("/rounds/{olga.post("/rounds", terms).text_at("id")}")
-      == "A2 E1 N1 N2"
-    expect olga.get("/rounds").int_at("rounds.size") == 2
-  })
 }
 
 // The files that the last build with no void stage left in a scene, apart from its spare room. It

@@ -4,7 +4,7 @@ import json
 import server/scenarios { Reply, TestClient, anonymous, as_user }
 import /src/main
 import ./plans { failed, measured, Plan, ResultLine }
-import ./replies { ordered_codes }
+import ./replies { column, ordered_codes }
 
 // An organizer, a laboratory and three teams.
 pub data Cast { olga: TestClient, lab: TestClient, ann: TestClient, bo: TestClient, cy: TestClient }
@@ -89,3 +89,10 @@ pub fn Cast.report(self, round: Str, successes: Str = "", failures: Str = "") ->
   expect send_results(@lab, round, lines).status() == 204
   @bo.get("{round}/report")
 }
+
+pub fn Cast.catalog_codes(self, round: Str) -> Text {
+  column(@olga.get("{round}/catalog"), "catalog", "id")
+}
+
+// Announces a round, and returns the ids in its catalog.
+pub fn Cast.left_by(self, plan: Plan) -> Text { @catalog_codes(@round_at(:open, plan)) }

@@ -134,3 +134,31 @@ pub const trial = Plan {
 
 // Each of these draws C1 to C5 as the trial's controls, in an order of its own.
 pub const trial_seeds = [5_063, 8_863, 12_856, 17_473, 20_638, 29_946, 43_377, 52_899]
+
+// These compounds, from the example's catalog and two nitriles that it doesn't have.
+pub fn compounds(codes: Str) -> List<Entry> {
+  known =
+    example_catalog + ["N1", "N2"].map(id => Entry { id, family: "nitriles", cost_cents: 7_000 })
+  codes.words().map(code => known.first_where(entry => entry.id == code) else panic("no such id"))
+}
+
+// A catalog's JSON in a reply, where every compound has a structure.
+pub fn as_shown(catalog: [Entry]) -> Text {
+  json.encode(catalog.map(entry => Entry { ..entry, structure: entry.structure else "" }))
+}
+
+pub const all_seven = "A1 A2 E1 K1 N1 N2 P1"
+
+// A round with these compounds that lists the rounds at these paths. After the example, all seven
+// come down to A2, E1, N1 and N2, and its lists order the last three.
+pub fn sequel(rounds: [Str], codes: Str = all_seven) -> Plan {
+  Plan {
+    earlier_rounds: rounds.map(round => id_of(round)),
+    catalog: compounds(codes),
+    ann: "E1 N1",
+    bo: "N2 E1",
+    results: [measured("E1", 150), failed("N1"), measured("N2", 3)],
+  }
+}
+
+pub fn id_of(round: Str) -> Text { round.trim_prefix("/rounds/") }
