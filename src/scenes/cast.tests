@@ -19,8 +19,11 @@ pub fn cast_of(client_for: fn(Str) -> TestClient) -> Cast {
   }
 }
 
-pub fn sign_up(name: Str) -> TestClient {
-  as_user(name).with_login(anonymous().post("/join", "name={name}&password={name}+password", :form))
+pub fn sign_up(name: Str) -> TestClient { enter("/join", name) }
+pub fn log_in(name: Str) -> TestClient { enter("/login", name) }
+
+fn enter(route: Str, name: Str) -> TestClient {
+  as_user(name).with_login(anonymous().post(route, "name={name}&password={name}+password", :form))
 }
 
 pub fn with_server(scene: fn()) { scenarios.run(main.main, scene) }
