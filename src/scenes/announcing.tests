@@ -1,9 +1,10 @@
 // Announcing a round, and the limits on its terms.
+import json
 import time
 import server/scenarios { anonymous, kill, start }
 import ./cast { announce, seal, sign_up, with_cast }
 import ./plans { crowded, Plan }
-import ./replies { fault_of }
+import ./replies { fault_of, refusal_of }
 
 with scenarios
 
@@ -39,6 +40,37 @@ test "terms that can't work are refused, with the field at fault" {
     ] {
       expect fault_of(announce(cast.olga, plan)) == "400 {field}"
     }
+  })
+}
+
+test "a title may have 200 bytes, an id or a family 64 characters, and a structure 500" {
+  with_cast(cast => {
+    for extra in [0, 1] {
+      (code, structure) = ("x".repeat(64 + extra), "C".repeat(500 + extra))
+      for (plan, field) in [
+        (Plan { title: "é".repeat(100) + "e".repeat(extra) }, "title"),
+        (Plan { title: "é".repeat(100 + extra) }, "title"),
+        (Plan {}.with_entry(0, entry => entry.id = code), "catalog[0].id"),
+        (Plan {}.with_entry(0, entry => entry.family = code), "catalog[0].family"),
+        (Plan {}.with_entry(0, entry => entry.structure = structure), "catalog[0].structure"),
+      ] {
+        reply = announce(cast.olga, plan)
+        if extra == 0 {
+          expect reply.status() == 201
+        } else {
+          expect fault_of(reply) == "400 {field}"
+        }
+      }
+    }
+
+    expect fault_of(announce(cast.olga, Plan { title: "   " })) == "400 title"
+  })
+}
+
+test "a misspelled field is refused, and not ignored" {
+  with_cast(cast => {
+    refusal = cast.olga.post("/rounds", Plan {}.json_with("control", "1"))
+    expect refusal_of(refusal) == "400 unknown_name" and refusal.text_at("field") == "control"
   })
 }
 

@@ -1,9 +1,9 @@
 // Sealing a list, and reading one.
 import tasks
-import server/scenarios
-import ./cast { seal, sign_up, with_cast }
-import ./plans { crowded, Plan }
-import ./replies { column, fault_of }
+import server/scenarios { day, wait }
+import ./cast { seal, send_results, sign_up, with_cast }
+import ./plans { crowded, Entry, example_results, Plan }
+import ./replies { column, fault_of, ordered_codes, refusal_of }
 
 with scenarios
 
@@ -76,5 +76,58 @@ test "a list says what the draft did with each entry, but not before the results
     expect not cast.cy.get("{cast.round_at(:testing, crowded)}/lists/cy").contains("fate")
     list = cast.cy.get("{cast.round_at(:reported, crowded)}/lists/cy")
     expect column(list, "entries", "fate") == "over_budget ordered ordered no_place shared"
+  })
+}
+
+test "an entry that several limits stop is told of stock, then places, then family, then money" {
+  (places, fates) = each(
+    (3, "ordered out_of_stock family_full over_budget"),
+    (2, "ordered out_of_stock no_place no_place"),
+  )
+
+  with_cast(cast => {
+    catalog: List<Entry> = [
+      Entry { id: "A1", family: "A", cost_cents: 100 },
+      Entry { id: "A2", family: "A", cost_cents: 60_000 },
+      Entry { id: "A3", family: "A", cost_cents: 60_000, stock_mg: 1 },
+      Entry { id: "B1", family: "B", cost_cents: 100 },
+      Entry { id: "Z", family: "Z", cost_cents: 60_000 },
+    ]
+
+    plan = Plan { places, max_per_family: 1, catalog, ann: "A1 A3 A2 Z", bo: "B1 A1" }
+    round = cast.round_at(:testing, plan)
+    expect ordered_codes(cast.lab.get("{round}/order")) == "A1 B1"
+    _ = cast.report(round)
+    expect column(cast.ann.get("{round}/lists/ann"), "entries", "fate") == fates
+  })
+}
+
+test "an idempotency key is good for one list, and each team has its own keys" {
+  with_cast(cast => {
+    (round, ann) = (cast.round_at(:open), cast.ann.with_header("idempotency-key", "k"))
+    for _ in 0..2 { expect seal(ann, round, "A1 E1 K1").status() == 201 }
+    expect refusal_of(seal(ann, round, "P1 A1")) == "409 key_reused"
+    expect column(ann.get("{round}/lists/ann"), "entries", "compound") == "A1 E1 K1"
+
+    expect seal(cast.bo.with_header("idempotency-key", "k"), round, "A2 P1 A1").status() == 201
+    expect column(cast.bo.get("{round}/lists/bo"), "entries", "compound") == "A2 P1 A1"
+  })
+}
+
+test "a team that seals nothing has no list and no row, and can still read the report" {
+  with_cast(cast => {
+    round = cast.round_at(:sealed, Plan { teams: ["ann", "bo", "cy"] })
+    wait(day)
+    expect refusal_of(cast.ann.get("{round}/lists/cy")) == "403 sealed"
+    expect cast.cy.get("{round}/lists/cy").status() == 404
+
+    expect send_results(cast.lab, round, example_results).status() == 204
+    for team in [cast.ann, cast.cy] { expect team.get("{round}/lists/cy").status() == 404 }
+    expect column(cast.cy.get("{round}/lists/ann"), "entries", "compound") == "A1 E1 K1"
+
+    report = cast.cy.get("{round}/report")
+    expect column(report, "teams", "team") == "ann bo"
+    expect column(report, "teams", "points") == "3 1"
+    expect report.json_at("turn_order") is `["ann","bo"]` | `["bo","ann"]`
   })
 }

@@ -15,6 +15,15 @@ test "an organizer has at most 100 rounds" {
   })
 }
 
+test "void rounds count toward an organizer's 100, and other organizers' rounds don't" {
+  with_cast(cast => {
+    for _ in 0..49 { _ = cast.round_at(:void, Plan { budget_cents: 0 }) }
+    for _ in 0..51 { _ = cast.round_at(:open) }
+    expect refusal_of(announce(cast.olga)) == "409 conflict"
+    expect announce(sign_up("pat")).status() == 201
+  })
+}
+
 test "when organizers are listed, nobody else can announce a round" {
   scenarios.run(main.main, settings: ["ORGANIZERS=OLGA,pat"], () => {
     (cast, impostor) = (cast_of(sign_up), sign_up("\u{43e}lga".percent_encode()))  // A Cyrillic o.

@@ -3,8 +3,8 @@ import codec
 import sha256
 import server/scenarios
 import ./cast { with_cast }
-import ./plans { crowded, failed, numbered, Plan, priced, trial, trial_seeds }
-import ./replies { controls_in, leads_in }
+import ./plans { crowded, failed, measured, numbered, Plan, priced, trial, trial_seeds }
+import ./replies { column, controls_in, leads_in }
 import ./seeds { draw_order, with_seed }
 
 with scenarios
@@ -36,6 +36,23 @@ test "a team with too few measurements comes last, with its credit and no rank" 
     round = cast.round_at(:reported, Plan { ..crowded, results })
     expect cast.ann.get("{round}/report").json_at("teams.2")
       == `{"team":"ann","rank":null,"points":null,"successes_at_depth":null,"successes":1,"misses":0,"failed":2,"beats_controls":null,"clearly_ahead_of":[]}`
+  })
+}
+
+test "teams that tie keep the order that they were announced in, as `sealed` and `named_by` do" {
+  with_cast(cast => {
+    // Ann seals first, then Bo and then Cy.
+    results = [measured("A1", 100), measured("E1", 0), measured("K1", 0), measured("P1", 0)]
+    plan = Plan { teams: ["cy", "bo", "ann"], ann: "A1 E1", bo: "A1 P1", cy: "K1 A1", results }
+    round = cast.round_at(:reported, plan)
+    expect cast.ann.get(round).json_at("sealed") == `["cy","bo","ann"]`
+
+    report = cast.ann.get("{round}/report")
+    expect column(report, "teams", "team") == "bo ann cy"
+    expect column(report, "teams", "rank") == "1 1 3"
+    expect column(report, "teams", "points") == "2 2 1"
+    expect report.text_at("compounds.0.compound") == "A1"
+    expect report.json_at("compounds.0.named_by") == `["cy","bo","ann"]`
   })
 }
 

@@ -2,7 +2,8 @@
 import time
 import server/scenarios
 import ./cast { sign_up, with_cast }
-import ./plans { crowded, Plan }
+import ./plans { crowded, id_of, Plan }
+import ./replies { column, fault_of }
 
 with scenarios
 
@@ -50,5 +51,20 @@ test "rounds are listed in pages, from the newest" {
     second = cast.ann.get("/rounds?limit=1&from={first.text_at("next")}")
     expect newer.ends_with(first.text_at("rounds.0.id"))
     expect older.ends_with(second.text_at("rounds.0.id")) and second.json_at("next") == "null"
+  })
+}
+
+test "a page has 50 rounds, unless `limit` asks for 1 to 200" {
+  with_cast(cast => {
+    newest_first = List.filled_by(51, _ => id_of(cast.round_at(:open))).reversed()
+    first = cast.ann.get("/rounds")
+    expect column(first, "rounds", "id") == newest_first[..50].join(" ")
+    second = cast.ann.get("/rounds?from={first.text_at("next")}")
+    expect column(second, "rounds", "id") == newest_first[50] and second.json_at("next") == "null"
+
+    expect column(cast.ann.get("/rounds?limit=200"), "rounds", "id") == newest_first.join(" ")
+    for limit in ["0", "201", "x"] {
+      expect fault_of(cast.ann.get("/rounds?limit={limit}")) == "400 limit"
+    }
   })
 }
