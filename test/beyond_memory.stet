@@ -2,37 +2,12 @@
 // signing up. Other people still have to be able to log in and run a round.
 import exec
 import json { Json }
-import settings
-import web
+import ./built_server { join, log_in, start, stop_cleanly }
 
-const memory_limit = "256M"
+const memory_limit = exec.EnvVar { name: "STET_MEMORY", value: "256M" }
 const compound_count = 5_000  // A catalog is then 3 MB, and an organizer may have 100.
 
-data Login is Json { name: Text, password: Text }
 data Compound is Json { id: Text, family: Text, cost_cents: Int, stock_mg: Int, structure: Text }
-
-fn start() -> exec.Child {
-  program = settings.program("PROGRAM") else panic("PROGRAM isn't set")
-  options = exec.Start {
-    output: :pipe,
-    error: :inherit,
-    settings: [exec.EnvVar { name: "STET_MEMORY", value: memory_limit }],
-    overrides: exec.any_environment(),
-  }
-
-  :started(server) = exec.start(program, options) else panic("the server didn't start")
-  if Exec.stream(server, :output)?.next() is none { panic("the server didn't start") }
-  server
-}
-
-// `route` is "join" or "login".
-fn enter(route: Str, name: Str) -> web.Client {
-  url = settings.url("URL") else panic("URL isn't set")
-  guest = web.Client { site: web.site(url) }
-  login = json.encode(Login { name, password: "a long password" })
-  token = json.parse(guest.post("/{route}", :json(login)).body).at("token").text()
-  web.Client { ..guest, auth: web.bearer_from_secret(copy token, url) }
-}
 
 fn new_round() -> Text {
   catalog = List.filled_by(compound_count, number => Compound {
@@ -60,10 +35,10 @@ fn new_round() -> Text {
 }
 
 fn run_round(terms: Str) {
-  (organizer, lab) = (enter("login", "olga"), enter("login", "lab"))
+  (organizer, lab) = (log_in("olga"), log_in("lab"))
   id = json.parse(organizer.post("/rounds", :json(terms)).body).at("id").text()
   for team in ["ann", "bo"] {
-    _ = enter("login", team).post("/rounds/{id}/lists", :json(`{"compounds": ["C1"]}`))
+    _ = log_in(team).post("/rounds/{id}/lists", :json(`{"compounds": ["C1"]}`))
   }
 
   _ = organizer.post("/rounds/{id}/close", :empty)
@@ -74,11 +49,11 @@ fn run_round(terms: Str) {
 }
 
 fn main() {
-  var server = start()
-  for name in ["olga", "lab", "ann", "bo"] { _ = enter("join", name) }
+  var server = start([memory_limit])
+  for name in ["olga", "lab", "ann", "bo"] { _ = join(name) }
 
   // Whether the stranger is refused doesn't matter, so long as nobody else is.
-  (stranger, terms) = (enter("join", "stranger"), new_round())
+  (stranger, terms) = (join("stranger"), new_round())
   for _ in 0..100 {
     _ = stranger.post("/rounds", :json(terms)) catch _ { break }
   }
@@ -86,7 +61,7 @@ fn main() {
   run_round(terms)
 
   _ = exec.stop(server, :kill, 0s)
-  server = start()
+  server = start([memory_limit])
   run_round(terms)
-  if exec.stop(server, :term, 10s) is not :exited(0) { panic("the server didn't stop cleanly") }
+  stop_cleanly(server)
 }

@@ -4,40 +4,19 @@
 import exec
 import json { Json }
 import random
-import settings
 import tasks
 import web
+import ./built_server { join, start, stop_cleanly }
 
+const memory_limit = exec.EnvVar { name: "STET_MEMORY", value: "1G" }
+const timeout = 60s
 const team_count = 50
 const compound_count = 10_000
 const places = 1_536
 const most_cents = 1_000_000_000_000
 
-data Login is Json { name: Text, password: Text }
 data Compound is Json { id: Text, family: Text, cost_cents: Int, stock_mg: Int, structure: Text }
 data ResultLine is Json { compound: Text, solubility_um: Int?, failed: Bool }
-
-fn start() -> exec.Child {
-  program = settings.program("PROGRAM") else panic("PROGRAM isn't set")
-  options = exec.Start {
-    output: :pipe,
-    error: :inherit,
-    settings: [exec.EnvVar { name: "STET_MEMORY", value: "1G" }],
-    overrides: exec.any_environment(),
-  }
-
-  :started(server) = exec.start(program, options) else panic("the server didn't start")
-  if Exec.stream(server, :output)?.next() is none { panic("the server didn't start") }
-  server
-}
-
-fn join(name: Str) -> web.Client {
-  url = settings.url("URL") else panic("URL isn't set")
-  guest = web.Client { site: web.site(url), timeout: 60s }
-  login = json.encode(Login { name, password: "a long password" })
-  token = json.parse(guest.post("/join", :json(login)).body).at("token").text()
-  web.Client { ..guest, auth: web.bearer_from_secret(copy token, url) }
-}
 
 fn code(number: Int) -> Text { number.zero_pad(64) }
 
@@ -111,7 +90,7 @@ fn controls_in(report: [u8]) -> Int {
 
 // An organizer's 100th round lists the other 99. Two of the teams play those, and two play it.
 fn announce_after_full_plates(lab: web.Client, names: [Text], teams: [web.Client]) {
-  (organizer, closes_at) = (join("pat"), Clock.now() + 24h)
+  (organizer, closes_at) = (join("pat", timeout), Clock.now() + 24h)
   var ids = List<Text>(), spent = Set<Text>()
   for number in 0..99 {
     size = 3_200 + number  // That fills a plate, which can hold two of each four compounds.
@@ -136,9 +115,10 @@ fn announce_after_full_plates(lab: web.Client, names: [Text], teams: [web.Client
 }
 
 fn main() {
-  var server = start()
+  var server = start([memory_limit])
   names = List.filled_by(team_count, number => "team{number}")
-  (organizer, lab, teams) = (join("olga"), join("lab"), names.map(name => join(name)))
+  (organizer, lab, teams) =
+    (join("olga", timeout), join("lab", timeout), names.map(name => join(name, timeout)))
 
   // One round closes by itself, and the organizer closes the other meanwhile.
   deadline = Clock.now() + 30s
@@ -162,7 +142,7 @@ fn main() {
   _ = teams[0].get("/rounds/{id}/lists/team1")
 
   _ = exec.stop(server, :kill, 0s)
-  server = start()
+  server = start([memory_limit])
   if teams[1].get("/rounds/{id}/report").body != report { panic("a restart changed the report") }
 
   announce_after_full_plates(lab, names, teams)
@@ -173,5 +153,5 @@ fn main() {
   }
 
   _ = ordered_codes(lab, timed)
-  if exec.stop(server, :term, 10s) is not :exited(0) { panic("the server didn't stop cleanly") }
+  stop_cleanly(server)
 }

@@ -1,39 +1,15 @@
 // Starts the built server with ORGANIZERS set but empty, which has to mean nobody and not anyone.
 // A scene can't do that, since to it "NAME=" unsets the variable.
 import exec
-import json { Json }
-import settings
+import json
 import web
-
-data Login is Json { name: Text, password: Text }
+import ./built_server { join, start, stop_cleanly }
 
 const terms = """
   \{"title": "A plate", "lab": "lab", "teams": ["ann", "bo"], "closes_at": "9999-01-01T00:00:00Z",
    "places": 1, "budget_cents": 1, "max_per_family": 1, "sample_mg": 1, "success_um": 100,
    "min_depth": 1, "catalog": [\{"id": "C1", "family": "F", "cost_cents": 1, "stock_mg": 1}]}
   """
-
-fn start(variables: List<exec.EnvVar>) -> exec.Child {
-  program = settings.program("PROGRAM") else panic("PROGRAM isn't set")
-  options = exec.Start {
-    output: :pipe,
-    error: :inherit,
-    settings: variables,
-    overrides: exec.any_environment(),
-  }
-
-  :started(server) = exec.start(program, options) else panic("the server didn't start")
-  if Exec.stream(server, :output)?.next() is none { panic("the server didn't start") }
-  server
-}
-
-fn join(name: Str) -> web.Client {
-  url = settings.url("URL") else panic("URL isn't set")
-  guest = web.Client { site: web.site(url) }
-  login = json.encode(Login { name, password: "a long password" })
-  token = json.parse(guest.post("/join", :json(login)).body).at("token").text()
-  web.Client { ..guest, auth: web.bearer_from_secret(copy token, url) }
-}
 
 fn expect_refusal(member: web.Client) {
   request = web.Request { method: "POST", body: :json(terms) }
@@ -60,5 +36,5 @@ fn main() {
 
   _ = olga.post("/rounds/{id}/close", :empty)
   _ = lab.post("/rounds/{id}/results", :json(`{"results": [{"compound": "C1", "failed": true}]}`))
-  if exec.stop(server, :term, 10s) is not :exited(0) { panic("the server didn't stop cleanly") }
+  stop_cleanly(server)
 }
