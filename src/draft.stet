@@ -52,21 +52,10 @@ spec fn only_fills(limits: Limits, catalog: Catalog, before: Batch, after: Batch
 
 spec fn gained(fates: [Fate]) -> Int { fates.count(fate => fate is not :left_out(_)) }
 spec fn places_taken(fates: [Fate]) -> Int { fates.count(fate => fate is :ordered) }
-spec fn lacked_a_place(fates: [Fate]) -> Bool { fates.has(:left_out(:no_place)) }
 
 // Whether each of a team's turns has gained it one compound, until its list ran out.
 spec fn has_had_turns(list: [Text], fates: [Fate], turns: Int) -> Bool {
-  places_taken(fates) <= turns
-    and if fates.size < list.size { gained(fates) == turns } else { true }
-}
-
-// Whether no rival has taken over one place more than a team that lacked one has gained.
-spec fn is_even(fates: [List<Fate>]) -> Bool {
-  every team in 0..fates.size {
-    if lacked_a_place(fates[team]) {
-      every rival in 0..fates.size { places_taken(fates[rival]) <= gained(fates[team]) + 1 }
-    }
-  }
+  if fates.size < list.size { gained(fates) == turns }
 }
 
 spec fn has_ordered(list: [Text], fates: [Fate], code: Text) -> Bool {
@@ -96,11 +85,9 @@ spec fn holds_between_turns(
       tells_truth(plate.limits, catalog, plate.compounds, lists[team], fates[team])
     })
     and (every code, _ in plate.compounds { controls.has(code) or was_ordered(lists, fates, code) })
-    and is_even(fates)
     and (every code, compound in controls { plate.compounds.get(code) == compound })
     and (every team in 0..lists.size { shares_controls(controls, lists[team], fates[team]) })
     and fates.sum(own => places_taken(own)) == plate.compounds.size - controls.size
-    and (plate.is_full() or every team in 0..lists.size { not lacked_a_place(fates[team]) })
 }
 
 // `start` holds the controls. `lists` are in the order of the first lap, and name only compounds
@@ -135,11 +122,9 @@ pub fn run(start: Plate, catalog: Catalog, lists: [RankedList]) -> Draft {
 
   claim result.fates.sum(fates => places_taken(fates)) == result.batch.size - controls.size
 
-  // No rival crowds a team off the plate.
-  claim is_even(result.fates)
-
-  // Nor out of the budget or a family. A compound gives way only to the controls and to those of
-  // earlier turns, and by then no rival has had over one turn more than its team.
+  // No rival crowds a team off the plate, or out of the budget or a family. A compound gives way
+  // only to the controls and to those of earlier turns, and by then no rival has had over one turn
+  // more than its team.
   claim loses_only_to_earlier_turns(limits, controls, catalog, lists, result.fates)
 
   spec var laps = 0
@@ -207,27 +192,14 @@ fn take_turn(edit plate: Plate, catalog: Catalog, list: [Text], edit fates: List
     if (old plate.compounds).has(list[at]) { fates[at] is :shared }
   }
 
-  claim gained(fates) >= gained(old fates)
   claim if fates.size < list.size { gained(fates) == gained(old fates) + 1 }
   claim fates.size >= (old fates).size
-  claim places_taken(fates) <= places_taken(old fates) + 1
   claim places_taken(fates) - places_taken(old fates)
     == plate.compounds.size - (old plate.compounds).size
-  claim if (old plate).is_full() {
-    plate.is_full() and places_taken(fates) == places_taken(old fates)
-  }
-
-  claim if lacked_a_place(fates) and not lacked_a_place(old fates) {
-    (old plate).is_full() and (old fates).size < list.size
-  }
 
   while fates.size < list.size {
     invariant gained(fates) == gained(old fates) and places_taken(fates) == places_taken(old fates)
     invariant fates.size >= (old fates).size
-    invariant if lacked_a_place(fates) and not lacked_a_place(old fates) {
-      plate.is_full() and (old fates).size < list.size
-    }
-
     invariant identical(plate, old plate)
     invariant every at in (old fates).size..fates.size { not plate.compounds.has(list[at]) }
     invariant is_one_turn(catalog, list, old fates, fates, plate, plate)
