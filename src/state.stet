@@ -75,13 +75,6 @@ pub State is saved_state.Stored {
   }
 }
 
-// Whether one of these teams has a compound of the batch on its list.
-pub spec fn State.has_named(self, id: Str, teams: [Person], batch: Batch) -> Bool {
-  any team in teams {
-    @saved_list(id, team) is some(list) and any code in list { batch.has(code) }
-  }
-}
-
 // A round's rows as claims read them. Nothing that runs can call these.
 pub spec fn State.saved_round(self, id: Str) -> Round? {
   @rounds.row(id)?.read(private_rows.read_as(id))
@@ -95,8 +88,20 @@ pub spec fn State.saved_list(self, id: Str, team: Person) -> RankedList? {
   @lists.row((id, team.id))?.read(private_rows.read_as(id))
 }
 
+// The teams whose lists are saved, in the order that they were announced.
+pub spec fn State.teams_with_lists(self, id: Str, terms: Terms) -> List<Person> {
+  terms.teams.filter(team => @lists.row((id, team.id)) is not none)
+}
+
 pub spec fn State.are_lists_of(self, id: Str, teams: [Person], found: [RankedList]) -> Bool {
   found.size == teams.size and every at, team in teams { @saved_list(id, team) == found[at] }
+}
+
+// Whether one of these teams has a compound of the batch on its list.
+pub spec fn State.has_named(self, id: Str, teams: [Person], batch: Batch) -> Bool {
+  any team in teams {
+    @saved_list(id, team) is some(list) and any code in list { batch.has(code) }
+  }
 }
 
 pub spec fn State.saved_batch(self, id: Str) -> Batch? {
@@ -147,7 +152,7 @@ pub fn State.save_draft(edit self, id: Str, teams: [Person], drafted: Draft) {
 
 // The teams that have sealed a list. That's no secret, though the lists are.
 pub fn State.sealed_teams(self, round_id: Str, terms: Terms) -> List<Person> {
-  claim result == terms.teams.filter(team => @lists.row((round_id, team.id)) is not none)
+  claim result == @teams_with_lists(round_id, terms)
 
   terms.teams.filter(team => @lists.has((round_id, team.id)))
 }

@@ -314,8 +314,7 @@ pub fn round_for(state: State, member_id: Str, id: Str) -> RoundReply {
 spec fn shows_round(reply: RoundReply, state: State, member_id: Str, id: Str) -> Bool {
   round = state.saved_round(id) else return false
   role = round.terms.role_of(member_id) else return false
-  sealed = round.terms.teams.filter(team => state.lists.row((id, team.id)) is not none)
-  reply == round_reply(id, round, role, sealed)
+  reply == round_reply(id, round, role, state.teams_with_lists(id, round.terms))
 }
 
 fn round_reply(id: Str, round: Round, role: Role, sealed: [Person]) -> RoundReply {

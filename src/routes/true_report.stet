@@ -5,7 +5,7 @@ part of report
 spec fn is_report_of(report: Report, state: State, id: Str) -> Bool {
   terms = state.saved_round(id)?.terms else return false
   results = state.saved_results(id) else return false
-  teams = terms.teams.filter(team => state.lists.row((id, team.id)) is not none)
+  teams = state.teams_with_lists(id, terms)
   outcomes = scoring.outcomes_of(results, terms.success_um)
   report.seed == terms.secret_seed()
     and report.turn_order == seed.turn_order(report.seed, teams).map(team => team.name)
@@ -158,7 +158,7 @@ spec fn tells_controls(report: Report, state: State, id: Str) -> Bool {
     and report.controls.successes == controls.count(code => outcomes.get(code) == :success)
     and report.controls.misses == controls.count(code => outcomes.get(code) == :miss)
     and report.controls.failed == controls.count(code => outcomes.get(code) == :failed)
-    and every team in terms.teams.filter(team => state.lists.row((id, team.id)) is not none) {
+    and every team in state.teams_with_lists(id, terms) {
       any row in report.teams {
         row.team == team.name
           and is_verdict_on(row.beats_controls, state, id, team, controls, outcomes)

@@ -14,7 +14,7 @@ proof fn is_true_of_whole_lists(
   require state.saved_round(id) is some(round) and identical(round.terms, terms)
   require state.saved_results(id) is some(saved) and identical(saved, results)
   require identical(outcomes, scoring.outcomes_of(results, terms.success_um))
-  require teams == terms.teams.filter(team => state.lists.row((id, team.id)) is not none)
+  require teams == state.teams_with_lists(id, terms)
   require report.seed == terms.secret_seed()
   require report.turn_order == seed.turn_order(report.seed, teams).map(team => team.name)
   require scoring.compare(parts, outcomes, terms.min_depth) returns _
