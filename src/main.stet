@@ -17,8 +17,11 @@ import ./organizers
 import ./privacy
 import ./round
 import ./routes/accounts
+import ./routes/announcing
+import ./routes/closing_early
 import ./routes/laboratory
 import ./routes/lists
+import ./routes/my_rounds
 import ./routes/report
 import ./routes/rounds
 import ./state { database }
@@ -35,6 +38,9 @@ claim never uses state.State.save_draft except [closing.close]
 
 fn add_routes(edit router: http.Router<Text>) {
   accounts.add_routes(edit router)
+  announcing.add_routes(edit router)
+  closing_early.add_routes(edit router)
+  my_rounds.add_routes(edit router)
   rounds.add_routes(edit router)
   lists.add_routes(edit router)
   laboratory.add_routes(edit router)

@@ -1,65 +1,15 @@
-// Announcing a round, reading its terms and catalog, and closing it.
-import error
+// Reading a round's terms and its catalog.
 import json { Json }
-import server/http { Created, Reply, Request, Response, SignedIn }
-import server/private_rows { Private }
-import server/saved_state { Tx }
+import server/http { Request, SignedIn }
 import server/verbs { Verbs }
 import /src/access
-import /src/catalog { Catalog, Code, Compound, max_compounds, Structure }
-import /src/closing
-import /src/round {
-  Cents, ControlCount, Limits, Milligrams, max_teams, Person, Places, Role, Round, SampleSize,
-  Solubility, Stage, Terms, Title,
-}
-import /src/seed
+import /src/catalog { Code, Structure }
+import /src/round { Cents, Milligrams, Person, Role, Round, Solubility, Stage }
 import /src/state { database, State }
-import ./earlier_rounds
-import ./refusals { bad_field }
 
 pub fn add_routes(edit router: http.Router<Text>) {
-  // The largest catalog is about 7 MB, and the largest draft goes through 500,000 entries.
-  router.with(http.Options { max_body: 10 << 20, cpu: 1s }, group => {
-    group.write("POST /rounds", announce)
-    group.write("POST /rounds/:id/close", close)
-  })
-
-  router.read("GET /rounds", list)
   router.read("GET /rounds/:id", show)
   router.read("GET /rounds/:id/catalog", show_catalog)
-}
-
-type TeamNames = List<Text> where 2 <= it.size <= max_teams, "must name 2 to 50 teams"
-
-// A reply gives times in UTC, and RFC 3339 has four digits for the year.
-const year_10000 = Moment.from_seconds(253_402_300_800)
-type Deadline = Moment where it < year_10000, "must be before the year 10000, in UTC"
-
-pub data CatalogEntry is Json {
-  id: Code,
-  family: Code,
-  cost_cents: Cents,
-  stock_mg: Milligrams,
-  structure: Structure = "",
-}
-
-type CatalogEntries = List<CatalogEntry>
-  where 1 <= it.size <= max_compounds, "must have 1 to 10,000 compounds"
-
-data NewRound is Json {
-  title: Title,
-  lab: Text,
-  teams: TeamNames,
-  closes_at: Deadline,
-  places: Places,
-  budget_cents: Cents,
-  max_per_family: Places,
-  sample_mg: SampleSize,
-  success_um: Solubility,
-  min_depth: Places,
-  controls: ControlCount = 0,
-  catalog: CatalogEntries,
-  earlier_rounds: List<Text> = [],
 }
 
 pub data RoundReply is Json {
@@ -82,220 +32,6 @@ pub data RoundReply is Json {
   controls: Int,
 }
 
-fn announce(caller: SignedIn<Text>, request: Request, sent: http.Later<NewRound>) -> Response {
-  // Anyone else is refused whatever their terms are. That's done in a write, so that a repeat of an
-  // announcement from before they were unlisted still gets its first reply.
-  if not access.may_announce(database.members(), caller.id) {
-    return database.write(request, caller, (_, _) => fail access.not_organizer())
-  }
-
-  new = sent.read()
-  catalog = catalog_of(new.catalog)
-  database.write(request, caller, (state, tx) => {
-    if not access.may_announce(tx.members, tx.user_id) { fail access.not_organizer() }
-    id = tx.new_id()
-    save_round(edit state, tx, id, new, catalog)
-    Created(round_for(state, tx.user_id, id)).respond()
-  })
-}
-
-// The catalog is built beforehand, since other writers wait for a change.
-fn save_round(edit state: State, tx: Tx, id: Str, new: NewRound, catalog: Catalog) {
-  proved require has_entries(catalog, new.catalog)
-  claim if succeeds {
-    state.saved_round(id) is some(round)
-      and new.has_numbers_of(round.terms)
-      and state.saved_catalog(id) is some(saved)
-      and (every code, _ in saved { catalog.has(code) })
-      and every entry in new.catalog {
-        if earlier_rounds.is_spent(old state, new.earlier_rounds, entry.id) {
-          not saved.has(entry.id)
-        } else {
-          has_entry(saved, entry)
-        }
-      }
-  }
-
-  // Nobody pays again for what a listed round measured, or may yet measure. Lists, controls and the
-  // batch are all proved to come from the saved catalog.
-  claim if succeeds {
-    state.saved_catalog(id) is some(saved) and every earlier in new.earlier_rounds {
-      every code, _ in saved { not earlier_rounds.may_measure(old state, earlier, code) }
-    }
-  }
-
-  // Only the caller's own rounds count.
-  claim if succeeds {
-    earlier_rounds.are_organized_by(old state, new.earlier_rounds, tx.user_id)
-  }
-
-  // It adds one open round and a catalog that can fill a list, or else changes nothing.
-  claim if fails { identical(state, old state) }
-  claim if succeeds {
-    (old state).rounds.row(id) is none
-      and (old state).catalogs.row(id) is none
-      and state.saved_round(id) is some(round)
-      and round.stage is :open
-      and round.terms.has_one_role_each()
-      and state.saved_catalog(id) is some(saved)
-      and saved.size >= round.terms.min_depth
-  }
-
-  claim state.rounds.differs_only_at((old state).rounds, id)
-    and state.catalogs.differs_only_at((old state).catalogs, id)
-    and identical(state.lists, (old state).lists)
-    and identical(state.batches, (old state).batches)
-    and identical(state.fates, (old state).fates)
-    and identical(state.controls, (old state).controls)
-    and identical(state.results, (old state).results)
-
-  terms = new.terms(tx)
-  left = earlier_rounds.catalog_after(state, tx.user_id, new.earlier_rounds, catalog)
-  if left.size < terms.min_depth {
-    fail bad_field("min_depth", "min_depth can't be more than the compounds that are left")
-  }
-
-  state.rounds.insert(id, Private(id, Round { terms }))
-  state.catalogs.insert(id, Private(id, left))
-}
-
-// Whether the limits that the batch is held to, and the rules of scoring, are the ones that were
-// sent.
-spec fn NewRound.has_numbers_of(self, terms: Terms) -> Bool {
-  terms.limits.places == @places
-    and terms.limits.budget_cents == @budget_cents
-    and terms.limits.max_per_family == @max_per_family
-    and terms.limits.sample_mg == @sample_mg
-    and terms.success_um == @success_um
-    and terms.min_depth == @min_depth
-    and terms.controls == @controls
-    and terms.controls < terms.limits.places
-    and terms.closes_at == @closes_at
-}
-
-spec fn has_entries(catalog: Catalog, entries: [CatalogEntry]) -> Bool {
-  catalog.size == entries.size and every entry in entries { has_entry(catalog, entry) }
-}
-
-spec fn has_entry(catalog: Catalog, entry: CatalogEntry) -> Bool {
-  catalog.get(entry.id) is some(compound)
-    and compound.family == entry.family
-    and compound.cost_cents == entry.cost_cents
-    and compound.stock_mg == entry.stock_mg
-    and compound.structure == entry.structure
-}
-
-// Fails unless a round could be run on these terms.
-fn NewRound.terms(self, tx: Tx) -> Terms {
-  claim if succeeds { @has_numbers_of(result) }
-  claim if succeeds {
-    result.has_one_role_each() and result.organizer.id == tx.user_id
-  }
-
-  if @closes_at <= tx.now {
-    fail bad_field("closes_at", "closes_at must be in the future")
-  }
-
-  if @min_depth > @places {
-    fail bad_field("min_depth", "min_depth can't be more than places")
-  }
-
-  if @controls >= @places {
-    fail bad_field("controls", "controls must be fewer than places")
-  }
-
-  organizer = tx.members.get(tx.user_id) else panic("a signed-in caller is a member")
-  var teams = List<Person>()
-  for at, name in @teams { teams.push(person_named(tx, name, "teams[{at}]")) }
-
-  terms = Terms(
-    title: @title,
-    organizer: Person { id: tx.user_id, name: organizer.name },
-    lab: person_named(tx, @lab, "lab"),
-    teams: teams,
-    closes_at: @closes_at,
-    seed: seed.draw(),
-    limits: Limits {
-      places: @places,
-      budget_cents: @budget_cents,
-      max_per_family: @max_per_family,
-      sample_mg: @sample_mg,
-    },
-    success_um: @success_um,
-    min_depth: @min_depth,
-    controls: @controls,
-  )
-
-  error.check(terms.has_one_role_each(), "nobody may have two roles in a round", code: "two_roles")
-  terms
-}
-
-fn person_named(tx: Tx, name: Str, field: Str) -> Person {
-  // No name is ever confirmed here, so one that looks like an email address is found like any
-  // other.
-  member = tx.members.any_by_name(name) else fail bad_field(field, "no member has this name")
-  Person { id: member.id, name: member.name }
-}
-
-// Fails if an id comes twice.
-fn catalog_of(entries: [CatalogEntry]) -> Catalog {
-  claim if succeeds { has_entries(result, entries) }
-
-  var catalog = Catalog()
-  for at, entry in entries {
-    if catalog.has(entry.id) {
-      fail bad_field("catalog[{at}].id", "this id is already used")
-    }
-
-    catalog[entry.id] = Compound {
-      family: entry.family,
-      cost_cents: entry.cost_cents,
-      stock_mg: entry.stock_mg,
-      structure: entry.structure,
-    }
-  }
-
-  catalog
-}
-
-// An organizer can't shut a team out by closing before it has had its time.
-fn close(caller: SignedIn<Text>, request: Request, id: Str) -> Response {
-  database.write(request, caller, (state, tx) => {
-    viewer = access.viewer_for(state, tx.user_id, id)
-    viewer.require_role(:organizer)
-    if viewer.round.stage is not :open {
-      fail error.conflict("the round has closed", code: "closed")
-    }
-
-    if viewer.round.takes_lists(tx.now) and not state.has_every_list(id, viewer.round.terms) {
-      fail error.conflict("some teams haven't sealed a list yet", code: "lists_missing")
-    }
-
-    closing.close(edit state, id, tx.now)
-    http.json_of(200, round_for(state, tx.user_id, id))
-  })
-}
-
-type PageSize = Int where 1 <= it <= 200
-data Wanted is http.Query { from: Text = "", limit: PageSize = 50 }
-
-data RoundsReply { rounds: List<RoundReply>, next: Text? }
-RoundsReply is Json { writes_null = true }
-
-fn list(caller: SignedIn<Text>, request: Request, wanted: Wanted) -> RoundsReply {
-  database.read(request, state => rounds_for(state, caller.id, wanted))
-}
-
-fn rounds_for(state: State, member_id: Str, wanted: Wanted) -> RoundsReply {
-  claim if succeeds {
-    every shown in result.rounds { shows_round(shown, state, member_id, shown.id) }
-  }
-
-  rows = state.rounds.all_with_key(it => it.person, member_id).reversed()
-  page = rows.page(wanted.from, wanted.limit, (id, _) => id)
-  RoundsReply { rounds: page.items.map(id => round_for(state, member_id, id)), next: page.next }
-}
-
 fn show(caller: SignedIn<Text>, request: Request, id: Str) -> RoundReply {
   database.read(request, state => round_for(state, caller.id, id))
 }
@@ -311,7 +47,7 @@ pub fn round_for(state: State, member_id: Str, id: Str) -> RoundReply {
 
 // Whether a reply is about a round that the member takes part in, and is made only of that round's
 // own row and of who has sealed a list.
-spec fn shows_round(reply: RoundReply, state: State, member_id: Str, id: Str) -> Bool {
+pub spec fn shows_round(reply: RoundReply, state: State, member_id: Str, id: Str) -> Bool {
   round = state.saved_round(id) else return false
   role = round.terms.role_of(member_id) else return false
   reply == round_reply(id, round, role, state.teams_with_lists(id, round.terms))
@@ -338,6 +74,14 @@ fn round_reply(id: Str, round: Round, role: Role, sealed: [Person]) -> RoundRepl
     min_depth: terms.min_depth,
     controls: terms.controls,
   }
+}
+
+pub data CatalogEntry is Json {
+  id: Code,
+  family: Code,
+  cost_cents: Cents,
+  stock_mg: Milligrams,
+  structure: Structure = "",
 }
 
 pub data CatalogReply is Json { catalog: List<CatalogEntry> }
