@@ -1,4 +1,6 @@
 // Announcing a round.
+part true_announcement
+
 import error
 import json { Json }
 import server/http { Created, Reply, Request, Response, SignedIn }
@@ -59,6 +61,8 @@ fn announce(caller: SignedIn<Text>, request: Request, sent: http.Later<NewRound>
   new = sent.read()
   catalog = catalog_of(new.catalog)
   database.write(request, caller, (state, tx) => {
+    // This asks again of the change's own members and user, which is what the store's rule is
+    // about. Its proof knows nothing of what was asked before the change.
     if not access.may_announce(tx.members, tx.user_id) { fail access.not_organizer() }
     id = tx.new_id()
     save_round(edit state, tx, id, new, catalog)
@@ -71,50 +75,15 @@ fn save_round(edit state: State, tx: Tx, id: Str, new: NewRound, catalog: Catalo
   proved require has_entries(catalog, new.catalog)
   claim if succeeds {
     state.saved_round(id) is some(round)
+      and state.saved_catalog(id) is some(saved)
       and new.has_numbers_of(round.terms)
-      and state.saved_catalog(id) is some(saved)
-      and (every code, _ in saved { catalog.has(code) })
-      and every entry in new.catalog {
-        if earlier_rounds.is_spent(old state, new.earlier_rounds, entry.id) {
-          not saved.has(entry.id)
-        } else {
-          has_entry(saved, entry)
-        }
-      }
+      and is_ready_for_lists(round, saved)
+      and new.has_catalog_left(saved, catalog, old state)
+      and pays_for_nothing_twice(saved, old state, new.earlier_rounds)
+      and earlier_rounds.are_organized_by(old state, new.earlier_rounds, tx.user_id)
   }
 
-  // Nobody pays again for what a listed round measured, or may yet measure. Lists, controls and the
-  // batch are all proved to come from the saved catalog.
-  claim if succeeds {
-    state.saved_catalog(id) is some(saved) and every earlier in new.earlier_rounds {
-      every code, _ in saved { not earlier_rounds.may_measure(old state, earlier, code) }
-    }
-  }
-
-  // Only the caller's own rounds count.
-  claim if succeeds {
-    earlier_rounds.are_organized_by(old state, new.earlier_rounds, tx.user_id)
-  }
-
-  // It adds one open round and a catalog that can fill a list, or else changes nothing.
-  claim if fails { identical(state, old state) }
-  claim if succeeds {
-    (old state).rounds.row(id) is none
-      and (old state).catalogs.row(id) is none
-      and state.saved_round(id) is some(round)
-      and round.stage is :open
-      and round.terms.has_one_role_each()
-      and state.saved_catalog(id) is some(saved)
-      and saved.size >= round.terms.min_depth
-  }
-
-  claim state.rounds.differs_only_at((old state).rounds, id)
-    and state.catalogs.differs_only_at((old state).catalogs, id)
-    and identical(state.lists, (old state).lists)
-    and identical(state.batches, (old state).batches)
-    and identical(state.fates, (old state).fates)
-    and identical(state.controls, (old state).controls)
-    and identical(state.results, (old state).results)
+  claim if succeeds { adds_one_round(old state, state, id) } else { identical(state, old state) }
 
   terms = new.terms(tx)
   left = earlier_rounds.catalog_after(state, tx.user_id, new.earlier_rounds, catalog)
@@ -124,32 +93,6 @@ fn save_round(edit state: State, tx: Tx, id: Str, new: NewRound, catalog: Catalo
 
   state.rounds.insert(id, Private(id, Round { terms }))
   state.catalogs.insert(id, Private(id, left))
-}
-
-// Whether the limits that the batch is held to, and the rules of scoring, are the ones that were
-// sent.
-spec fn NewRound.has_numbers_of(self, terms: Terms) -> Bool {
-  terms.limits.places == @places
-    and terms.limits.budget_cents == @budget_cents
-    and terms.limits.max_per_family == @max_per_family
-    and terms.limits.sample_mg == @sample_mg
-    and terms.success_um == @success_um
-    and terms.min_depth == @min_depth
-    and terms.controls == @controls
-    and terms.controls < terms.limits.places
-    and terms.closes_at == @closes_at
-}
-
-spec fn has_entries(catalog: Catalog, entries: [CatalogEntry]) -> Bool {
-  catalog.size == entries.size and every entry in entries { has_entry(catalog, entry) }
-}
-
-spec fn has_entry(catalog: Catalog, entry: CatalogEntry) -> Bool {
-  catalog.get(entry.id) is some(compound)
-    and compound.family == entry.family
-    and compound.cost_cents == entry.cost_cents
-    and compound.stock_mg == entry.stock_mg
-    and compound.structure == entry.structure
 }
 
 // Fails unless a round could be run on these terms.

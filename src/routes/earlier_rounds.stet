@@ -1,4 +1,4 @@
-// Leaving what the rounds in `earlier_rounds` ordered out of a new round's catalog.
+// Leaving what the rounds in `earlier_rounds` measured out of a new round's catalog.
 import error
 import /src/access { Viewer }
 import /src/catalog { Catalog }
@@ -36,7 +36,8 @@ pub spec fn are_organized_by(state: State, ids: [Text], member_id: Str) -> Bool 
     and every id in ids { state.saved_round(id)?.terms.organizer.id == member_id }
 }
 
-// What's left of the catalog that this member sent.
+// What's left of the catalog that this member sent. Fails if a round can't be listed, or if nothing
+// is left.
 pub fn catalog_after(state: State, member_id: Str, ids: [Text], sent: Catalog) -> Catalog {
   claim if succeeds {
     not result.is_empty() and every code: Text {
@@ -55,7 +56,8 @@ pub fn catalog_after(state: State, member_id: Str, ids: [Text], sent: Catalog) -
     invariant every code: Text { spent.has(code) == is_spent(state, ids[..at], code) }
     invariant every done in 0..at { has_ended(state, ids[done]) }
 
-    spent.extend(spent_in(state, viewer, at))
+    refuse_unless_ended(viewer, at)
+    spent.extend(measured_in(state, viewer))
   }
 
   var left = copy sent
@@ -67,8 +69,20 @@ pub fn catalog_after(state: State, member_id: Str, ids: [Text], sent: Catalog) -
   left
 }
 
-// The compounds that the round at this place in `earlier_rounds` measured.
-fn spent_in(state: State, viewer: Viewer, at: Int) -> List<Text> {
+// An open round may yet order any compound, and one that's testing has a sealed order. `at` is the
+// round's place in `earlier_rounds`.
+fn refuse_unless_ended(viewer: Viewer, at: Int) {
+  match viewer.round.stage {
+    :reported | :void => {}
+    :open | :testing => {
+      reason = error.conflict("this round's results aren't in yet", code: "no_results")
+      fail error.with_field(reason, field_at(at))
+    }
+  }
+}
+
+// The compounds that a round measured. It has to have ended.
+fn measured_in(state: State, viewer: Viewer) -> List<Text> {
   proved require is_current(state, viewer)
   claim if succeeds {
     every code: Text {
@@ -76,19 +90,9 @@ fn spent_in(state: State, viewer: Viewer, at: Int) -> List<Text> {
     }
   }
 
-  match viewer.round.stage {
-    :void => []
-
-    // An open round may yet order any compound, and one that's testing has a sealed order.
-    :open | :testing => {
-      reason = error.conflict("this round's results aren't in yet", code: "no_results")
-      fail error.with_field(reason, field_at(at))
-    }
-    :reported => {
-      results = access.results(state, viewer)  // There's one for each compound of the order.
-      results.keys().filter(code => results[code] is not :failed)
-    }
-  }
+  if viewer.round.stage is :void { return [] }
+  results = access.results(state, viewer)  // There's one for each compound of the order.
+  results.keys().filter(code => results[code] is not :failed)
 }
 
 // Fails unless each id comes once, and is of a round that this member organized.
