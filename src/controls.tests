@@ -110,8 +110,8 @@ test "with a tight budget, the controls are like the catalog, and guessing seldo
 
     are_free.append(drafted.controls.map(code => catalog[code].cost_cents == 0))
     for team, list in lists {
-      verdict = leads.over_controls(list, drafted.fates[team], drafted.controls, outcomes)
-      if verdict == true { lucky_teams += 1 }
+      has_won = leads.Pool(outcomes).over_controls(list, drafted.fates[team], drafted.controls)
+      if has_won == true { lucky_teams += 1 }
     }
   }
 

@@ -13,59 +13,73 @@ const min_group = 5  // A top and the controls are compared only if each has thi
 // fewer, luck reaches two standard errors too often.
 const min_evidence = 3
 
-// The n, s, L and Q of README.md.
-data Lead { compounds: Int = 0, successes: Int = 0, size: Int = 0, squares: Int = 0 }
+// Each field has its letter in README.md.
+data Lead {
+  compounds: Int = 0,       // n
+  successes: Int = 0,       // s
+  success_weight: Int = 0,  // L, the sum of the successes' weights
+  squares: Int = 0,         // Q, the sum of the squares of all the weights
+}
 
 fn Lead.is_clear(self) -> Bool {
-  claim result == is_two_standard_errors(@compounds, @successes, @size, @squares)
+  claim result == is_two_standard_errors(@compounds, @successes, @success_weight, @squares)
 
-  (n, s, lead) = (i128(@compounds), i128(@successes), i128(@size))
+  (n, s, lead) = (i128(@compounds), i128(@successes), i128(@success_weight))
   n >= min_compounds and lead > 0 and lead * lead * n * (n - 1) >= 4 * s * (n - s) * i128(@squares)
 }
 
+// The batch's measured compounds, and whether each was a success. 50 teams make 2,500 comparisons,
+// so compounds are looked up here and not in each.
+pub type Pool { pub readonly outcomes: Outcomes, codes: List<Text>, hits: List<Bool> }
+  claim @codes == measured(@outcomes.keys(), @outcomes)
+  claim @hits.size == @codes.size
+    and every at, code in @codes { @hits[at] == (@outcomes.get(code) == :success) }
+
+pub fn Pool.new(outcomes: Outcomes) -> Pool {
+  claim identical(result.outcomes, outcomes)
+
+  codes = measured_of(outcomes.keys(), outcomes)
+  hits = codes.map(code => outcomes.get(code) == :success)
+  Pool { outcomes, codes, hits }
+}
+
 // `result[team][rival]` is whether both are ranked, and the team is clearly ahead.
-pub fn between_teams(
-  lists: [RankedList],
-  outcomes: Outcomes,
-  comparison: Comparison,
-) -> List<List<Bool>> {
+pub fn Pool.between_teams(self, lists: [RankedList], comparison: Comparison) -> List<List<Bool>> {
   require comparison.placings.size == lists.size
   claim result.size == lists.size and every team in 0..lists.size {
     result[team].size == lists.size and every rival in 0..lists.size {
       result[team][rival]
-        == is_ahead_of(team, rival, measured_parts(lists, outcomes), outcomes, comparison)
+        == is_ahead_of(team, rival, measured_parts(lists, @outcomes), @outcomes, comparison)
     }
   }
 
-  // 50 teams make 2,450 comparisons, so compounds are looked up beforehand and not in each.
-  codes = measured_of(outcomes.keys(), outcomes)
-  hits = codes.map(code => outcomes.get(code) == :success)
-  points = lists.map(list => points_for(codes, measured_of(list, outcomes), comparison.depth))
+  points = lists.map(list => points_for(@codes, measured_of(list, @outcomes), comparison.depth))
   var rows = List<List<Bool>>()
   for team in 0..lists.size {
     invariant rows.size == team and every done in 0..team {
       rows[done].size == lists.size and every rival in 0..lists.size {
         rows[done][rival]
-          == is_ahead_of(done, rival, measured_parts(lists, outcomes), outcomes, comparison)
+          == is_ahead_of(done, rival, measured_parts(lists, @outcomes), @outcomes, comparison)
       }
     }
 
     var row = List<Bool>()
     for rival in 0..lists.size {
       invariant row.size == rival and every done in 0..rival {
-        row[done] == is_ahead_of(team, done, measured_parts(lists, outcomes), outcomes, comparison)
+        row[done]
+          == is_ahead_of(team, done, measured_parts(lists, @outcomes), @outcomes, comparison)
       }
 
-      lead = lead_of(hits, points[team], points[rival])
+      lead = lead_of(@hits, points[team], points[rival])
       proof tally_by_points(
         lead,
-        codes,
-        hits,
+        @codes,
+        @hits,
         points[team],
         points[rival],
-        measured(lists[team], outcomes),
-        measured(lists[rival], outcomes),
-        outcomes,
+        measured(lists[team], @outcomes),
+        measured(lists[rival], @outcomes),
+        @outcomes,
         comparison.depth,
       )
       are_ranked = comparison.placings[team] is not none and comparison.placings[rival] is not none
@@ -79,38 +93,31 @@ pub fn between_teams(
 }
 
 // Whether a team's top is clearly ahead of the controls, or none if either has too few compounds.
-pub fn over_controls(
-  list: RankedList,
-  fates: [Fate],
-  controls: [Text],
-  outcomes: Outcomes,
-) -> Bool? {
+pub fn Pool.over_controls(self, list: RankedList, fates: [Fate], controls: [Text]) -> Bool? {
   require fates.size == list.size
-  claim result == beats_controls(list, fates, controls, outcomes)
+  claim result == beats_controls(list, fates, controls, @outcomes)
 
   end = fates.find_where(fate => fate is :left_out(:no_place | :over_budget)) else list.size
-  top = measured_of(list[..end], outcomes)
-  drawn = measured_of(controls, outcomes)
+  top = measured_of(list[..end], @outcomes)
+  drawn = measured_of(controls, @outcomes)
   if top.size < min_group or drawn.size < min_group { return none }
 
-  codes = measured_of(outcomes.keys(), outcomes)
-  hits = codes.map(code => outcomes.get(code) == :success)
   (in_top, is_control) = (Set.of(top), Set.of(drawn))
-  ours = codes.map(code => if in_top.has(code) { drawn.size } else { 0 })
-  theirs = codes.map(code => if is_control.has(code) { top.size } else { 0 })
-  lead = lead_of(hits, ours, theirs)
+  ours = @codes.map(code => if in_top.has(code) { drawn.size } else { 0 })
+  theirs = @codes.map(code => if is_control.has(code) { top.size } else { 0 })
+  lead = lead_of(@hits, ours, theirs)
   proof totals_are_sums(
-    codes,
-    hits,
+    @codes,
+    @hits,
     ours,
     theirs,
-    outcomes,
+    @outcomes,
     code => top.has(code) or drawn.has(code),
     code => weight_in(code, top, drawn),
   )
   lead.is_clear()
-    and top.count(code => outcomes.get(code) == :success) >= min_evidence
-    and drawn.count(code => outcomes.get(code) == :miss) >= min_evidence
+    and top.count(code => @outcomes.get(code) == :success) >= min_evidence
+    and drawn.count(code => @outcomes.get(code) == :miss) >= min_evidence
 }
 
 fn measured_of(codes: [Text], outcomes: Outcomes) -> List<Text> {
@@ -149,7 +156,7 @@ fn lead_of(hits: [Bool], ours: [Int], theirs: [Int]) -> Lead {
     lead.squares += weight * weight
     if is_hit {
       lead.successes += 1
-      lead.size += weight
+      lead.success_weight += weight
     }
   }
 

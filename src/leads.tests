@@ -3,7 +3,7 @@ import ./plate { Obstacle }
 import ./scoring { Outcome }
 
 fn is_clear_with(n: Int, s: Int, lead: Int, squares: Int) -> Bool {
-  Lead { compounds: n, successes: s, size: lead, squares }.is_clear()
+  Lead { compounds: n, successes: s, success_weight: lead, squares }.is_clear()
 }
 
 // With these, L² × n × (n − 1) and 4 × s × (n − s) × Q are both 9,000.
@@ -77,7 +77,7 @@ test "leads between teams agree with a plain model, and never go both ways" {
   for _ in 0..500 {
     round = sample(edit rng)
     comparison = scoring.compare(round.lists, round.outcomes, 1 + rng.below(10))
-    is_ahead = between_teams(round.lists, round.outcomes, comparison)
+    is_ahead = Pool(round.outcomes).between_teams(round.lists, comparison)
     for team in 0..4 {
       for rival in 0..4 {
         expect is_ahead[team][rival] == round.model_is_ahead(comparison, team, rival)
@@ -121,7 +121,7 @@ test "leads over the controls agree with a plain model" {
         }
       })
 
-      answer = over_controls(list, fates, controls, round.outcomes)
+      answer = Pool(round.outcomes).over_controls(list, fates, controls)
       expect answer == round.model_beats(list, fates, controls)
       answers.push(answer)
     }
@@ -145,7 +145,7 @@ test "of two teams that guess, one is clearly ahead in about one round of twenty
       lists.push(RankedList(copy codes[..20]))
     }
 
-    is_ahead = between_teams(lists, outcomes, scoring.compare(lists, outcomes, 1))
+    is_ahead = Pool(outcomes).between_teams(lists, scoring.compare(lists, outcomes, 1))
     if is_ahead[0][1] or is_ahead[1][0] { rounds_with_a_lead += 1 }
   }
 
@@ -179,7 +179,7 @@ fn winning_counts(top_size: Size, control_count: Size) -> List<(Int, Int)> {
         outcomes[code] = if at < theirs { :success } else { :miss }
       }
 
-      if over_controls(top, List.filled(top_size, Fate.ordered), controls, outcomes) == true {
+      if Pool(outcomes).over_controls(top, List.filled(top_size, Fate.ordered), controls) == true {
         found.push((ours, theirs))
       }
     }

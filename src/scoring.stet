@@ -60,9 +60,9 @@ pub spec fn measured_parts(lists: [RankedList], outcomes: Outcomes) -> List<List
 }
 
 // Whether each measured compound of a list was a success, in the list's order.
-spec fn verdicts(list: [Text], outcomes: Outcomes) -> [Bool] {
+spec fn hits_in_order(list: [Text], outcomes: Outcomes) -> [Bool] {
   last = list.last() else return []
-  above = verdicts(list[..list.size - 1], outcomes)
+  above = hits_in_order(list[..list.size - 1], outcomes)
   if outcomes.get(last) == :success {
     above + [true]
   } else if outcomes.get(last) == :miss {
@@ -80,23 +80,25 @@ spec fn score(top: [Bool]) -> Int {
 pub fn compare(lists: [RankedList], outcomes: Outcomes, min_depth: Places) -> Comparison {
   // A team is ranked if enough of its compounds were measured.
   claim result.placings.size == lists.size and every team in 0..lists.size {
-    (result.placings[team] is not none) == (verdicts(lists[team], outcomes).size >= min_depth)
+    (result.placings[team] is not none) == (hits_in_order(lists[team], outcomes).size >= min_depth)
   }
 
   // The depth is the greatest that all of the ranked teams reach.
   claim every team in 0..lists.size {
-    if result.placings[team] is not none { result.depth <= verdicts(lists[team], outcomes).size }
+    if result.placings[team] is not none {
+      result.depth <= hits_in_order(lists[team], outcomes).size
+    }
   }
 
   claim if result.placings.any(placing => placing is not none) {
     result.depth >= min_depth
-      and any list in lists { verdicts(list, outcomes).size == result.depth }
+      and any list in lists { hits_in_order(list, outcomes).size == result.depth }
   }
 
   // Each team is scored on its own list, down to that depth.
   claim every team in 0..lists.size {
     if result.placings[team] is some(placing) {
-      top = verdicts(lists[team], outcomes)[..result.depth]
+      top = hits_in_order(lists[team], outcomes)[..result.depth]
       placing.points == score(top) and placing.successes == top.count(hit => hit)
     }
   }
@@ -121,7 +123,7 @@ pub fn compare(lists: [RankedList], outcomes: Outcomes, min_depth: Places) -> Co
 
 // A failed measurement takes up no position, so the next compound moves up in its place.
 fn hits(list: [Text], outcomes: Outcomes) -> List<Bool> {
-  claim result == verdicts(list, outcomes)
+  claim result == hits_in_order(list, outcomes)
 
   var found = List<Bool>()
   for code in list {
@@ -164,7 +166,7 @@ pub fn tested_part(list: RankedList, outcomes: Outcomes) -> RankedList {
 }
 
 spec fn scores_like(list: [Text], other: [Text], outcomes: Outcomes) -> Bool {
-  verdicts(list, outcomes) == verdicts(other, outcomes)
+  hits_in_order(list, outcomes) == hits_in_order(other, outcomes)
     and measured(list, outcomes) == measured(other, outcomes)
     and credit(list, outcomes) == credit(other, outcomes)
     and every code: Text {
@@ -252,16 +254,16 @@ pub proof fn a_failure_counts_as_neither(
       and credit(list, after).misses == credit(list, before).misses
   }
 
-  prove every list in lists { verdicts(list, after) == verdicts(list, before) } by {
-    same_verdicts(list, before, after, code)
+  prove every list in lists { hits_in_order(list, after) == hits_in_order(list, before) } by {
+    same_hits(list, before, after, code)
   }
 
   prove lists.map(list => hits(list, after)) == lists.map(list => hits(list, before))
 }
 
-proof fn same_verdicts(list: [Text], before: Outcomes, after: Outcomes, code: Text) {
+proof fn same_hits(list: [Text], before: Outcomes, after: Outcomes, code: Text) {
   require not before.has(code) and after.get(code) == :failed
   require every other: Text { other == code or after.get(other) == before.get(other) }
 
-  claim verdicts(list, after) == verdicts(list, before)
+  claim hits_in_order(list, after) == hits_in_order(list, before)
 }

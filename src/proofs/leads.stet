@@ -1,24 +1,29 @@
 // Why the running totals of a Lead are the sums in clear_leads.stet, and lemmas about those sums.
 part of leads
 
-spec data Totals { compounds: Int, successes: Int, size: Int, squares: Int }
+spec data Totals { compounds: Int, successes: Int, success_weight: Int, squares: Int }
 
 spec fn totals(hits: [Bool], ours: [Int], theirs: [Int]) -> Totals {
-  is_hit = hits.last() else return Totals { compounds: 0, successes: 0, size: 0, squares: 0 }
+  is_hit = hits.last()
+    else return Totals { compounds: 0, successes: 0, success_weight: 0, squares: 0 }
   above = totals(hits[..hits.size - 1], ours, theirs)
   (own, other) = (ours.get(hits.size - 1) else 0, theirs.get(hits.size - 1) else 0)
   if own <= 0 and other <= 0 { return above }
   Totals {
     compounds: above.compounds + 1,
     successes: above.successes + if is_hit { 1 } else { 0 },
-    size: above.size + if is_hit { own - other } else { 0 },
+    success_weight: above.success_weight + if is_hit { own - other } else { 0 },
     squares: above.squares + (own - other) * (own - other),
   }
 }
 
 spec fn Lead.is_tally_of(self, hits: [Bool], ours: [Int], theirs: [Int]) -> Bool {
-  totals(hits, ours, theirs)
-    == Totals { compounds: @compounds, successes: @successes, size: @size, squares: @squares }
+  totals(hits, ours, theirs) == Totals {
+    compounds: @compounds,
+    successes: @successes,
+    success_weight: @success_weight,
+    squares: @squares,
+  }
 }
 
 proof fn tally_by_points(
@@ -41,7 +46,7 @@ proof fn tally_by_points(
   }
 
   require lead.is_tally_of(hits, ours, theirs)
-  claim is_two_standard_errors(lead.compounds, lead.successes, lead.size, lead.squares)
+  claim is_two_standard_errors(lead.compounds, lead.successes, lead.success_weight, lead.squares)
     == is_clearly_ahead(list, rival, outcomes, depth)
 
   totals_are_sums(
@@ -75,7 +80,7 @@ proof fn totals_are_sums(
   spec found = totals(hits, ours, theirs)
   claim found.compounds == taken.size
   claim found.successes == taken.count(code => outcomes.get(code) == :success)
-  claim found.size
+  claim found.success_weight
     == taken.sum(code => if outcomes.get(code) == :success { weight(code) } else { 0 })
   claim found.squares == taken.sum(code => weight(code) * weight(code))
 

@@ -72,9 +72,10 @@ pub fn report_for(state: State, member_id: Str, id: Str) -> Report {
   terms = viewer.round.terms
   teams = state.sealed_teams(id, terms)
   outcomes = scoring.outcomes_of(results, terms.success_um)
-  (lists, beat_controls) = read_lists(state, viewer, teams, controls, outcomes)
+  pool = leads.Pool(outcomes)
+  (lists, beat_controls) = read_lists(state, viewer, teams, controls, pool)
   comparison = scoring.compare(lists, outcomes, terms.min_depth)
-  standings = team_reports(teams, lists, outcomes, comparison, beat_controls)
+  standings = team_reports(teams, lists, pool, comparison, beat_controls)
   report = Report {
     seed: revealed_seed,
     turn_order: seed.turn_order(revealed_seed, teams).map(team => team.name),
@@ -90,7 +91,7 @@ pub fn report_for(state: State, member_id: Str, id: Str) -> Report {
   prove every team in teams {
     any row in report.teams {
       row.team == team.name
-        and is_verdict_on(row.beats_controls, state, id, team, controls, outcomes)
+        and is_lead_over_controls(row.beats_controls, state, id, team, controls, outcomes)
     }
   }
 
@@ -105,18 +106,18 @@ fn read_lists(
   viewer: access.Viewer,
   teams: [Person],
   controls: [Text],
-  outcomes: Outcomes,
+  pool: leads.Pool,
 ) -> (List<RankedList>, List<Bool?>) {
   claim if succeeds {
     any whole: List<RankedList> {
       state.are_lists_of(viewer.round_id(), teams, whole)
-        and scoring.score_alike(result.0, whole, outcomes)
+        and scoring.score_alike(result.0, whole, pool.outcomes)
     }
   }
 
   claim if succeeds {
     result.1.size == teams.size and every at, team in teams {
-      is_verdict_on(result.1[at], state, viewer.round_id(), team, controls, outcomes)
+      is_lead_over_controls(result.1[at], state, viewer.round_id(), team, controls, pool.outcomes)
     }
   }
 
@@ -127,12 +128,12 @@ fn read_lists(
     invariant state.are_lists_of(viewer.round_id(), teams[..at], sealed)
 
     // This is all that ties what's kept to what was sealed.
-    invariant scoring.score_alike(lists, sealed, outcomes)
+    invariant scoring.score_alike(lists, sealed, pool.outcomes)
 
     list = access.list(state, viewer, team.id)
     fates = access.fates(state, viewer, team.id) else panic("a drafted list has fates")
-    lists.push(scoring.tested_part(list, outcomes))
-    beat_controls.push(leads.over_controls(list, fates, controls, outcomes))
+    lists.push(scoring.tested_part(list, pool.outcomes))
+    beat_controls.push(pool.over_controls(list, fates, controls))
     spec sealed.push(list)
   }
 
@@ -142,14 +143,20 @@ fn read_lists(
 fn team_reports(
   teams: [Person],
   lists: [RankedList],
-  outcomes: Outcomes,
+  pool: leads.Pool,
   comparison: Comparison,
   beat_controls: [Bool?],
 ) -> List<TeamReport> {
   require lists.size == teams.size, comparison.placings.size == teams.size
   require beat_controls.size == teams.size
-  claim are_standings(result, teams, lists, outcomes, comparison)
-  claim are_leads(result, teams, scoring.measured_parts(lists, outcomes), outcomes, comparison)
+  claim are_standings(result, teams, lists, pool.outcomes, comparison)
+  claim are_leads(
+    result,
+    teams,
+    scoring.measured_parts(lists, pool.outcomes),
+    pool.outcomes,
+    comparison,
+  )
   claim every at, team in teams {
     any row in result {
       row.team == team.name and row.beats_controls == beat_controls[at]
@@ -157,7 +164,7 @@ fn team_reports(
   }
 
   placings = comparison.placings
-  is_ahead = leads.between_teams(lists, outcomes, comparison)
+  is_ahead = pool.between_teams(lists, comparison)
   order = List
     .filled_by(teams.size, at => at)
     .sorted_by(at => (placings[at] is none, placings[at]?.rank else 0))
@@ -165,7 +172,7 @@ fn team_reports(
   prove every team in order { 0 <= team < teams.size }
   prove every team in 0..teams.size { order.has(team) }
   rows = order.map(at => {
-    credit = scoring.credit(lists[at], outcomes)
+    credit = scoring.credit(lists[at], pool.outcomes)
     team_report(
       teams[at],
       placings[at],
@@ -176,7 +183,7 @@ fn team_reports(
   })
 
   prove every at, team in order {
-    is_own_row(rows[at], teams[team], lists[team], outcomes, placings[team])
+    is_own_row(rows[at], teams[team], lists[team], pool.outcomes, placings[team])
       and rows[at].beats_controls == beat_controls[team]
   }
 
@@ -191,8 +198,8 @@ fn team_reports(
     order,
     is_ahead,
     teams,
-    scoring.measured_parts(lists, outcomes),
-    outcomes,
+    scoring.measured_parts(lists, pool.outcomes),
+    pool.outcomes,
     comparison,
   )
   rows

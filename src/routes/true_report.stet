@@ -161,12 +161,12 @@ spec fn tells_controls(report: Report, state: State, id: Str) -> Bool {
     and every team in state.teams_with_lists(id, terms) {
       any row in report.teams {
         row.team == team.name
-          and is_verdict_on(row.beats_controls, state, id, team, controls, outcomes)
+          and is_lead_over_controls(row.beats_controls, state, id, team, controls, outcomes)
       }
     }
 }
 
-spec fn is_verdict_on(
+spec fn is_lead_over_controls(
   beats_controls: Bool?,
   state: State,
   id: Str,
