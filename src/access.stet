@@ -105,6 +105,10 @@ pub fn fates(state: State, viewer: Viewer, team_id: Str) -> List<Fate>? {
 }
 
 pub fn results(state: State, viewer: Viewer) -> Results {
+  claim if succeeds {
+    identical(state.saved_results(viewer.round_id()), some(result))
+  }
+
   viewer.require_results()
   viewer.open(state.results.get(viewer.round_id()) else panic("a reported round has results"))
 }
@@ -112,6 +116,7 @@ pub fn results(state: State, viewer: Viewer) -> Results {
 // The laboratory has to be blind to which compounds are controls, so nobody sees them early.
 pub fn controls(state: State, viewer: Viewer) -> List<Text> {
   claim if succeeds { viewer.round.stage is :reported }
+  claim if succeeds { result == (state.saved_controls(viewer.round_id()) else []) }
 
   viewer.require_results()
   viewer.open(state.controls.get(viewer.round_id()) else return [])  // An old batch has no row.

@@ -53,17 +53,17 @@ pub spec fn is_ahead_of(
 
 // A list's top ends at its first entry that lacked a place or money.
 spec fn top_end(list: [Text], fates: [Fate]) -> Int {
+  claim 0 <= result <= list.size
+
   end = fates.find_where(fate => fate is :left_out(:no_place | :over_budget)) else list.size
   min(end, list.size)
 }
 
-pub spec fn beats_controls(
-  list: [Text],
-  fates: [Fate],
-  controls: [Text],
-  outcomes: Outcomes,
-) -> Bool? {
-  top = measured(list[..top_end(list, fates)], outcomes)
+pub spec fn top_of(list: [Text], fates: [Fate], outcomes: Outcomes) -> List<Text> {
+  measured(list[..top_end(list, fates)], outcomes)
+}
+
+pub spec fn beats_controls(top: [Text], controls: [Text], outcomes: Outcomes) -> Bool? {
   drawn = measured(controls, outcomes)
   if top.size < 5 or drawn.size < 5 { return none }
   codes = measured(outcomes.keys(), outcomes).filter(code => top.has(code) or drawn.has(code))
@@ -102,13 +102,14 @@ pub proof fn a_failure_takes_no_part(
 
   claim is_clearly_ahead(measured(list, after), measured(rival, after), after, depth)
     == is_clearly_ahead(measured(list, before), measured(rival, before), before, depth)
-  claim beats_controls(list, fates, controls, after)
-    == beats_controls(list, fates, controls, before)
+  claim beats_controls(top_of(list, fates, after), controls, after)
+    == beats_controls(top_of(list, fates, before), controls, before)
 
   same_measured(list, before, after, code)
   same_measured(rival, before, after, code)
   same_measured(controls, before, after, code)
   same_measured(list[..top_end(list, fates)], before, after, code)
+  prove top_of(list, fates, after) == top_of(list, fates, before)
   measured_without(after.keys(), before, after, code)
   prove measured(after.keys(), after) == measured(before.keys(), before)
   prove every other: Text {

@@ -110,8 +110,10 @@ test "with a tight budget, the controls are like the catalog, and guessing seldo
 
     are_free.append(drafted.controls.map(code => catalog[code].cost_cents == 0))
     for team, list in lists {
-      has_won = leads.Pool(outcomes).over_controls(list, drafted.fates[team], drafted.controls)
-      if has_won == true { lucky_teams += 1 }
+      top_size = leads.top_size(list, drafted.fates[team], outcomes)
+      if leads.Pool(outcomes).over_controls(list, top_size, drafted.controls) == true {
+        lucky_teams += 1
+      }
     }
   }
 

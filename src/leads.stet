@@ -92,15 +92,26 @@ pub fn Pool.between_teams(self, lists: [RankedList], comparison: Comparison) -> 
   rows
 }
 
-// Whether a team's top is clearly ahead of the controls, or none if either has too few compounds.
-pub fn Pool.over_controls(self, list: RankedList, fates: [Fate], controls: [Text]) -> Bool? {
+// How many of a list's measured compounds are in its top.
+pub fn top_size(list: [Text], fates: [Fate], outcomes: Outcomes) -> Size {
   require fates.size == list.size
-  claim result == beats_controls(list, fates, controls, @outcomes)
+  claim measured(list, outcomes).first_items(result) == top_of(list, fates, outcomes)
 
   end = fates.find_where(fate => fate is :left_out(:no_place | :over_budget)) else list.size
-  top = measured_of(list[..end], @outcomes)
+  prove list == list[..end] + list[end..]
+  measured_of(list[..end], outcomes).size
+}
+
+// Whether a list's top, which is its first `size` measured compounds, is clearly ahead of the
+// controls. It's none if either has too few compounds.
+pub fn Pool.over_controls(self, list: [Text], size: Size, controls: [Text]) -> Bool? {
+  claim result == beats_controls(measured(list, @outcomes).first_items(size), controls, @outcomes)
+
   drawn = measured_of(controls, @outcomes)
-  if top.size < min_group or drawn.size < min_group { return none }
+  if drawn.size < min_group { return none }
+  found = measured_of(list, @outcomes)
+  top = found.first_items(size)
+  if top.size < min_group { return none }
 
   (in_top, is_control) = (Set.of(top), Set.of(drawn))
   ours = @codes.map(code => if in_top.has(code) { drawn.size } else { 0 })

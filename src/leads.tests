@@ -121,7 +121,8 @@ test "leads over the controls agree with a plain model" {
         }
       })
 
-      answer = Pool(round.outcomes).over_controls(list, fates, controls)
+      answer =
+        Pool(round.outcomes).over_controls(list, top_size(list, fates, round.outcomes), controls)
       expect answer == round.model_beats(list, fates, controls)
       answers.push(answer)
     }
@@ -179,7 +180,7 @@ fn winning_counts(top_size: Size, control_count: Size) -> List<(Int, Int)> {
         outcomes[code] = if at < theirs { :success } else { :miss }
       }
 
-      if Pool(outcomes).over_controls(top, List.filled(top_size, Fate.ordered), controls) == true {
+      if Pool(outcomes).over_controls(top, top.size, controls) == true {
         found.push((ours, theirs))
       }
     }

@@ -165,7 +165,7 @@ pub fn tested_part(list: RankedList, outcomes: Outcomes) -> RankedList {
   RankedList(tested)
 }
 
-spec fn scores_like(list: [Text], other: [Text], outcomes: Outcomes) -> Bool {
+pub spec fn scores_like(list: [Text], other: [Text], outcomes: Outcomes) -> Bool {
   hits_in_order(list, outcomes) == hits_in_order(other, outcomes)
     and measured(list, outcomes) == measured(other, outcomes)
     and credit(list, outcomes) == credit(other, outcomes)

@@ -1,12 +1,12 @@
 // The report on a round whose results are in.
-part true_report, proofs/rows_in_order, proofs/tested_parts
+part true_report, proofs/team_rows, proofs/tested_parts
 
 import json { Json }
 import server/http { Request, SignedIn }
 import server/verbs { Verbs }
 import /src/access
 import /src/catalog { RankedList }
-import /src/leads
+import /src/leads { Pool }
 import /src/measurement { Results }
 import /src/round { Person, Solubility, Terms }
 import /src/scoring { Comparison, Credit, Outcome, Outcomes, Placing }
@@ -60,10 +60,8 @@ fn show(caller: SignedIn<Text>, request: Request, id: Str) -> Report {
 }
 
 pub fn report_for(state: State, member_id: Str, id: Str) -> Report {
-  // It's made from this round's own results, and from every list that was sealed for it.
+  // It's made from this round's own results and controls, and every list that was sealed for it.
   claim if succeeds { is_report_of(result, state, id) }
-  claim if succeeds { tells_controls(result, state, id) }
-  claim if succeeds { is_clear_winner(result.clear_winner, result.teams) }
 
   viewer = access.viewer_for(state, member_id, id)
   results = access.results(state, viewer)
@@ -71,166 +69,123 @@ pub fn report_for(state: State, member_id: Str, id: Str) -> Report {
   controls = access.controls(state, viewer)
   terms = viewer.round.terms
   teams = state.sealed_teams(id, terms)
-  outcomes = scoring.outcomes_of(results, terms.success_um)
-  pool = leads.Pool(outcomes)
-  (lists, beat_controls) = read_lists(state, viewer, teams, controls, pool)
-  comparison = scoring.compare(lists, outcomes, terms.min_depth)
-  standings = team_reports(teams, lists, pool, comparison, beat_controls)
+  pool = Pool(scoring.outcomes_of(results, terms.success_um))
+
+  entrants = read_entrants(state, viewer, teams, pool.outcomes)
+  spec kept = entrants
+  unranked = entrants.map(entrant => unranked_row(entrant, controls, pool))
+  lists = into_lists(entrants)
+  comparison = scoring.compare(lists, pool.outcomes, terms.min_depth)
+  is_ahead = pool.between_teams(lists, comparison)
+  order = by_rank(comparison.placings)
+  standings = rank_rows(unranked, order, comparison.placings, is_ahead)
+  proof rows_make_standings(
+    standings, unranked, order, is_ahead, kept, teams, lists, controls, pool.outcomes, comparison,
+  )
   report = Report {
     seed: revealed_seed,
     turn_order: seed.turn_order(revealed_seed, teams).map(team => team.name),
     depth: comparison.depth,
     teams: standings,
     compounds: compound_reports(results, terms.success_um, teams, lists, Set.of(controls)),
-    controls: scoring.credit(controls, outcomes),
+    controls: scoring.credit(controls, pool.outcomes),
     clear_winner: clear_winner(standings),
   }
 
-  prove controls == (state.saved_controls(id) else [])
-  prove every row in report.compounds { row.control == controls.has(row.compound) }
-  prove every team in teams {
-    any row in report.teams {
-      row.team == team.name
-        and is_lead_over_controls(row.beats_controls, state, id, team, controls, outcomes)
-    }
-  }
-
-  proof is_true_of_whole_lists(report, state, id, terms, results, outcomes, teams, lists)
+  proof is_true_of_whole_lists(
+    report, state, id, terms, results, controls, pool.outcomes, teams, kept, lists,
+  )
   report
 }
 
-// Whole lists can take 50 MB, and everyone in a round may ask for its report at once. So this keeps
-// only what was tested of each, and whether it beats the controls, which takes the whole list.
-fn read_lists(
+// What the report keeps of a team's list. Whole lists can take 50 MB, and everyone in a round may
+// ask for its report at once.
+data Entrant { name: Text, tested: RankedList, top_size: Size }
+
+fn read_entrants(
   state: State,
   viewer: access.Viewer,
   teams: [Person],
-  controls: [Text],
-  pool: leads.Pool,
-) -> (List<RankedList>, List<Bool?>) {
+  outcomes: Outcomes,
+) -> List<Entrant> {
+  claim if succeeds { stand_for(result, teams, state, viewer.round_id(), outcomes) }
   claim if succeeds {
-    any whole: List<RankedList> {
-      state.are_lists_of(viewer.round_id(), teams, whole)
-        and scoring.score_alike(result.0, whole, pool.outcomes)
-    }
-  }
-
-  claim if succeeds {
-    result.1.size == teams.size and every at, team in teams {
-      is_lead_over_controls(result.1[at], state, viewer.round_id(), team, controls, pool.outcomes)
-    }
+    any whole: List<RankedList> { state.are_lists_of(viewer.round_id(), teams, whole) }
   }
 
   spec var sealed = List<RankedList>()
-  var lists = List<RankedList>(), beat_controls = List<Bool?>()
+  var entrants = List<Entrant>()
   for at, team in teams {
-    // This says where the whole lists come from. Without it, the proof takes a long search.
+    invariant stand_for(entrants, teams[..at], state, viewer.round_id(), outcomes)
     invariant state.are_lists_of(viewer.round_id(), teams[..at], sealed)
-
-    // This is all that ties what's kept to what was sealed.
-    invariant scoring.score_alike(lists, sealed, pool.outcomes)
 
     list = access.list(state, viewer, team.id)
     fates = access.fates(state, viewer, team.id) else panic("a drafted list has fates")
-    lists.push(scoring.tested_part(list, pool.outcomes))
-    beat_controls.push(pool.over_controls(list, fates, controls))
+    entrants.push(Entrant {
+      name: team.name,
+      tested: scoring.tested_part(list, outcomes),
+      top_size: leads.top_size(list, fates, outcomes),
+    })
+
     spec sealed.push(list)
   }
 
-  (lists, beat_controls)
+  entrants
 }
 
-fn team_reports(
-  teams: [Person],
-  lists: [RankedList],
-  pool: leads.Pool,
-  comparison: Comparison,
-  beat_controls: [Bool?],
-) -> List<TeamReport> {
-  require lists.size == teams.size, comparison.placings.size == teams.size
-  require beat_controls.size == teams.size
-  claim are_standings(result, teams, lists, pool.outcomes, comparison)
-  claim are_leads(
-    result,
-    teams,
-    scoring.measured_parts(lists, pool.outcomes),
-    pool.outcomes,
-    comparison,
-  )
-  claim every at, team in teams {
-    any row in result {
-      row.team == team.name and row.beats_controls == beat_controls[at]
-    }
-  }
+// This moves the lists, since a copy would nearly double a report's memory.
+fn into_lists(take entrants: List<Entrant>) -> List<RankedList> {
+  claim result == (old entrants).map(entrant => entrant.tested)
 
-  placings = comparison.placings
-  is_ahead = pool.between_teams(lists, comparison)
-  order = List
-    .filled_by(teams.size, at => at)
-    .sorted_by(at => (placings[at] is none, placings[at]?.rank else 0))
-  prove is_permutation(order, range_list(0, teams.size))
-  prove every team in order { 0 <= team < teams.size }
-  prove every team in 0..teams.size { order.has(team) }
-  rows = order.map(at => {
-    credit = scoring.credit(lists[at], pool.outcomes)
-    team_report(
-      teams[at],
-      placings[at],
-      credit,
-      beat_controls[at],
-      names_of(teams, order, is_ahead[at]),
-    )
-  })
-
-  prove every at, team in order {
-    is_own_row(rows[at], teams[team], lists[team], pool.outcomes, placings[team])
-      and rows[at].beats_controls == beat_controls[team]
-  }
-
-  prove every at, team in order {
-    rows[at].clearly_ahead_of == order
-      .filter(rival => is_ahead[team].get(rival) == true)
-      .map(rival => name_at(teams, rival))
-  }
-
-  proof rows_in_order(
-    rows,
-    order,
-    is_ahead,
-    teams,
-    scoring.measured_parts(lists, pool.outcomes),
-    pool.outcomes,
-    comparison,
-  )
-  rows
+  var lists = List<RankedList>()
+  for entrant in take entrants { lists.push(entrant.tested) }
+  lists
 }
 
-// The names of the teams that are marked, in this order.
-fn names_of(teams: [Person], order: [Int], is_marked: [Bool]) -> List<Text> {
-  claim result
-    == order.filter(rival => is_marked.get(rival) == true).map(rival => name_at(teams, rival))
+// A team's row with all that doesn't depend on its rivals.
+fn unranked_row(entrant: Entrant, controls: [Text], pool: Pool) -> TeamReport {
+  claim is_row_of(result, entrant, controls, pool.outcomes)
 
-  order.filter(at => is_marked[at]).map(at => teams[at].name)
-}
-
-fn team_report(
-  team: Person,
-  placing: Placing?,
-  credit: Credit,
-  beats_controls: Bool?,
-  clearly_ahead_of: List<Text>,
-) -> TeamReport {
+  credit = scoring.credit(entrant.tested, pool.outcomes)
   TeamReport {
-    team: team.name,
-    rank: placing?.rank,
-    points: placing?.points,
-    successes_at_depth: placing?.successes,
+    team: entrant.name,
+    rank: none,
+    points: none,
+    successes_at_depth: none,
     successes: credit.successes,
     misses: credit.misses,
     failed: credit.failed,
-    beats_controls,
-    clearly_ahead_of,
+    beats_controls: pool.over_controls(entrant.tested, entrant.top_size, controls),
+    clearly_ahead_of: [],
   }
+}
+
+// Puts the rows in this order, and gives each its placing and its leads.
+fn rank_rows(
+  rows: [TeamReport],
+  order: [Int],
+  placings: [Placing?],
+  is_ahead: [List<Bool>],
+) -> List<TeamReport> {
+  require placings.size == rows.size, is_ahead.size == rows.size
+  claim are_ranked(result, rows, order, placings, is_ahead)
+
+  order.map(team => TeamReport {
+    ..rows[team],
+    rank: placings[team]?.rank,
+    points: placings[team]?.points,
+    successes_at_depth: placings[team]?.successes,
+    clearly_ahead_of: order.filter(rival => is_ahead[team][rival]).map(rival => rows[rival].team),
+  })
+}
+
+// The teams' positions, from the best rank down to the unranked. Ties keep their order.
+fn by_rank(placings: [Placing?]) -> List<Int> {
+  claim is_order_of(result, placings)
+
+  List
+    .filled_by(placings.size, at => at)
+    .sorted_by(at => (placings[at] is none, placings[at]?.rank else 0))
 }
 
 fn clear_winner(standings: [TeamReport]) -> Text? {
@@ -256,49 +211,54 @@ fn compound_reports(
   claim are_findings(result, results, success_um, teams, lists)
   claim every row in result { row.control == controls.has(row.compound) }
 
-  var reports = Map<Text, CompoundReport>()
-  for compound, measurement in results {
-    invariant reports.size + _rest.size() == results.size
-    invariant every code, report in reports {
-      not _rest.has(code)
-        and report.compound == code
-        and tells_result(report, results, success_um)
-        and report.control == controls.has(code)
-        and report.named_by.is_empty()
+  var named_by = namers(teams, lists), rows = List<CompoundReport>()
+  compounds = results.keys().sorted()
+  for at, compound in compounds {
+    invariant every code in compounds[at..] {
+      (named_by.get(code) else []) == who_named(code, teams, lists)
     }
 
-    reports[compound] = CompoundReport {
+    invariant rows.size == at and every done, row in rows {
+      row.compound == compounds[done]
+        and tells_result(row, results, success_um)
+        and row.named_by == who_named(row.compound, teams, lists)
+    }
+
+    measurement = results[compound]
+    rows.push(CompoundReport {
       compound,
       outcome: scoring.outcome(measurement, success_um),
       solubility_um: if measurement is :measured(solubility) { solubility } else { none },
-      named_by: [],
+      named_by: named_by.swap_remove(compound) else [],
       control: controls.has(compound),
-    }
+    })
   }
 
+  rows
+}
+
+// The names of the teams that have each compound on their lists.
+fn namers(teams: [Person], lists: [RankedList]) -> Map<Text, List<Text>> {
+  require lists.size == teams.size
+  claim every code: Text { (result.get(code) else []) == who_named(code, teams, lists) }
+
+  var found = Map<Text, List<Text>>()
   for at, list in lists {
-    invariant reports.size == results.size
-    invariant every code, report in reports {
-      report.compound == code
-        and tells_result(report, results, success_um)
-        and report.control == controls.has(code)
-        and report.named_by == who_named(code, teams, lists[..at])
+    invariant every code: Text {
+      (found.get(code) else []) == who_named(code, teams, lists[..at])
     }
 
-    for done, compound in list {
-      invariant reports.size == results.size
-      invariant every code, report in reports {
-        report.compound == code
-          and tells_result(report, results, success_um)
-          and report.control == controls.has(code)
-          and report.named_by
-            == who_named(code, teams, lists[..at])
-              + if list[..done].has(code) { [teams[at].name] } else { [] }
-      }
-
-      if edit reports.get(compound) is some(report) { report.named_by.push(teams[at].name) }
-    }
+    add_name(edit found, teams[at].name, list)
   }
 
-  reports.values().sorted_by(report => report.compound[..])
+  found
+}
+
+fn add_name(edit found: Map<Text, List<Text>>, name: Text, list: RankedList) {
+  claim every code: Text {
+    (found.get(code) else [])
+      == ((old found).get(code) else []) + if list.has(code) { [name] } else { [] }
+  }
+
+  for code in list { found.get_or_insert(code, []).push(name) }
 }

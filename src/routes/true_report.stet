@@ -5,13 +5,19 @@ part of report
 spec fn is_report_of(report: Report, state: State, id: Str) -> Bool {
   terms = state.saved_round(id)?.terms else return false
   results = state.saved_results(id) else return false
+  controls = state.saved_controls(id) else []
   teams = state.teams_with_lists(id, terms)
   outcomes = scoring.outcomes_of(results, terms.success_um)
   report.seed == terms.secret_seed()
     and report.turn_order == seed.turn_order(report.seed, teams).map(team => team.name)
-    and any lists: List<RankedList> {
+    and (any lists: List<RankedList> {
       state.are_lists_of(id, teams, lists)
         and follows_from(report, terms, results, outcomes, teams, lists)
+    })
+    and is_clear_winner(report.clear_winner, report.teams)
+    and tells_controls(report, controls, outcomes)
+    and every team in teams {
+      compares_with_controls(report.teams, state, id, team, controls, outcomes)
     }
 }
 
@@ -147,27 +153,17 @@ spec fn who_named(code: Text, teams: [Person], lists: [RankedList]) -> [Text] {
   }
 }
 
-// Whether just the round's own controls are marked, are counted by their own results, and are
-// what each team's own list is compared with.
-spec fn tells_controls(report: Report, state: State, id: Str) -> Bool {
-  terms = state.saved_round(id)?.terms else return false
-  results = state.saved_results(id) else return false
-  outcomes = scoring.outcomes_of(results, terms.success_um)
-  controls = state.saved_controls(id) else []
+// Whether just these controls are marked, and they're counted by their own results.
+spec fn tells_controls(report: Report, controls: [Text], outcomes: Outcomes) -> Bool {
   (every row in report.compounds { row.control == controls.has(row.compound) })
     and report.controls.successes == controls.count(code => outcomes.get(code) == :success)
     and report.controls.misses == controls.count(code => outcomes.get(code) == :miss)
     and report.controls.failed == controls.count(code => outcomes.get(code) == :failed)
-    and every team in state.teams_with_lists(id, terms) {
-      any row in report.teams {
-        row.team == team.name
-          and is_lead_over_controls(row.beats_controls, state, id, team, controls, outcomes)
-      }
-    }
 }
 
-spec fn is_lead_over_controls(
-  beats_controls: Bool?,
+// Whether the team has a row that compares the top of its own list with the controls.
+spec fn compares_with_controls(
+  rows: [TeamReport],
   state: State,
   id: Str,
   team: Person,
@@ -176,5 +172,8 @@ spec fn is_lead_over_controls(
 ) -> Bool {
   list = state.saved_list(id, team) else return false
   fates = state.saved_fates(id, team) else return false
-  beats_controls == leads.beats_controls(list, fates, controls, outcomes)
+  top = leads.top_of(list, fates, outcomes)
+  any row in rows {
+    row.team == team.name and row.beats_controls == leads.beats_controls(top, controls, outcomes)
+  }
 }

@@ -7,8 +7,10 @@ proof fn is_true_of_whole_lists(
   id: Str,
   terms: Terms,
   results: Results,
+  controls: [Text],
   outcomes: Outcomes,
   teams: [Person],
+  entrants: [Entrant],
   parts: [RankedList],
 ) {
   require state.saved_round(id) is some(round) and identical(round.terms, terms)
@@ -19,9 +21,13 @@ proof fn is_true_of_whole_lists(
   require report.turn_order == seed.turn_order(report.seed, teams).map(team => team.name)
   require scoring.compare(parts, outcomes, terms.min_depth) returns _
   require follows_from(report, terms, results, outcomes, teams, parts)
-  require any lists: List<RankedList> {
-    state.are_lists_of(id, teams, lists) and scoring.score_alike(parts, lists, outcomes)
-  }
+  require controls == (state.saved_controls(id) else [])
+  require is_clear_winner(report.clear_winner, report.teams)
+  require tells_controls(report, controls, outcomes)
+  require have_their_rows(entrants, report.teams, controls, outcomes)
+  require stand_for(entrants, teams, state, id, outcomes)
+  require any lists: List<RankedList> { state.are_lists_of(id, teams, lists) }
+  require parts == entrants.map(entrant => entrant.tested)
 
   claim is_report_of(report, state, id)
 
@@ -35,6 +41,14 @@ proof fn is_true_of_whole_lists(
       scoring.compare_alike(parts, lists, outcomes, terms.min_depth)
       follows_from_whole_lists(report, terms, results, outcomes, teams, parts, lists)
     }
+  }
+
+  prove every lists: List<RankedList> {
+    if state.are_lists_of(id, teams, lists) { scoring.score_alike(parts, lists, outcomes) }
+  }
+
+  prove every team in teams {
+    compares_with_controls(report.teams, state, id, team, controls, outcomes)
   }
 }
 
