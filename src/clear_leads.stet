@@ -116,4 +116,6 @@ pub proof fn a_failure_takes_no_part(
     (after.get(other) == :success) == (before.get(other) == :success)
       and (after.get(other) == :miss) == (before.get(other) == :miss)
   }
+
+  same_lead_over_controls(top_of(list, fates, after), controls, before, after)
 }

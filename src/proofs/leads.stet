@@ -134,3 +134,14 @@ proof fn measured_without(codes: [Text], before: Outcomes, after: Outcomes, code
   require every other: Text { other == code or after.get(other) == before.get(other) }
   claim measured(codes, after) == measured(codes.filter(other => other != code), before)
 }
+
+proof fn same_lead_over_controls(top: [Text], controls: [Text], before: Outcomes, after: Outcomes) {
+  require measured(controls, after) == measured(controls, before)
+  require measured(after.keys(), after) == measured(before.keys(), before)
+  require every other: Text {
+    (after.get(other) == :success) == (before.get(other) == :success)
+      and (after.get(other) == :miss) == (before.get(other) == :miss)
+  }
+
+  claim beats_controls(top, controls, after) == beats_controls(top, controls, before)
+}
