@@ -109,13 +109,7 @@ pub proof fn a_failure_takes_no_part(
   same_measured(rival, before, after, code)
   same_measured(controls, before, after, code)
   same_measured(list[..top_end(list, fates)], before, after, code)
-  prove top_of(list, fates, after) == top_of(list, fates, before)
   measured_without(after.keys(), before, after, code)
-  prove measured(after.keys(), after) == measured(before.keys(), before)
-  prove every other: Text {
-    (after.get(other) == :success) == (before.get(other) == :success)
-      and (after.get(other) == :miss) == (before.get(other) == :miss)
-  }
 
   same_lead_over_controls(top_of(list, fates, after), controls, before, after)
 }

@@ -199,11 +199,8 @@ fn take_turn(edit plate: Plate, catalog: Catalog, list: [Text], edit fates: List
 
   while fates.size < list.size {
     invariant gained(fates) == gained(old fates) and places_taken(fates) == places_taken(old fates)
-    invariant fates.size >= (old fates).size
     invariant identical(plate, old plate)
-    invariant every at in (old fates).size..fates.size { not plate.compounds.has(list[at]) }
     invariant is_one_turn(catalog, list, old fates, fates, plate, plate)
-    invariant tells_truth(plate.limits, catalog, plate.compounds, list, fates)
 
     fate = offer(edit plate, catalog, list[fates.size])
     fates.push(fate)

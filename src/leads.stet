@@ -98,7 +98,6 @@ pub fn top_size(list: [Text], fates: [Fate], outcomes: Outcomes) -> Size {
   claim measured(list, outcomes).first_items(result) == top_of(list, fates, outcomes)
 
   end = fates.find_where(fate => fate is :left_out(:no_place | :over_budget)) else list.size
-  prove list == list[..end] + list[end..]
   measured_of(list[..end], outcomes).size
 }
 

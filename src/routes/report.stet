@@ -117,6 +117,8 @@ fn read_entrants(
   var entrants = List<Entrant>()
   for at, team in teams {
     invariant stand_for(entrants, teams[..at], state, viewer.round_id(), outcomes)
+
+    // This says where the whole lists come from. Without it, the proof takes a long search.
     invariant state.are_lists_of(viewer.round_id(), teams[..at], sealed)
 
     list = access.list(state, viewer, team.id)
