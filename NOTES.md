@@ -24,6 +24,7 @@ None.
 11. No compound that a round in `earlier_rounds` measures, before the announcement or after it, can
     be named, drawn as a control or ordered in the new round.
 12. Every round that's announced has enough compounds for a list to be sealed.
+13. Nobody has two roles in one round.
 
 README.md says where rounds that older builds saved fall short of these.
 
@@ -33,7 +34,6 @@ README.md says where rounds that older builds saved fall short of these.
 - A name is the same in any case, whether in a login, a round's terms or the path of a list.
 - Any member can be named in a round without being asked. Names aren't verified, even those that
   look like email addresses, so an organizer has to learn them from the people themselves.
-- Nobody has two roles in one round, so an organizer can't also be its laboratory or a team.
 - To someone who has no part in a round, it answers 404.
 
 **Announcing**
@@ -41,20 +41,20 @@ README.md says where rounds that older builds saved fall short of these.
   than two teams seal a list. Once two have, it closes like any other, and can give an order.
 - A member who isn't listed gets `not_organizer` even if their terms are invalid. But a repeat of an
   announcement that was saved while they could announce gets its first reply, and saves nothing.
-- `earlier_rounds` can't be null. A refusal names the first id that's at fault. The 400s for the
-  terms, the catalog as it's sent and the ids come first. Then come the 409, the 400 for nothing
-  left, and last the 400 for fewer compounds than `min_depth`.
-- A deadline has to be in the future, and before the year 10000 in UTC.
-- Compound ids and families are 1 to 64 printable ASCII characters with no spaces, and case matters.
-- Compounds are similar if the catalog gives them the same `family`. The service does no chemistry.
+- An announcement's faults are found in this order. First come the 400s for the terms, the whole
+  catalog as it's sent, and an id in `earlier_rounds` that's repeated, unknown or another
+  organizer's. Then come the 409 for a listed round, the 400 for a `catalog` with nothing left, and
+  last the 400 for a `min_depth` that's more than is left. A refusal names the first id at fault.
+- `earlier_rounds` can't be null. A compound that failed in one listed round is still left out if
+  another measured it.
 - Stock and prices are fixed as the round is announced. If a compound turns out to be unavailable,
   the laboratory reports it as failed.
-- The terms' `controls` is the number that was asked for. Fewer may be drawn, or none.
+- The terms' `controls` is the number that was asked for, even if fewer were drawn.
 - The service picks the seed, so that an organizer can't choose who goes first.
 
 **Lists and the draft**
-- A list is refused if it repeats a compound, has one that isn't in the catalog, or is shorter than
-  `min_depth`. It may have one that's out of stock or unaffordable, which the draft passes over.
+- A list is refused if it repeats a compound or has one that isn't in the catalog. It may have one
+  that's out of stock or unaffordable, which the draft passes over.
 - A list that arrives exactly at the deadline is late. A team that seals none is left out of the
   draft and the report, and can still read what the other teams can.
 - An entry that several limits stop gets the first of `out_of_stock`, `no_place`, `family_full` and

@@ -1,110 +1,34 @@
 # One Shared Test Plate
 
-An HTTP service that merges rival teams' sealed lists of promising compounds into one affordable
-laboratory batch, and then credits each team for the results.
-
-    stet build
-    tmp/main
-
-It listens on 127.0.0.1:8080 and keeps its data in data/. `HOST`, `PORT` and `DATA` change those,
-and `HOSTS` lists the names that it answers to.
-
-## Who may organize
-`ORGANIZERS` lists the members who may announce a round, as in `ORGANIZERS=olga,pat`. It's read at
-the start, and its names match as they do in a login. Anyone else gets 403 `not_organizer`, and if
-it's set but empty, everyone does. It governs announcing alone, so existing rounds go on even if
-their organizer isn't listed. A name with a comma in it can't be listed.
-
-If it isn't set, anyone may announce. A rival can then collect a list by copying a round under a
-name that looks like its organizer's, and a stranger can fill the disk with rounds.
-
-**A listed name belongs to whoever joins under it first.** So start a public service with the
-setting empty (`ORGANIZERS= tmp/main`). List your organizers once they have joined, and restart it.
+Several teams each believe that their method best predicts which compounds will dissolve well, but
+the laboratory can test only one batch. This HTTP service merges their sealed lists into one
+affordable batch, and then credits each team for the results.
 
 ## A round
-1. **An organizer announces it,** with a catalog, a laboratory, the teams, the limits and a deadline.
-   A list needs `min_depth` compounds, so a catalog with fewer gets 400 with the `field`
-   `min_depth`. Those that `earlier_rounds` leaves out don't count. Stock and price don't matter.
+1. **An organizer announces it,** with a catalog, a laboratory, the teams, limits and a deadline.
 2. **Each team seals one ranked list.** Nobody else can read it, not even the organizer.
-3. **It closes** at the deadline, or when the organizer asks and every team has sealed. Any
-   controls are drawn first. Teams then take turns in a seeded order, which reverses after each lap.
-   On its turn a team gets the next compound on its list that the batch can hold, given the stock,
-   the places, the budget and the limit for each family. If that one is a control, or a rival has
-   already ordered it, sharing it is the turn.
-4. **The laboratory reads the order,** which is sorted by compound, names no team and marks no
-   control, and sends one result for each line. That unseals the lists, the controls and the seed
-   for everyone in the round.
+3. **It closes** at the deadline, or when the organizer asks and every team has sealed. Teams then
+   take turns in an order that comes from a secret seed, and reverses after each lap. On its turn a
+   team gets the next compound on its list that the batch can hold. If that one is already in the
+   batch, sharing it is the turn.
+4. **The laboratory reads the order,** which is sorted by compound and names no team, and sends one
+   result for each line. That unseals the round for everyone in it.
 5. **The report credits every team that named a tested compound.** To compare them, it strikes
    untested compounds and failed measurements from each list. Teams with at least `min_depth` left
    are ranked, and the shortest of their lists sets the depth. At a depth of 10, a success earns 10
    points in first position, 9 in second, and so on down to 1.
 
-A round is **void** for good if it closes with fewer than two lists, or no list has a compound in the
-batch. Its terms, its catalog and who sealed read as before, and each team can read its own list,
-without fates. Anyone else in the round gets 403 `sealed` for that list, and the seed is never
-shown. The order, the report and the laboratory's results get 409 `void`.
-
-To check the order of turns, see that the SHA-256 of the report's `seed` is the round's
-`seed_sha256`, and sort the teams by the SHA-256 of `SEED:NAME`.
-
-## Controls
-Controls are compounds picked at random, which show how well guessing does. An announcement may give
-`controls`, from 0, the default, to one less than `places`. They use places, money and room in their
-families like any compound, and what they leave goes to the teams. A team that names one gets the
-fate `shared` and the whole credit, and it's still a control.
-
-To check the draw, check the report's `seed` as above, and sort the catalog by the SHA-256 of
-`SEED/ID`, lowest first:
-```sh
-for id in A1 A2 E1 K1 P1; do echo "$(printf %s "$seed/$id" | sha256sum | cut -c1-64) $id"; done | sort
-```
-Go down that list, and take compounds until you have `controls` of them or it ends. Pass over one
-that's short of stock or whose family is full, whatever its price. Stop at the first other one that
-would bring their cost above their share, which is `budget_cents` × `controls` ÷ `places`, rounded
-down. Those that you took have `control` true in the report.
-
-**So a tight budget means fewer controls, or none,** and not cheaper ones. With fewer than five that
-are measured, `beats_controls` is null.
-
-## Another plate
-So as not to pay twice for a compound, an announcement may give `earlier_rounds`, a list of ids of
-rounds that you organized. It's empty by default. What those rounds ordered, controls included, is
-left out of the new catalog, and the round is then just as if you had sent the shorter one.
-- A compound whose measurement failed can be tried again, unless another listed round leaves it out.
-- A void round leaves nothing out. Nor do the rounds that a listed one had listed.
-- Compounds match by their exact id, whatever their price, family or structure is now.
-- The catalog has to be valid as it's sent, and gets 400 if nothing is left of it. So does an id
-  that's repeated, unknown or another organizer's, with a `field` such as `earlier_rounds[1]`.
-- Only `reported` and `void` rounds can be listed, since one that's `open` may yet order anything,
-  and one that's `testing` has a sealed order. Those get 409 `no_results`, and the `field` is the
-  first such id's place. Announce again once the results are in.
-
-## Which leads are clear
-Even among equally good teams, one usually comes first. So the report also says which leads are more
-than chance. **A lead that isn't clear may still be real,** since a small batch often can't tell. And
-luck alone gives a clear lead about one time in forty, and in lopsided comparisons, such as a top of
-five against hundreds of controls, up to about one in twenty.
-
-A comparison gives whole weights to n measured compounds, of which s are successes. L is the sum of
-the successes' weights, and Q is the sum of the squares of all the weights. The lead is clear if
-n ≥ 10, L > 0 and L² × n × (n − 1) ≥ 4 × s × (n − s) × Q. That's two standard errors.
-- **One ranked team against another.** Take the compounds within the depth on either list. Each
-  weighs the points that a success there earns the first team, less those that it earns the second.
-- **A team against the controls.** Its top is the measured compounds on its list above the first
-  entry whose fate is `no_place` or `over_budget`, or on the whole list if there's none. Take the t
-  compounds of the top and the c measured controls. One weighs c if it's in the top, −t if it's a
-  control, and c − t if it's both. This lead is clear only if the top also has at least three
-  successes, and the controls at least three misses. A compound that's in both counts in both.
-
-| In the report | What |
-|-|-|
-| `controls` | Their `successes`, `misses` and `failed` |
-| A compound's `control` | Whether it's one. Its `named_by` may then be empty |
-| A team's `beats_controls` | Whether its lead over them is clear, even if it's unranked. Null if t or c is under 5 |
-| A team's `clearly_ahead_of` | The ranked teams over which its lead is clear, in the report's order. Empty if it's unranked |
-| `clear_winner` | The team that's clearly ahead of every other ranked team, if at least two are ranked. Otherwise null |
+A round is **void** for good if it closes with fewer than two lists, or no list has a compound in
+the batch. It's never unsealed. Its terms and catalog still read, but a list gets 403 `sealed` for
+all but its own team, and the order, the results and the report get 409 `void`.
 
 ## Try it
+Build and start the server, which listens on 127.0.0.1:8080 and keeps its data in data/.
+
+    stet build
+    tmp/main
+
+Then run a whole round from another terminal.
 ```sh
 url=http://127.0.0.1:8080
 field() { sed "s/.*\"$1\":\"\([^\"]*\)\".*/\1/"; }
@@ -132,8 +56,75 @@ as $lab $round/results --json '{"results": [
   {"compound": "K1", "solubility_um": 140}, {"compound": "P1", "solubility_um": 3.2}]}'
 as $bo $round/report
 ```
-Ann comes first with 3 points at a depth of 2, and Bo has 1. Both are credited with A1.
+A2 is short of stock, so the order is A1, E1, K1 and P1. Ann comes first with 3 points at a depth of
+2, and Bo has 1. Both are credited with A1.
 
+## An announcement's fields
+| Field | Meaning | Limits |
+|-|-|-|
+| `title` | The round's name | 1 to 200 bytes, and not blank |
+| `lab`, `teams` | The members who test and who compete | 2 to 50 teams. Nobody has two roles, the organizer included |
+| `closes_at` | The deadline, in RFC 3339 | In the future, and before the year 10000 in UTC |
+| `places` | The most compounds in the batch | 1 to 1,536 |
+| `budget_cents` | The most that the batch may cost | 0 to 10¹² |
+| `max_per_family` | The most compounds of one family in the batch | 1 to 1,536 |
+| `sample_mg` | The stock that one test needs | 1 to 10⁹ |
+| `success_um` | The least solubility that's a success, in µM | 0 to 10⁹, to six decimal places |
+| `min_depth` | The shortest list allowed, and the measured compounds that a team needs to be ranked | 1 to `places`, and no more than the catalog has left, in stock or not |
+| `controls` | Optional. How many compounds to pick at random | 0, the default, to one less than `places` |
+| `earlier_rounds` | Optional. Rounds whose measured compounds to leave out | Ids of your own `reported` or `void` rounds, once each |
+| `catalog` | The compounds, each with the fields below | 1 to 10,000 |
+| `id`, `family` | A unique name, and one that similar compounds share | 1 to 64 printable ASCII characters, with no spaces. Case matters |
+| `cost_cents` | The price of one test | 0 to 10¹² |
+| `stock_mg` | How much there is | 0 to 10⁹ |
+| `structure` | Optional. Text for people and models to read, such as SMILES | Up to 500 bytes |
+
+Every number but `success_um` is whole. An unknown field gets 400, and so does a value outside its
+limits, except for a listed round that hasn't ended.
+
+**A member may organize 100 rounds for life,** and void ones count. The next gets 409 `conflict`.
+
+## Routes
+| Route | Who | What |
+|-|-|-|
+| `POST /join`, `/login` | Anyone | Takes a `name` and a `password`, and returns a `token` |
+| `POST /logout` | A member | Ends that token's session |
+| `POST /rounds` | A member whom `ORGANIZERS` allows | Announces a round |
+| `GET /rounds` | A member | Their rounds, newest first. Takes a `limit` of 1 to 200, which is 50 by default, and the last page's `next` as `from` |
+| `GET /rounds/:id` | Anyone in the round | The terms, who has sealed, and the `stage`: `open`, `testing`, `reported` or `void` |
+| `GET /rounds/:id/catalog` | Anyone in the round | The compounds |
+| `POST /rounds/:id/lists` | A team | Seals its list, which may rank the whole catalog |
+| `GET /rounds/:id/lists/:team` | That team, and after the results anyone in the round | The list. After the results, each entry has a `fate`: `ordered`, `shared`, `out_of_stock`, `no_place`, `family_full` or `over_budget` |
+| `POST /rounds/:id/close` | The organizer | Closes early |
+| `GET /rounds/:id/order` | The laboratory and the organizer, and after the results the teams | What to test |
+| `POST /rounds/:id/results` | The laboratory | A `solubility_um` or `"failed": true` for each compound |
+| `GET /rounds/:id/report` | Anyone in the round, after the results | The standings, the seed, and each compound's outcome and who named it |
+| `GET /healthz` | Anyone | Whether the server is up |
+
+A refusal has an `error` code, a `message`, and a `field` if one is at fault. A write to a round
+that repeats its caller's `idempotency-key` header gets the first reply, or 409 `key_reused` if the
+request differs. A body may take 10 MiB for a round, 2 MiB for a list and 1 MiB for results.
+
+## Running it
+`HOST`, `PORT` and `DATA` change the address and the data folder, and `HOSTS` lists the names that
+the server answers to.
+
+**The largest round needs 256 MB of memory,** for 50 teams that each rank 10,000 compounds. With
+`STET_MEMORY=128M`, closing it got 507 and it stayed `open`, and with 256M it closed. If all 50 read
+its report at once, most got 503 with 256M, and none with 1G.
+
+`ORGANIZERS=olga,pat` lets only those members announce, and others get 403 `not_organizer`. It's
+read at the start, its names match as in a login and can't have commas, and existing rounds go on
+whatever it says. If it isn't set, anyone may announce, so a stranger can fill the disk, or collect
+lists by copying a round under a name that looks like its organizer's.
+
+**A listed name belongs to whoever joins under it first.** So start a public service with the
+setting empty (`ORGANIZERS= tmp/main`), which means nobody. List your organizers once they have
+joined, and restart it.
+
+## Another plate
+So as not to pay twice for a compound, list your last rounds in `earlier_rounds`. What they
+measured, controls included, is left out, just as if you had sent the shorter catalog.
 ```sh
 next=/rounds/$(as $olga /rounds --json '{
   "title": "Summer plate", "lab": "lab", "teams": ["ann", "bo"], "closes_at": "2099-01-01T00:00:00Z",
@@ -145,137 +136,98 @@ next=/rounds/$(as $olga /rounds --json '{
     {"id": "N1", "family": "nitriles", "cost_cents": 7000, "stock_mg": 10}]}' | field id)
 as $ann $next/catalog
 ```
-This second round's catalog is E1, which failed in the first, and N1. A1 was measured, so it's out.
+This catalog is E1 and N1, since A1 was measured and E1 failed. Compounds match by their exact id
+alone. A void round leaves nothing out, and nor do the rounds that a listed one had listed. Listing
+a round that's `open` or `testing` gets 409 `no_results`.
 
-## Routes
-| Route | Who | What |
-|-|-|-|
-| `POST /join`, `/login` | Anyone | Takes a `name` and a `password`, and returns a `token` |
-| `POST /logout` | A member | Ends the session |
-| `POST /rounds` | A member whom `ORGANIZERS` allows | Announces a round, as its organizer |
-| `GET /rounds` | A member | Their rounds, newest first. Takes `limit`, and the last page's `next` as `from` |
-| `GET /rounds/:id` | Anyone in the round | The terms, who has sealed, and the `stage`: `open`, `testing`, `reported` or `void` |
-| `GET /rounds/:id/catalog` | Anyone in the round | The compounds |
-| `POST /rounds/:id/lists` | A team | Seals its list |
-| `GET /rounds/:id/lists/:team` | That team, and after the results anyone in the round | The list. After the results, each entry has a `fate`: `ordered`, `shared`, `out_of_stock`, `no_place`, `family_full` or `over_budget` |
-| `POST /rounds/:id/close` | The organizer | Closes early |
-| `GET /rounds/:id/order` | The laboratory and the organizer, and after the results the teams | What to test |
-| `POST /rounds/:id/results` | The laboratory | A `solubility_um` or `"failed": true` for each compound |
-| `GET /rounds/:id/report` | Anyone in the round, after the results | The standings, which leads are clear, the controls, and each compound's outcome and who named it |
-| `GET /healthz` | Anyone | Whether the server is up |
+## Controls and the seed
+Controls are compounds picked at random before the first turn, which show how well guessing does.
+They use places, money and room in their families like any compound, and the order doesn't mark
+them. A team that names one gets the fate `shared` and the whole credit. The report marks each as a
+`control`, and counts their outcomes in `controls`.
 
-Amounts are in whole cents, whole milligrams, and µM to six places. A compound is a success if it
-measures at least `success_um`. A refusal has an `error` code, a `message`, and a `field` if one is
-at fault. A write to a round that repeats an `idempotency-key` header gets its first reply.
+After the results, anyone in the round can check the seed, the turns and the draw. The SHA-256 of
+the report's `seed` is the round's `seed_sha256`. Teams take turns by the SHA-256 of `SEED:NAME`,
+lowest first, and the draw sorts the catalog by that of `SEED/ID`.
+```sh
+seed=$(as $bo $round/report | field seed)
+for id in A1 A2 E1 K1 P1; do echo "$(printf %s "$seed/$id" | sha256sum | cut -c1-64) $id"; done | sort
+```
+The draw goes down that list until it has `controls` compounds. It passes over one that's short of
+stock or whose family is full. It stops at the first other one that would bring their cost above
+their share, which is `budget_cents` × `controls` ÷ `places`, rounded down. **So a tight budget
+means fewer controls, or none,** and not cheaper ones.
 
-A round has 2 to 50 teams, and up to 10,000 compounds and 1,536 places. A list may rank the whole
-catalog. A member may organize 100 rounds. A request's JSON, with its escapes, may take 10 MiB for a
-round, 2 MiB for a list and 1 MiB for results.
+## Which leads are clear
+Even among equally good teams, one usually comes first. So the report also says which leads are more
+than chance. **A lead that isn't clear may still be real,** since a small batch often can't tell.
+Luck alone gives a clear lead about one time in forty, and up to about one in twenty in a lopsided
+comparison, such as five compounds against hundreds of controls.
 
-## What's proved, and what isn't
-**Proved of announcing**
-- The saved catalog is the one that was sent, less what the listed rounds have measured. A failed
-  measurement doesn't count.
-- Nothing that a listed round has measured, or could still come to, can be named, drawn as a control
-  or ordered.
-- A round is saved only if each listed round is reported or void, has the same organizer, and is
-  listed once.
-- Which compounds are left out doesn't depend on any order or list that's still sealed.
-- The saved catalog has at least `min_depth` compounds, whichever route adds the round.
-- Announcing adds one round and its catalog and changes no other round's rows. If it's refused, it
-  saves nothing.
+A comparison gives whole weights to n measured compounds, of which s are successes. L is the sum of
+the successes' weights, and Q is the sum of the squares of all the weights. The lead is clear if
+n ≥ 10, L > 0 and L² × n × (n − 1) ≥ 4 × s × (n − s) × Q. That's two standard errors.
+- **`clearly_ahead_of`** names the ranked teams that a ranked team clearly leads, in the report's
+  order. It takes the compounds within the depth on either list. Each weighs the points that a
+  success there earns the team, less those that it earns the rival.
+- **`clear_winner`** is the team that clearly leads every other ranked team. It's null if there's
+  none, or fewer than two are ranked.
+- **`beats_controls`** compares any team's top with the controls. The top is the t measured
+  compounds on its list above any entry whose fate is `no_place` or `over_budget`, and there are c
+  measured controls. A compound weighs c if it's in the top, −t if it's a control, and c − t if it's
+  both. The top also needs three successes, and the controls three misses, where a compound that's
+  in both counts in both. It's null if t or c is under 5.
 
-**Proved of the batch**
-- The limits and prices that are saved for a round are the ones that its organizer sent. Every batch
-  that's saved is within that budget and those places, has nothing that's out of stock, and keeps to
-  the limit for each family.
-- Sealing saves a list as it was sent, and only if all its compounds are in the catalog.
-- Only closing saves a batch. It's the controls and the draft of all that round's sealed lists, in
-  the seed's order of turns. Each team gets the fates of its own list.
-- The controls are drawn as "Controls" says, so no list changes them. They're the first compounds
-  that the seed would pick if all were free, so prices decide only how many there are. They're no
-  more than were asked for, keep to their share of the budget, and are all in the batch. A team that
-  names one has it marked as shared.
-- Closing makes a round void just when it has fewer than two lists, or none of them has a compound
-  in the batch.
-- Apart from the controls, the draft orders only compounds from those lists, and marks each as
-  ordered on just one list. All are at the catalog's prices.
-- Turns are equal, though spending may not be. A team loses a compound only if it's short of stock,
-  or if the controls and earlier turns left no place, money or room in its family. By then no rival
-  is more than one turn ahead. The compound's fate names a limit that did stop it.
-- The order has each compound of the saved batch once, sorted by id, with its price and their total.
+## What's proved, and what's only tested
+`stet prove` checks the proofs, and `stet test --scripts` runs the tests.
 
-**Proved of the results and the report**
-- The saved results are the lines that the laboratory sent. They pass their check just when each
-  ordered compound has one line, with a solubility or a failure, and there are no other lines.
-- Each team that sealed a list has a row in the report, with the numbers of its own list. The rows
-  go by rank. Each tested compound has a row with its own result, and `named_by` has just the teams
-  that named it.
-- A success adds one to the credit of each list that names the compound, and of no other.
-- A failed measurement is scored as if the compound had no result. It plays no part in successes,
-  misses, points, ranks, the depth or a lead. It has still used its place in the batch.
-- Ranked teams get their points and `successes_at_depth` at one depth, which is the greatest that
-  they all reach. A team's rank is one more than the number of teams with more points, and more or
-  earlier successes never earn fewer points.
-- The report marks just the saved controls, and counts them by their own results.
-- `beats_controls` and `clearly_ahead_of` follow the rules above, from the saved lists, fates and
-  results. Two teams are never each clearly ahead of the other. `clear_winner` names a team that's
-  clearly ahead of all the other ranked ones, and is null only if there's none or it has no rival.
+**Proved**
+- **Announcing** saves the limits that were sent, and the catalog that was sent less what the listed
+  rounds measured. Those rounds have ended and are the organizer's own, so nothing that they measure
+  can be named, drawn or ordered. It changes no other round, and a refusal saves nothing.
+- **Sealing** saves a list as it was sent, and only if all its compounds are in the catalog.
+- **Every batch** keeps to its budget, places, stock and limit for each family. It's the controls
+  and the draft of all the sealed lists in the seed's order, at the catalog's prices. Each compound
+  is in the order once, and but for the controls is marked as ordered on just one list.
+- **The controls** are drawn as described, so no list changes them, and prices decide only how many
+  there are.
+- **Turns are equal,** though spending may not be. A team loses a compound only to its stock, the
+  controls or earlier turns, and its fate names a limit that did stop it.
+- **Closing** makes a round void just when the rule above says so.
+- **Results** are saved as they were sent, and pass their check just when each ordered compound has
+  one valid line and there are no others.
+- **The report's** credit, depth, points, ranks, controls and leads follow the rules above, from the
+  round's saved rows. A failed measurement is scored as if it had no result. More or earlier
+  successes never earn fewer points, and two teams are never each clearly ahead of the other.
+- **Secrets are kept.** A member's id opens only their own rounds. Until the results are in, reading
+  a round's terms, catalog, lists, order or report tells a team nothing of a rival's list, the
+  batch, the fates or the controls, even by a refusal. The same goes for the laboratory and the
+  organizer, except that they see the order. No new catalog depends on anything that's sealed.
+- **No route or job** can change saved terms, catalogs, lists, drafts or results, give anyone two
+  roles, reopen a void round, or add a round for an unlisted organizer or with fewer compounds than
+  `min_depth`. A list comes only from its team before closing, and results only from the laboratory.
+  On data that only this service wrote, a round is unsealed just when it has results.
 
-**Proved of secrets**
-- A member's id opens only the rounds that they take part in.
-- Until a round's results are in, reading its terms, catalog, lists, order or report tells a team
-  nothing of a rival's list, the batch, any fate or which compounds are controls. Nor do the
-  refusals. For a void round, that's for good. "Where the proofs stop" says what does show.
-- The same goes for the laboratory and the organizer, except that they see the order. It's made from
-  the lists, so it shows them compounds that teams named, but not whose they are or how they ranked.
-- The seed is read only to close a round, to hash it, and once the results are in. That it gets into
-  no earlier reply or log is only tested.
+**Checked as it runs.** Every closing checks that its round has reached its deadline or has every
+list, and every change checks the limit of 100 rounds.
 
-**Proved of every route and job, and checked again on every change to the data**
-- Terms, catalogs, sealed lists, batches, controls, fates and results never change once they're
-  saved.
-- Nobody has two roles in a round. A list comes from its own team before closing, and a result
-  from the laboratory, with one for each compound of the batch.
-- A batch is saved only if its round has at least two lists, and one of them has a compound in it.
-- A void round stays void.
-- A round is reported, which unseals its lists, just when it has results. One that's testing has a
-  batch, and one that's open or void has none. This proof is for data that only this service has
-  written.
-- If the server has a list of organizers, a round is added only by a member whom one of those names
-  leads to. Reading that list from `ORGANIZERS` is only tested.
-
-**Checked at run time**
-- A round is drafted or made void only at its deadline, or once it has every list. Closing tests
-  that on every call, and so does the store.
-- An organizer has at most 100 rounds.
-
-**Where the proofs stop**
-- They start from a member's id and end at a reply's record, and they trust the library's store.
-- They're about calls that return, so they don't say that a round ever closes, or that a valid
-  request is accepted.
-- The proof of what reading a round tells covers the five GETs that it names, and not their timing.
-- Everyone in a round sees who has sealed, and its stage, which tells whether any list has a compound
-  in the batch. Prices can hint at the controls, since none of them costs more than their share.
+**Where the proofs stop.** They start from a member's id, end at a reply's record, and trust the
+library's store. They don't say that a round ever closes or that a valid request is accepted, and
+they don't cover timing. Everyone in a round sees who has sealed and whether it's void, and prices
+can hint at the controls.
 
 **Only tested**
-- Signing in, that each handler passes on its caller's own id and its request's own body, and the
-  JSON, with the names of fates.
-- That valid requests are accepted, that names lead to the right members, that only the organizer
-  closes early, and which rounds `GET /rounds` lists.
-- That an empty `ORGANIZERS` means nobody, and that its names match as they do in a login.
-- Which refusal each request to a void round gets, and that older rounds go on as they were.
-- That the terms and the catalog read back as they were saved, and in the order that they were sent.
-- Which refusal a bad `earlier_rounds` or a short catalog gets, and that an unknown id gets the same
-  as another's.
-- That the seed is random, and that `seed_sha256`, the order of turns and the draw of controls use
-  the hashes given above.
-- That no other request gives away a sealed list, what it did to the batch, or the controls, apart
-  from the gaps above.
+- Signing in, reading `ORGANIZERS`, finding members by name, the JSON, and that each handler passes
+  on its own caller and body.
+- That valid requests are accepted, which refusal each bad one gets, that only the organizer closes
+  early, and which rounds `GET /rounds` lists.
+- That the terms and the catalog read back as they were sent, the order of teams that tie, and which
+  of the teams that named a compound has it marked as ordered.
+- That the seed is random, is hashed as described, and gets into no early reply or log, and that no
+  other request gives away a secret.
 - That L between two teams is the difference of their points, and how often luck gives a clear lead.
-- Which of the teams that named a compound has it marked as ordered.
-- Closing at the deadline, callers who race, crashes and disk faults, the largest round, and more
-  data than fits in memory.
+- Closing at the deadline, callers who race, crashes and disk faults, data from older builds, the
+  largest round, and more data than fits in memory.
 
 The draw, the draft, the standings and the leads are also tested against plain models.
 
