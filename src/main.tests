@@ -35,7 +35,7 @@ test "whatever fails, what was acknowledged is kept, and retries finish the roun
 }
 
 // A customer is the people of some rounds, which here are one at each stage. The two tests below
-// learn each route's arguments from these requests, so a new route needs a call here.
+// find a new route by themselves. If they can't make up a request that works, send it one here.
 fn set_up_customer(name: Str) -> Customer {
   cast = cast_of(member => sign_up("{name}-{member}"))
   teams = crowded.teams.map(team => "{name}-{team}")
