@@ -1,10 +1,8 @@
 // The rules that `State.rules` lists, in its order. These spell out their deadlines and don't call
 // the routes' helpers, or a mistake in one would change the rule along with the route.
-//
-// A rule with a `proved require` is `inline`, so that it's left to each route and job to prove.
 part of state
 
-inline fn terms_never_change(before: State, after: State, edit tx: Tx) {
+fn terms_never_change(before: State, after: State, edit tx: Tx) {
   same_terms = after.rounds.all_changes(before.rounds, (id, was, now) => {
     was is none or opened(id, was)?.terms == opened(id, now)?.terms
   })
@@ -14,7 +12,7 @@ inline fn terms_never_change(before: State, after: State, edit tx: Tx) {
   proved require kept
 }
 
-inline fn nobody_has_two_roles(before: State, after: State, edit tx: Tx) {
+fn nobody_has_two_roles(before: State, after: State, edit tx: Tx) {
   holds = after.rounds.all_changes(before.rounds, (id, was, now) => {
     was is not none or opened(id, now)?.terms.has_one_role_each() == true
   })
@@ -23,7 +21,7 @@ inline fn nobody_has_two_roles(before: State, after: State, edit tx: Tx) {
   proved require kept
 }
 
-inline fn only_organizers_announce(before: State, after: State, edit tx: Tx) {
+fn only_organizers_announce(before: State, after: State, edit tx: Tx) {
   holds = after.rounds.all_changes(before.rounds, (_, was, _) => {
     was is not none or match organizers.chosen() {
       :anyone => true
@@ -35,13 +33,13 @@ inline fn only_organizers_announce(before: State, after: State, edit tx: Tx) {
   proved require kept
 }
 
-inline fn lists_never_change(before: State, after: State, edit tx: Tx) {
+fn lists_never_change(before: State, after: State, edit tx: Tx) {
   holds = after.lists.all_old_rows(before.lists, _ => false)
   kept = tx.keeps_rule("a sealed list never changes", holds)
   proved require kept
 }
 
-inline fn teams_seal_their_own_lists_in_time(before: State, after: State, edit tx: Tx) {
+fn teams_seal_their_own_lists_in_time(before: State, after: State, edit tx: Tx) {
   holds = after.lists.all_changes(before.lists, ((id, team), _, _) => {
     round = before.round(id) else return false
     team == tx.user_id
@@ -55,7 +53,7 @@ inline fn teams_seal_their_own_lists_in_time(before: State, after: State, edit t
 }
 
 // Fates and controls are saved with their batch, so adding any later would change the draft too.
-inline fn drafts_never_change(before: State, after: State, edit tx: Tx) {
+fn drafts_never_change(before: State, after: State, edit tx: Tx) {
   holds = after.batches.all_old_rows(before.batches, _ => false)
     and after.fates.all_old_rows(before.fates, _ => false)
     and after.fates.all_changes(before.fates, ((id, _), _, _) => adds_batch(before, after, id))
@@ -69,13 +67,13 @@ fn adds_batch(before: State, after: State, id: Str) -> Bool {
   after.batches.has(id) and not before.batches.has(id)
 }
 
-inline fn a_draft_waits_until_due(before: State, after: State, edit tx: Tx) {
+fn a_draft_waits_until_due(before: State, after: State, edit tx: Tx) {
   holds = after.batches.all_changes(before.batches, (id, _, _) => before.is_due(id, tx.now))
   kept = tx.keeps_rule("the draft waits for the deadline, or for every list", holds)
   proved require kept
 }
 
-inline fn void_comes_at_closing_and_stays(before: State, after: State, edit tx: Tx) {
+fn void_comes_at_closing_and_stays(before: State, after: State, edit tx: Tx) {
   holds = after.rounds.all_changes(before.rounds, (id, _, _) => {
     is_void = after.stage(id) == :void
     if before.stage(id) == :void { is_void } else { not is_void or before.is_due(id, tx.now) }
@@ -92,7 +90,7 @@ fn State.is_due(self, id: Str, now: Moment) -> Bool {
     and (now >= round.terms.closes_at or round.terms.teams.all(team => @lists.has((id, team.id))))
 }
 
-inline fn a_batch_is_affordable(before: State, after: State, edit tx: Tx) {
+fn a_batch_is_affordable(before: State, after: State, edit tx: Tx) {
   holds = after.batches.all_changes(before.batches, (id, _, now) => {
     limits = after.round(id)?.terms.limits else return false
     batch = opened(id, now) else return false
@@ -106,7 +104,7 @@ inline fn a_batch_is_affordable(before: State, after: State, edit tx: Tx) {
 
 // An order from one list would tell the laboratory whose it is. And the laboratory could answer
 // one that's empty or has only controls, and so unseal the lists with none of them tested.
-inline fn only_a_contest_has_a_batch(before: State, after: State, edit tx: Tx) {
+fn only_a_contest_has_a_batch(before: State, after: State, edit tx: Tx) {
   holds = after.batches.all_changes(before.batches, (id, _, now) => {
     terms = before.round(id)?.terms else return false
     batch = opened(id, now) else return false
@@ -127,14 +125,14 @@ fn State.has_list_in(self, id: Str, teams: [Person], batch: Batch) -> Bool {
   })
 }
 
-inline fn results_never_change(before: State, after: State, edit tx: Tx) {
+fn results_never_change(before: State, after: State, edit tx: Tx) {
   holds = after.results.all_old_rows(before.results, _ => false)
   kept = tx.keeps_rule("results never change", holds)
   proved require kept
 }
 
 // Results unseal the lists, so nobody may save them in the laboratory's place.
-inline fn the_laboratory_answers_the_order(before: State, after: State, edit tx: Tx) {
+fn the_laboratory_answers_the_order(before: State, after: State, edit tx: Tx) {
   holds = after.results.all_changes(before.results, (id, _, now) => {
     round = after.round(id) else return false
     batch = opened(id, after.batches.get(id)) else return false
@@ -148,7 +146,7 @@ inline fn the_laboratory_answers_the_order(before: State, after: State, edit tx:
   proved require kept
 }
 
-inline fn stages_follow_from_rows(before: State, after: State, edit tx: Tx) {
+fn stages_follow_from_rows(before: State, after: State, edit tx: Tx) {
   true_stage = after.rounds.all_changes(before.rounds, (id, _, now) => {
     round = opened(id, now) else return false
     match round.stage {
